@@ -1,0 +1,90 @@
+// Features are the corners that someone could pick out, both in a photograph and in a ruin.
+import ../geometry { Point }
+import ./designs { Kind }
+import ./structure { Structure }
+import ./valley { ground_height }
+import ./village { Village }
+import ./wall { Filling, Wall }
+
+pub data Feature { name: Text, at: Point }
+
+pub fn features_of(structure: Structure) -> List<Feature> {
+  var features = List<Feature>()
+  for side, wall in structure.walls {
+    // A building's outer corners all belong to its end walls.
+    if structure.kind.form == :single_wall or side % 2 == 1 {
+      features.append(outline_corners(wall, structure.kind))
+    }
+
+    features.append(opening_corners(wall))
+  }
+
+  features
+}
+
+fn outline_corners(wall: Wall, kind: Kind) -> List<Feature> {
+  corners = wall.outline.flat_map(edge => [(edge.span.from, edge.left), (edge.span.to, edge.right)])
+  corners.filter_map(((x, height)) => Feature {
+    name: try outline_name(kind, height),
+    at: wall.on_face(x, wall.floor + height),
+  })
+}
+
+// Returns none for a corner that's too slight to notice.
+fn outline_name(kind: Kind, height: F64) -> Str? {
+  ridge = kind.eaves + kind.rise
+  match kind {
+    :garden_wall => if height > ridge { "gatepost" } else { none }
+    :cross | :tower | :chimney | :bridge => kind.name
+    _ if height > ridge + 0.1 => "chimney"
+    _ if height > ridge - 0.1 => "gable"
+    _ if height < kind.eaves + 0.1 => "eaves"
+    else => none
+  }
+}
+
+fn opening_corners(wall: Wall) -> List<Feature> {
+  wall.openings.flat_map(opening => {
+    (left, right) = (opening.span.from, opening.span.to)
+    var corners: List<(F64, F64)> = [(left, opening.sill), (right, opening.sill)]
+    if opening.rise > 0.0 {
+      corners.push((opening.span.middle(), opening.head + opening.rise))
+    } else {
+      corners.extend([(left, opening.head), (right, opening.head)])
+    }
+
+    name = opening_name(opening.filling)
+    corners.map(((x, height)) => Feature { name, at: wall.on_face(x, wall.floor + height) })
+  })
+}
+
+table opening_name(filling: Filling) -> Str {
+  :door    => "doorway"
+  :window  => "window"
+  :louvers => "belfry"
+  :air     => "stonework"
+}
+
+// A feature survives if its corner still stands, and isn't buried.
+pub fn Feature.survives_in(self, ruins: Village) -> Bool {
+  ruins.structures.any(
+    structure => structure.stands_on(@at.xy(), margin: 0.01)
+      and @at.z > ground_height(@at.xy()) + structure.silt_depth
+      and structure.walls.any(wall => wall.has_corner(@at))
+  )
+}
+
+// Whether nothing in the village stands between the eye and this feature.
+pub fn Feature.is_seen_from(self, eye: Point, village: Village) -> Bool {
+  is_in_sight(@at, eye, village, clearance: 0.12)
+}
+
+// Anything within `clearance` of the target is taken to be part of it.
+pub fn is_in_sight(target: Point, eye: Point, village: Village, clearance: F64) -> Bool {
+  step = 0.12
+  distance = (eye - target).length()
+  count = ((distance - clearance) / step).to_int_clamped(0, 10_000)
+  line = List.filled_by(count, i => target.mix(eye, (clearance + F64(i) * step) / distance))
+  not village.structures.any(structure => line.any(point => structure.contains(point)))
+    and not village.figures.any(figure => line.any(point => figure.contains(point)))
+}

@@ -1,0 +1,28 @@
+import vectors { vec2, vec3 }
+
+fn cottage_at(y: F64) -> Structure { Structure(:cottage, vec2(0.0, y), 0.0, 0) }
+fn village_of(structures: List<Structure>) -> Village { Village { structures } }
+
+// The cottage at y = 100 has its floor at 6.15, and its front at 102.5.
+const sill = Feature { name: "window", at: vec3(1.7, 102.5, 7.1) }
+
+test "a cottage's features are its windows, doorways, eaves and chimneys" {
+  features = features_of(cottage_at(100.0))
+  counts = ["window", "doorway", "eaves"].map(name => features.count(it => it.name == name))
+  expect counts == [16, 8, 4] and features.any(it => it.name == "chimney")
+  expect features.any(it => (it.at - sill.at).length() < 0.001)
+}
+
+test "a feature is lost if its wall falls, or silt covers it" {
+  cottage = cottage_at(100.0)
+  expect sill.survives_in(village_of([Structure { ..cottage, silt_depth: 0.8 }]))
+  expect not sill.survives_in(village_of([Structure { ..cottage, silt_depth: 1.1 }]))
+  expect not sill.survives_in(village_of([Structure { ..cottage, walls: cottage.walls[..2] }]))
+}
+
+test "a feature is hidden from behind, and by a neighbor" {
+  (uphill, downhill) = (vec3(0.0, 125.0, 9.1), vec3(0.0, 85.0, 6.7))
+  expect sill.is_seen_from(uphill, village_of([cottage_at(100.0)]))
+  expect not sill.is_seen_from(downhill, village_of([cottage_at(100.0)]))
+  expect not sill.is_seen_from(uphill, village_of([cottage_at(100.0), cottage_at(115.0)]))
+}
