@@ -7,7 +7,7 @@ import ../village/valley { ground_height }
 // These are in the frame's own units, from its top left corner, whatever size it's drawn at.
 pub const frame_width = 900
 pub const frame_height = 600
-pub const horizon = 400
+pub const horizon = 350
 pub const focal_length = 800
 
 const eye_height = 1.6

@@ -1,9 +1,9 @@
 // The ground here is 6 m high, so the eye is at 7.6 m.
 const looking_uphill = Pose { spot: vec2(0.0, 100.0), heading: pi / 2.0 }
 
-expect looking_uphill.place_of(vec3(0.0, 110.0, 7.6)) == Place { x: 450, y: 400 }
-expect looking_uphill.place_of(vec3(2.0, 110.0, 8.6)) == Place { x: 610, y: 320 }
-expect looking_uphill.place_of(vec3(2.0, 120.0, 8.6)) == Place { x: 530, y: 360 }
+expect looking_uphill.place_of(vec3(0.0, 110.0, 7.6)) == Place { x: 450, y: 350 }
+expect looking_uphill.place_of(vec3(2.0, 110.0, 8.6)) == Place { x: 610, y: 270 }
+expect looking_uphill.place_of(vec3(2.0, 120.0, 8.6)) == Place { x: 530, y: 310 }
 expect looking_uphill.place_of(vec3(0.0, 90.0, 7.6)) is none
 
 test "a turn goes the short way round" {

@@ -6,7 +6,7 @@ import ./camera { Place, Pose }
 import ./water { is_dry, level_below }
 
 // How far a feature may fall from its mark, in the frame's units.
-pub const tolerance = 22
+pub const tolerance = 18
 
 // A feature, and where it is in the photograph.
 pub data Mark { feature: Feature, place: Place }
@@ -60,7 +60,7 @@ pub fn Picture.is_matched(self, pose: Pose) -> Bool {
     pose.place_of(mark.feature.at) is some(seen)
       and (seen.x - mark.place.x) * (seen.x - mark.place.x)
           + (seen.y - mark.place.y) * (seen.y - mark.place.y)
-        <= 22 * 22
+        <= 18 * 18
   }
 
   @marks.all(mark => mark.lines_up(pose))

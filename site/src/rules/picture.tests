@@ -19,7 +19,7 @@ fn sample() -> Picture {
 }
 
 test "three surviving features are enough, and are marked where they fall" {
-  expect sample().marks.map(it => (it.place.x, it.place.y)) == [(314, 500), (406, 404), (666, 404)]
+  expect sample().marks.map(it => (it.place.x, it.place.y)) == [(314, 450), (406, 354), (666, 354)]
 }
 
 test "a feature doesn't count if it's buried, repeated or out of the frame" {
@@ -35,9 +35,9 @@ test "a picture is refused if its viewpoint will be under water" {
 
 fn moved(x: F64, y: F64) -> Pose { Pose { ..viewpoint, spot: viewpoint.spot + vec2(x, y) } }
 
-test "a match allows 22 units, which is 27 cm at this distance" {
-  expect sample().is_matched(moved(0.27, 0.0))
-  expect not sample().is_matched(moved(0.29, 0.0))
+test "a match allows 18 units, which is 22 cm at this distance" {
+  expect sample().is_matched(moved(0.22, 0.0))
+  expect not sample().is_matched(moved(0.24, 0.0))
 }
 
 test "two features out of three aren't a match, and nor is the right spot facing away" {

@@ -18,7 +18,8 @@ pub table Look | width: F64 | height: F64 {
   dead_tree    | 0.5        | 5.0
 }
 
-pub data Figure { look: Look, spot: Spot, variety: Size }
+// `posed_in` is the year of the photograph that it's there for, if there is one.
+pub data Figure { look: Look, spot: Spot, variety: Size, posed_in: Int? = none }
 
 // Whether this point might block a view. A cutout turns to face the eye, so it sweeps a cylinder.
 pub fn Figure.contains(self, point: Point) -> Bool {

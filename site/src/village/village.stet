@@ -18,7 +18,7 @@ const lots_per_street = 4
 pub data Village { structures: List<Structure> = [], figures: List<Figure> = [] }
 
 // A stretch of a street's frontage that's built on as one, such as a church and its tower.
-data Lot { kinds: List<Kind>, sitters: List<Look> = [] }
+data Lot { kinds: List<Kind>, occasion: Occasion? = none }
 
 pub fn lane_x(y: F64) -> F64 { 7.0 * (1.0 - (y / 38.0).cos()) - 7.0 }
 
@@ -36,9 +36,13 @@ pub fn Village.subject_of(self, occasion: Occasion) -> read Structure {
   ) else panic("every occasion's subject is built")
 }
 
+pub fn Village.sitters_in(self, occasion: Occasion) -> List<Figure> {
+  @figures.filter(figure => figure.posed_in == occasion.year)
+}
+
 fn lots_in(street: Street, edit rng: Rng) -> List<Lot> {
   pictured = occasions.filter(it => it.street == street)
-  var lots = pictured.map(it => Lot { kinds: with_annex(it.subject), sitters: it.sitters })
+  var lots = pictured.map(it => Lot { kinds: with_annex(it.subject), occasion: it })
   fillers = [Kind.cottage, Kind.cottage, Kind.house, Kind.house, Kind.barn].filter(
     kind => pictured.all(it => it.subject != kind)
   )
@@ -103,13 +107,16 @@ fn Village.add_lot(edit self, lot: Lot, middle: Spot, outward: F64, edit rng: Rn
     @structures.push(Structure(:garden_wall, middle - vec2(0.0, garden_line), pi, rng.below(1000)))
   }
 
-  @pose(lot.sitters, middle + vec2(outward * 2.2, 1.3 - garden_line), edit rng)
+  if lot.occasion is some(occasion) {
+    @pose(occasion, middle + vec2(outward * 2.2, 1.0 - garden_line), edit rng)
+  }
 }
 
-fn Village.pose(edit self, sitters: [Look], middle: Spot, edit rng: Rng) {
-  var x = middle.x - sitters.sum(look => look.width) / 2.0
-  for look in sitters {
-    @add_figure(look, vec2(x + look.width / 2.0, middle.y + 0.3 * rng.float()), edit rng)
+fn Village.pose(edit self, occasion: Occasion, middle: Spot, edit rng: Rng) {
+  var x = middle.x - occasion.sitters.sum(look => look.width) / 2.0
+  for look in occasion.sitters {
+    spot = vec2(x + look.width / 2.0, middle.y + 0.3 * rng.float())
+    @figures.push(Figure { look, spot, variety: rng.below(1000), posed_in: occasion.year })
     x += look.width
   }
 }

@@ -1,0 +1,44 @@
+// One village, before and after the water, with its dozen pictures.
+import random
+import ../village/ruin { drown }
+import ../village/story { occasions }
+import ../village/village { Village }
+import ./photographer { photograph }
+import ./picture { Picture }
+
+pub const picture_count = 12
+pub type PictureId = Int where 0 <= it < picture_count
+
+pub type World {
+  pub readonly whole: Village,
+  pub readonly ruins: Village,
+  pub readonly pictures: List<Picture>,
+}
+  claim @pictures.size == picture_count
+  claim every picture in @pictures {
+    every mark in picture.marks { mark.feature.survives_in(@ruins) }
+  }
+  // Each picture is uncovered by the time that as many have been found as come before it.
+  claim every id in 0..@pictures.size { @pictures[id].street <= id }
+
+// The same number always gives the same world.
+pub fn World.new(number: Int) -> World {
+  for attempt in 0..1000 {
+    var rng = random.stream(number, attempt)
+    if try_world(edit rng) is some(world) { return world }
+  }
+
+  panic("no village had a dozen pictures that could be used")
+}
+
+// Returns none if the water left too little of some picture's subject.
+fn try_world(edit rng: random.Rng) -> World? {
+  whole = Village(edit rng)
+  ruins = drown(whole, edit rng)
+  var pictures = List<Picture>()
+  for occasion in occasions {
+    pictures.push(try photograph(occasion, whole, ruins, edit rng))
+  }
+
+  World { whole, ruins, pictures }
+}
