@@ -1,0 +1,49 @@
+// Where the player can go.
+import vectors { vec2 }
+import ../geometry { Spot }
+import ../village/structure { Structure }
+import ../village/valley { breadth, extent, ground_height }
+import ../village/village { Village }
+import ../village/wall { Wall }
+import ./water { is_dry }
+
+const body_radius = 0.28
+
+// The player steps over anything lower than this, and ducks under anything higher than that.
+const waist_height = 0.88
+const ducked_height = 1.5
+
+// Takes a step, which has to be shorter than a wall is thick. If the way is blocked, it slides
+// along whatever is blocking it.
+pub fn walk(from: Spot, step: Spot, village: Village, level: Int) -> Spot {
+  claim if is_dry(from, level) { is_dry(result, level) }
+
+  for way in [step, vec2(step.x, 0.0), vec2(0.0, step.y)] {
+    to = from + way
+    if is_dry(to, level) and has_room(to, village) { return to }
+  }
+
+  from
+}
+
+pub fn has_room(spot: Spot, village: Village) -> Bool {
+  breadth.has(spot.x)
+    and extent.has(spot.y)
+    and not village.structures.any(structure => structure_blocks(structure, spot))
+}
+
+fn structure_blocks(structure: Structure, spot: Spot) -> Bool {
+  if not structure.stands_on(spot, margin: body_radius) { return false }
+  structure.has_roof() or structure.walls.any(wall => wall_blocks(wall, spot))
+}
+
+fn wall_blocks(wall: Wall, spot: Spot) -> Bool {
+  local = wall.axes.local(spot)
+  if local.y.abs() > wall.thickness / 2.0 + body_radius { return false }
+  ground = ground_height(spot)
+  wall.slabs.any(slab => {
+    is_in_the_way =
+      slab.top.highest() > ground + waist_height and slab.bottom.lowest() < ground + ducked_height
+    is_in_the_way and slab.span().gap(local.x) < body_radius
+  })
+}
