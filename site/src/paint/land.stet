@@ -7,7 +7,7 @@ import ../village/valley {
 }
 import ../village/village { lane_x }
 import ./color { Color, Era, rgb, scatter }
-import ./lens { Lens, Pen, Polygon, add_oval, vertical_gradient }
+import ./lens { Lens, Pen, Polygon, add_oval, near, vertical_gradient }
 import ./sky { paint_hills }
 
 // The height of the water when the reservoir is full.
@@ -113,13 +113,14 @@ fn into_haze(pen: Pen, lens: Lens, color: Color, haze: Color) -> CanvasGradient 
   )
 }
 
-// Fills the ground below one contour, or between each pair of them. A contour that's above the eye
-// is seen from underneath, so the ground below it is all that's outside it.
+// Fills the ground below one contour, or between each pair of them. The rectangle starts where the
+// lens cuts the contour off. For one that's above the eye, that turns its inside out, as it should.
 fn fill_below(pen: Pen, lens: Lens, contours: [Polygon]) {
   pen.begin_path()
-  for line in contours { lens.trace(pen, line) }
-  if contours.count(line => line[0].z > lens.eye.z) % 2 == 1 {
-    pen.rect(0, 0, lens.width, lens.height)
+  for line in contours {
+    lens.trace(pen, line)
+    cut = lens.center.y - (line[0].z - lens.eye.z) * lens.focal / near
+    pen.rect(0, cut.clamp(0.0, lens.height), lens.width, lens.height)
   }
 
   pen.fill(:evenodd)

@@ -10,7 +10,7 @@ pub type Pen = CanvasRenderingContext2D
 pub type Polygon = List<Point>
 
 // Anything closer to the eye than this is cut away.
-const near = 0.15
+pub const near = 0.15
 
 // The canvas's size, and where the photograph's frame is on it.
 pub data Layout { width: F64, height: F64, left: F64, top: F64, scale: F64 }

@@ -1,16 +1,97 @@
 // Puts a whole view together, from the back to the front.
 import browser
-import ./color { Era }
+import ../geometry { Point, Span, Spot }
+import ../village/structure { Structure }
+import ../village/valley { on_ground, road_y, street_at, street_spacing }
+import ../village/village { Village, garden_line }
+import ./color { Era, rgb }
+import ./face { Air }
 import ./land { Land, paint_water }
 import ./lens { Lens, Pen }
+import ./model { Model }
 import ./sky { paint_sky }
 
-pub type Scene { era: Era, land: Land }
+// Something that stands on the ground. `row` and `frontage` are the y and x that it takes up.
+data Prop { model: Model, foot: Point, top: F64, radius: F64, row: Span, frontage: Span }
 
-pub fn Scene.new(era: Era) -> Scene { Scene { era, land: Land() } }
+pub type Scene { era: Era, land: Land, props: List<Prop> }
+
+pub fn Scene.new(village: Village, era: Era) -> Scene {
+  Scene { era, land: Land(), props: village.structures.map(structure_prop) }
+}
+
+fn structure_prop(structure: Structure) -> Prop {
+  (kind, middle) = (structure.kind, structure.axes.origin)
+  Prop {
+    model: Model(structure),
+    foot: on_ground(middle),
+    top: structure.floor + kind.eaves + kind.rise + 1.0,
+    radius: structure.radius() + 2.0,
+    row: row_at(middle),
+    frontage: Span.around(middle.x, kind.length),
+  }
+}
+
+// A street has three rows: its houses, their garden walls, and the open ground round the road.
+fn row_at(spot: Spot) -> Span {
+  gardens = Span.around(road_y(street_at(spot)) - garden_line, 0.6)
+  houses = Span(gardens.from - 12.0, gardens.from)
+  open = Span(gardens.to, houses.from + F64(street_spacing))
+  [open, gardens, houses].first_where(row => row.has(spot.y)) else Span.around(spot.y, 0.0)
+}
 
 pub fn Scene.paint(self, pen: Pen, lens: Lens, water: F64) {
-  paint_sky(pen, lens, @era.palette())
+  palette = @era.palette()
+  shown = @far_to_near(lens, water)
+  paint_sky(pen, lens, palette)
   @land.paint(pen, lens, @era)
-  paint_water(pen, lens, @era, water, () => {})
+  @paint_shadows(pen, lens, water)
+  paint_water(pen, lens, @era, water, () => {
+    for i in shown {
+      prop = @props[i]
+      if prop.foot.z > water + 1.5 { continue }
+
+      // The added distance leaves out the detail.
+      air = Air {
+        distance: 100.0,
+        haze: palette.water.mix(palette.haze, 0.2),
+        haziness: 0.62,
+        water,
+      }
+
+      prop.model.paint(pen, lens.reflected_in(water), air)
+    }
+  })
+
+  for i in shown {
+    distance = (@props[i].foot - lens.eye).length()
+    air = Air { distance, haze: palette.haze, haziness: distance / (distance + 380.0), water }
+    @props[i].model.paint(pen, lens, air)
+  }
+}
+
+// The props that may show. A line of sight crosses the rows in order, and then the things in a row.
+fn Scene.far_to_near(self, lens: Lens, water: F64) -> List<Int> {
+  var shown = List<Int>()
+  for i, prop in @props {
+    if prop.top > water and lens.may_show(prop.foot, prop.radius) { shown.push(i) }
+  }
+
+  shown.sorted_by(i => (-@props[i].row.gap(lens.eye.y), -@props[i].frontage.gap(lens.eye.x)))
+}
+
+fn Scene.paint_shadows(self, pen: Pen, lens: Lens, water: F64) {
+  range = 90.0
+  for prop in @props {
+    distance = (prop.foot - lens.eye).length()
+    reach = prop.radius + 2.0 * (prop.top - prop.foot.z)
+    if distance > range or prop.foot.z < water - 0.3 or not lens.may_show(prop.foot, reach) {
+      continue
+    }
+
+    pen.fill_style = rgb(0x2a2440).css(opacity: 0.3 * min(1.0, 3.0 * (1.0 - distance / range)))
+    pen.begin_path()
+    for polygon in prop.model.shadow { lens.trace(pen, polygon) }
+    pen.fill()
+  }
 }
