@@ -1,5 +1,5 @@
 // Features are the corners that someone could pick out, both in a photograph and in a ruin.
-import ../geometry { Point }
+import ../geometry { Axes, Point, Span, Spot }
 import ./designs { Kind }
 import ./structure { Structure }
 import ./valley { ground_height }
@@ -81,10 +81,33 @@ pub fn Feature.is_seen_from(self, eye: Point, village: Village) -> Bool {
 
 // Anything within `clearance` of the target is taken to be part of it.
 pub fn is_in_sight(target: Point, eye: Point, village: Village, clearance: F64) -> Bool {
-  step = 0.12
-  distance = (eye - target).length()
-  count = ((distance - clearance) / step).to_int_clamped(0, 10_000)
-  line = List.filled_by(count, i => target.mix(eye, (clearance + F64(i) * step) / distance))
-  not village.structures.any(structure => line.any(point => structure.contains(point)))
-    and not village.figures.any(figure => line.any(point => figure.contains(point)))
+  length = (eye - target).xy().length()
+  line = SightLine { start: target, way: (eye - target) / length, stretch: Span(clearance, length) }
+  is_walled_off = village.structures.any(
+    structure => line.meets(
+      structure.axes.origin,
+      structure.radius(),
+      point => structure.contains(point),
+    )
+  )
+  not is_walled_off
+    and not village.figures.any(
+      figure => line.meets(figure.spot, figure.look.width, point => figure.contains(point))
+    )
+}
+
+// `way` goes one meter across the ground.
+data SightLine { start: Point, way: Point, stretch: Span }
+
+// Tries points a hand's width apart, on the part of the line that passes a circle.
+fn SightLine.meets(self, middle: Spot, radius: F64, is_solid: fn(Point) -> Bool) -> Bool {
+  nearest = Axes { origin: @start.xy(), along: @way.xy() }.local(middle)
+  if nearest.y.abs() > radius { return false }
+  var distance = max(@stretch.from, nearest.x - radius)
+  while distance < min(@stretch.to, nearest.x + radius) {
+    if is_solid(@start + @way * distance) { return true }
+    distance += 0.1
+  }
+
+  false
 }
