@@ -9,6 +9,8 @@ pub fn rgb(hex: u32) -> Color {
   Color { red: F64(hex >> 16), green: F64((hex >> 8) & 255), blue: F64(hex & 255) }
 }
 
+pub fn one_of(choices: [u32], variety: Size) -> Color { rgb(choices[variety % choices.size]) }
+
 pub fn Color.mix(self, other: Color, share: F64) -> Color { self + (other - self) * share }
 
 pub fn Color.css(self, opacity: F64 = 1.0) -> Text {

@@ -5,15 +5,17 @@ import ../geometry { Axes, Point, Span, Spot }
 import ../village/structure { Structure, wall_thickness }
 import ../village/valley { ground_height, on_ground }
 import ../village/wall { Wall }
-import ./color { rgb, scatter, sun }
+import ./color { one_of, rgb, scatter, sun }
 import ./debris { block_faces, silt_bank }
 import ./face { Air, Face }
+import ./fittings { Sign, fitting_faces, sign_of }
 import ./lens { Lens, Pen, Polygon }
 import ./masonry { Finish, Side, edge_faces, on_side, side_faces }
+import ./roof { roof_planes, slates }
 
 data Part { along: Span, across: Span, faces: List<Face> }
 
-pub type Model { axes: Axes, parts: List<Part>, pub readonly shadow: List<Polygon> }
+pub type Model { axes: Axes, parts: List<Part>, sign: Sign?, pub readonly shadow: List<Polygon> }
 
 pub fn Model.new(structure: Structure) -> Model {
   finish = finish_of(structure)
@@ -22,19 +24,39 @@ pub fn Model.new(structure: Structure) -> Model {
     parts.push(part_at(block.axes.origin, structure, block_faces(block, finish.color)))
   }
 
-  casters =
+  var casters =
     structure.walls.flat_map(wall => wall.slabs.map(slab => on_side(wall, :outer, slab.corners())))
-  Model { axes: structure.axes, parts, shadow: casters.map(shadow_of) }
+  if structure.has_roof() {
+    planes = roof_planes(structure)
+    casters.append(planes.flat_map(plane => plane.polygons))
+    parts.push(roof_part(structure, planes))
+  }
+
+  Model { axes: structure.axes, parts, sign: sign_of(structure), shadow: casters.map(shadow_of) }
 }
 
 fn finish_of(structure: Structure) -> Finish {
   pattern = structure.variety
+  is_limewashed =
+    structure.kind is :cottage | :inn or (structure.kind is :house | :shop and pattern % 5 < 3)
+  if is_limewashed and not structure.is_ruined {
+    return Finish {
+      color: one_of([0xe6e6e6, 0xe6dcc0, 0xe2cbc4], pattern / 7),
+      relief: 0.2,
+      pattern,
+    }
+  }
+
   Finish { color: rgb(0x85857e).mix(rgb(0x968a7a), scatter(pattern, 0)), relief: 1.0, pattern }
 }
 
 fn wall_parts(structure: Structure, wall: Wall, finish: Finish) -> List<Part> {
-  faces = edge_faces(wall, finish.color * 1.08)
-    + Side.all.flat_map(side => side_faces(wall, side, finish))
+  var faces = edge_faces(wall, finish.color) + side_faces(wall, :outer, finish)
+
+  // Little of the inside shows while there's a roof.
+  lining = if structure.has_roof() { Finish { ..finish, relief: 0.0 } } else { finish }
+  faces.append(side_faces(wall, :inner, lining))
+  if not structure.is_ruined { faces.append(fitting_faces(wall, structure.variety)) }
   var parts: List<Part> = [part_at(wall.axes.origin, structure, faces)]
   if structure.is_ruined {
     for side in Side.all {
@@ -44,6 +66,16 @@ fn wall_parts(structure: Structure, wall: Wall, finish: Finish) -> List<Part> {
   }
 
   parts
+}
+
+// A roof is painted after the walls that it rests on, but a pitched one goes behind its near gable.
+fn roof_part(structure: Structure, planes: List<Face>) -> Part {
+  kind = structure.kind
+  Part {
+    along: if kind.form == :gabled { zone(0.0, kind.length) } else { everywhere },
+    across: everywhere,
+    faces: planes + planes.flat_map(plane => slates(plane, structure.variety)),
+  }
 }
 
 fn part_at(spot: Spot, structure: Structure, take faces: List<Face>) -> Part {
@@ -81,5 +113,10 @@ pub fn Model.paint(self, pen: Pen, lens: Lens, air: Air) {
     .sorted_by(i => (-@parts[i].along.gap(eye.x), -@parts[i].across.gap(eye.y)))
   for i in order {
     for face in @parts[i].faces { face.paint(pen, lens, air) }
+  }
+
+  if @sign is some(sign) {
+    sign.board.paint(pen, lens, air)
+    sign.paint_words(pen, lens)
   }
 }
