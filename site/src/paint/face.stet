@@ -19,8 +19,10 @@ pub fn Face.flat(polygon: [Point], color: Color) -> Face {
   Face { normal, color, polygons: [polygon] }
 }
 
-// The air between the eye and a model, and the height of the water if the model stands in it.
-pub data Air { distance: F64, haze: Color, haziness: F64, water: F64? }
+// The air between the eye and a model, and the height of the water, which hides what's below it.
+pub data Air { distance: F64, haze: Color, haziness: F64, water: F64 }
+
+pub fn Air.tint(self, color: Color) -> Color { color.mix(@haze, @haziness) }
 
 pub fn Face.paint(self, pen: Pen, lens: Lens, air: Air) {
   if air.distance >= @range { return }
@@ -29,8 +31,8 @@ pub fn Face.paint(self, pen: Pen, lens: Lens, air: Air) {
     if @normal.dot(lens.eye) <= @normal.dot(polygon[0]) { continue }
     if not has_begun { pen.begin_path() }
     has_begun = true
-    if air.water is some(level) and polygon.any(point => point.z < level) {
-      lens.trace(pen, cut_at(polygon, level, :above))
+    if polygon.any(point => point.z < air.water) {
+      lens.trace(pen, cut_at(polygon, air.water, :above))
     } else {
       lens.trace(pen, polygon)
     }
@@ -38,7 +40,7 @@ pub fn Face.paint(self, pen: Pen, lens: Lens, air: Air) {
 
   if not has_begun { return }
   fade = min(1.0, 3.0 * (1.0 - air.distance / @range))
-  pen.fill_style = @color.lit(@normal).mix(air.haze, air.haziness).css(opacity: @opacity * fade)
+  pen.fill_style = air.tint(@color.lit(@normal)).css(opacity: @opacity * fade)
   pen.fill()
 }
 

@@ -1,34 +1,58 @@
 // Puts a whole view together, from the back to the front.
 import browser
 import ../geometry { Point, Span, Spot }
+import ../village/figure { Figure }
 import ../village/structure { Structure }
 import ../village/valley { on_ground, road_y, street_at, street_spacing }
 import ../village/village { Village, garden_line }
 import ./color { Era, rgb }
 import ./face { Air }
+import ./figures { paint_figure }
 import ./land { Land, paint_water }
 import ./lens { Lens, Pen }
 import ./model { Model }
 import ./sky { paint_sky }
 
+type Body = solid(Model) | flat(Figure)
+
+fn Body.paint(self, pen: Pen, lens: Lens, air: Air) {
+  match self {
+    :solid(model) => model.paint(pen, lens, air)
+    :flat(figure) => paint_figure(pen, lens, air, figure)
+  }
+}
+
 // Something that stands on the ground. `row` and `frontage` are the y and x that it takes up.
-data Prop { model: Model, foot: Point, top: F64, radius: F64, row: Span, frontage: Span }
+data Prop { body: Body, foot: Point, top: F64, radius: F64, row: Span, frontage: Span }
 
 pub type Scene { era: Era, land: Land, props: List<Prop> }
 
 pub fn Scene.new(village: Village, era: Era) -> Scene {
-  Scene { era, land: Land(), props: village.structures.map(structure_prop) }
+  props = village.structures.map(structure_prop) + village.figures.map(figure_prop)
+  Scene { era, land: Land(), props }
 }
 
 fn structure_prop(structure: Structure) -> Prop {
   (kind, middle) = (structure.kind, structure.axes.origin)
   Prop {
-    model: Model(structure),
+    body: :solid(Model(structure)),
     foot: on_ground(middle),
     top: structure.floor + kind.eaves + kind.rise + 1.0,
     radius: structure.radius() + 2.0,
     row: row_at(middle),
     frontage: Span.around(middle.x, kind.length),
+  }
+}
+
+fn figure_prop(figure: Figure) -> Prop {
+  foot = on_ground(figure.spot)
+  Prop {
+    body: :flat(figure),
+    foot,
+    top: foot.z + figure.look.height,
+    radius: figure.look.height,
+    row: row_at(figure.spot),
+    frontage: Span.around(foot.x, 0.0),
   }
 }
 
@@ -59,14 +83,14 @@ pub fn Scene.paint(self, pen: Pen, lens: Lens, water: F64) {
         water,
       }
 
-      prop.model.paint(pen, lens.reflected_in(water), air)
+      prop.body.paint(pen, lens.reflected_in(water), air)
     }
   })
 
   for i in shown {
     distance = (@props[i].foot - lens.eye).length()
     air = Air { distance, haze: palette.haze, haziness: distance / (distance + 380.0), water }
-    @props[i].model.paint(pen, lens, air)
+    @props[i].body.paint(pen, lens, air)
   }
 }
 
@@ -83,6 +107,7 @@ fn Scene.far_to_near(self, lens: Lens, water: F64) -> List<Int> {
 fn Scene.paint_shadows(self, pen: Pen, lens: Lens, water: F64) {
   range = 90.0
   for prop in @props {
+    :solid(model) = prop.body else continue
     distance = (prop.foot - lens.eye).length()
     reach = prop.radius + 2.0 * (prop.top - prop.foot.z)
     if distance > range or prop.foot.z < water - 0.3 or not lens.may_show(prop.foot, reach) {
@@ -91,7 +116,7 @@ fn Scene.paint_shadows(self, pen: Pen, lens: Lens, water: F64) {
 
     pen.fill_style = rgb(0x2a2440).css(opacity: 0.3 * min(1.0, 3.0 * (1.0 - distance / range)))
     pen.begin_path()
-    for polygon in prop.model.shadow { lens.trace(pen, polygon) }
+    for polygon in model.shadow { lens.trace(pen, polygon) }
     pen.fill()
   }
 }
