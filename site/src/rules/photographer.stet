@@ -24,8 +24,10 @@ pub fn photograph(occasion: Occasion, whole: Village, ruins: Village, edit rng: 
       and every mark in picture.marks { mark.feature.survives_in(ruins) }
   }
 
-  for _ in 0..tries {
-    viewpoint = choose_viewpoint(whole.subject_of(occasion), edit rng)
+  for attempt in 0..tries {
+    // A view from the side is easier to pin down, but its sitters overlap, so it's a last resort.
+    swing = mix(0.62, 1.15, (F64(attempt) / F64(tries)).powi(2))
+    viewpoint = choose_viewpoint(occasion, whole, swing, edit rng)
     if not is_well_placed(viewpoint, occasion, whole) { continue }
     features = choose_features(viewpoint, occasion, whole, ruins)
     picture = develop(viewpoint, occasion.street, features, ruins) else continue
@@ -35,13 +37,16 @@ pub fn photograph(occasion: Occasion, whole: Village, ruins: Village, edit rng: 
   none
 }
 
-// Stands uphill of the subject, and far enough back to get most of it in.
-fn choose_viewpoint(subject: Structure, edit rng: Rng) -> Pose {
+// Stands uphill of the subject, far enough back to get most of it in, and aims between it and the
+// sitters. `swing` is how far round to either side the photographer may go, in radians.
+fn choose_viewpoint(occasion: Occasion, whole: Village, swing: F64, edit rng: Rng) -> Pose {
+  subject = whole.subject_of(occasion)
   (kind, middle) = (subject.kind, subject.axes.origin)
-  nearest = max(10.5 + kind.length * 0.4, 1.2 * (kind.eaves + kind.rise))
-  bearing = pi / 2.0 + mix(-1.1, 1.1, rng.float())
-  spot = Axes(middle, bearing).spot(nearest * mix(1.0, 1.35, rng.float()), 0.0)
-  Pose.facing(spot, middle + vec2(mix(-2.5, 2.5, rng.float()), 1.5))
+  nearest = max(9.5 + kind.length * 0.5, 1.7 * (kind.eaves + kind.rise))
+  bearing = pi / 2.0 + mix(-swing, swing, rng.float())
+  spot = Axes(middle, bearing).spot(nearest * mix(1.0, 1.3, rng.float()), 0.0)
+  target = middle.mix(whole.sitters_in(occasion)[0].spot, 0.4)
+  Pose.facing(spot, target + vec2(mix(-2.0, 2.0, rng.float()), 0.0))
 }
 
 // The photographer is in the open street, with nobody underfoot, and can see all of the sitters.

@@ -32,7 +32,7 @@ fn choose_fate(structure: Structure, wall: Wall, edit rng: Rng) -> Fate {
   // Fronts were built of the best stone.
   is_front = wall.axes.across().y < -0.5
   match structure.kind {
-    :bridge | :cross => :unharmed
+    :bridge | :cross | :well => :unharmed
     :tower | :chimney => :chipped
     _ if rng.chance(if is_front { 0.7 } else { 0.4 }) => :standing
     _ if rng.chance(0.55) => :broken

@@ -14,6 +14,7 @@ pub const garden_line = 4.4
 const building_line = 6.6
 
 const lots_per_street = 4
+const narrowest_lot = 6.5
 
 pub data Village { structures: List<Structure> = [], figures: List<Figure> = [] }
 
@@ -65,8 +66,7 @@ fn Village.add_street(edit self, street: Street, edit rng: Rng) {
   for i, lot in lots_in(street, edit rng) {
     outward = if i % 2 == 0 { -1.0 } else { 1.0 }
     edit x = reached[i % 2]
-    frontage = lot.kinds.sum(kind => kind.length)
-      + if lot.kinds[0] is :well | :cross { 3.0 } else { 0.0 }
+    frontage = max(narrowest_lot, lot.kinds.sum(kind => kind.length))
     @add_lot(lot, vec2(x + outward * frontage / 2.0, road), outward, edit rng)
     x += outward * frontage
 
@@ -103,12 +103,12 @@ fn Village.add_lot(edit self, lot: Lot, middle: Spot, outward: F64, edit rng: Rn
     x += outward * kind.length
   }
 
-  if lot.kinds[0] is :cottage | :house | :school | :chapel | :tower {
+  if lot.kinds[0] is :cottage | :house | :school | :chapel | :tower | :well {
     @structures.push(Structure(:garden_wall, middle - vec2(0.0, garden_line), pi, rng.below(1000)))
   }
 
   if lot.occasion is some(occasion) {
-    @pose(occasion, middle + vec2(outward * 2.2, 1.0 - garden_line), edit rng)
+    @pose(occasion, middle + vec2(-outward * 2.4, 1.0 - garden_line), edit rng)
   }
 }
 
