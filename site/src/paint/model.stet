@@ -53,8 +53,13 @@ fn finish_of(structure: Structure) -> Finish {
 fn wall_parts(structure: Structure, wall: Wall, finish: Finish) -> List<Part> {
   var faces = edge_faces(wall, finish.color) + side_faces(wall, :outer, finish)
 
-  // Little of the inside shows while there's a roof.
-  lining = if structure.has_roof() { Finish { ..finish, relief: 0.0 } } else { finish }
+  // A ruin's inside is darker, so that its openings stand out. Under a roof, little of it shows.
+  lining = if structure.has_roof() {
+    Finish { ..finish, relief: 0.0 }
+  } else {
+    Finish { ..finish, color: finish.color * 0.72 }
+  }
+
   faces.append(side_faces(wall, :inner, lining))
   if not structure.is_ruined { faces.append(fitting_faces(wall, structure.variety)) }
   var parts: List<Part> = [part_at(wall.axes.origin, structure, faces)]

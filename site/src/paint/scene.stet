@@ -8,6 +8,7 @@ import ../village/village { Village, garden_line }
 import ./color { Era, rgb }
 import ./face { Air }
 import ./figures { paint_figure }
+import ./ground { paint_meadow, paint_mud }
 import ./land { Land, paint_water }
 import ./lens { Lens, Pen }
 import ./model { Model }
@@ -69,6 +70,11 @@ pub fn Scene.paint(self, pen: Pen, lens: Lens, water: F64) {
   shown = @far_to_near(lens, water)
   paint_sky(pen, lens, palette)
   @land.paint(pen, lens, @era)
+  match @era {
+    :past => paint_meadow(pen, lens)
+    :present => paint_mud(pen, lens)
+  }
+
   @paint_shadows(pen, lens, water)
   paint_water(pen, lens, @era, water, () => {
     for i in shown {
