@@ -1,0 +1,45 @@
+// The state of the visit, and all that changes it.
+import vectors { vec2 }
+import ./controls
+import ./geometry { Spot }
+import ./paint/scene { Scene }
+import ./rules/camera { Pose }
+import ./rules/progress { Progress }
+import ./rules/walker { Walker }
+import ./rules/world { World }
+import ./village/valley { Street, road_y, street_at }
+import ./village/village { lane_x }
+
+pub var world = World(1)
+pub var progress = Progress([])
+var walker = Walker { pose: arrival(0) }
+
+pub live pose = @walker.pose
+pub live present_scene = Scene(@world.ruins, :present)
+
+// The shore belongs to the last street that came out of the water.
+pub live street = min(street_at(@pose.spot), @progress.lowest_street())
+
+// On the lane above a street, looking down at the water.
+fn arrival(above: Street) -> Pose {
+  y = road_y(above) + 6.0
+  Pose.facing(vec2(lane_x(y), y), vec2(lane_x(y - 20.0), y - 20.0))
+}
+
+task keep_time {
+  var last_frame = await Window.next_frame()
+  loop {
+    now = await Window.next_frame()
+
+    // A longer frame than this could carry the player through a wall.
+    advance(min(now - last_frame, 100.0) / 1000.0)
+    last_frame = now
+  }
+}
+
+fn advance(seconds: F64) {
+  @walker.advance(controls.moves, seconds, @world.ruins, @progress.level())
+}
+
+pub fn turn(radians: F64) { @walker.pose.heading += radians }
+pub fn walk_to(spot: Spot) { @walker.goal = spot }

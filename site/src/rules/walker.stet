@@ -1,0 +1,60 @@
+// How the player's steps and turns play out over time.
+import ../geometry { Spot }
+import ../village/village { Village }
+import ./camera { Pose }
+import ./walking { walk }
+
+pub table Move | label: Str     | ahead: F64 | aside: F64 | turn: F64 {
+  turn_left    | "Turn left"    | 0.0        | 0.0        | 1.0
+  forward      | "Walk forward" | 1.0        | 0.0        | 0.0
+  turn_right   | "Turn right"   | 0.0        | 0.0        | -1.0
+  left         | "Step left"    | 0.0        | -1.0       | 0.0
+  back         | "Step back"    | -1.0       | 0.0        | 0.0
+  right        | "Step right"   | 0.0        | 1.0        | 0.0
+}
+
+// These are in meters and radians a second.
+const top_speed = 4.6
+const top_turn = 1.7
+
+// `goal` is a spot that the player has clicked. The two paces run from 0 to 1.
+pub data Walker { pose: Pose, goal: Spot? = none, pace: F64 = 0.0, turning_pace: F64 = 0.0 }
+
+pub fn Walker.advance(edit self, moves: [Move], seconds: F64, village: Village, level: Int) {
+  if not moves.is_empty() { @goal = none }
+  turn = moves.sum(move => move.turn).sign()
+  @turning_pace = next_pace(@turning_pace, turn != 0.0, seconds)
+  @pose.heading += turn * top_turn * @turning_pace * seconds
+
+  way = @way(moves)
+  @pace = next_pace(@pace, way.length() > 0.0, seconds)
+  if @pace == 0.0 {
+    @goal = none
+    return
+  }
+
+  stride = top_speed * @pace * seconds
+  from = @pose.spot
+  @pose.spot = walk(from, way.normalize_or_zero() * min(stride, way.length()), village, level)
+
+  // A short step means that the goal has been reached, or that something is in the way.
+  if (@pose.spot - from).length() < stride / 2.0 { @goal = none }
+}
+
+fn Walker.way(self, moves: [Move]) -> Spot {
+  if @goal is some(goal) { return goal - @pose.spot }
+  @pose.forward() * moves.sum(move => move.ahead) + @pose.right() * moves.sum(move => move.aside)
+}
+
+// A move starts slowly, so that a tap makes a fine adjustment.
+fn next_pace(pace: F64, is_moving: Bool, seconds: F64) -> F64 {
+  if is_moving { (pace + seconds * (0.25 + 2.5 * pace)).clamp(0.09, 1.0) } else { 0.0 }
+}
+
+// Goes a share of the way to another pose.
+pub fn Walker.ease_toward(edit self, pose: Pose, share: F64) {
+  @pose = Pose {
+    spot: @pose.spot.mix(pose.spot, share),
+    heading: @pose.heading + @pose.turn_to(pose) * share,
+  }
+}
