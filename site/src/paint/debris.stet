@@ -33,5 +33,5 @@ pub fn block_faces(block: Block, color: Color) -> List<Face> {
   )
   sides =
     List.filled_by(4, i => Face.flat([foot[i], foot[(i + 1) % 4], top[(i + 1) % 4], top[i]], color))
-  (sides + [Face.flat(top, color)]).map(face => Face { ..face, range: 90.0 })
+  (sides + [Face.flat(top, color)]).map(face => Face { ..face, range: 45.0 })
 }

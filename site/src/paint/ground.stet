@@ -14,23 +14,28 @@ const plate_reach = 27
 pub fn paint_mud(pen: Pen, lens: Lens) {
   paint_patches(pen, lens, rgb(0x6e563c).css(opacity: 0.1))
   range = plate_size * F64(plate_reach)
-  pen.line_join = :round
+
+  // Setting a color is slow, so the plates differ only in their opacity.
+  pen.fill_style = "#ecd9b8"
+  pen.stroke_style = "#4d3a28"
   lens.each_cell(plate_size, plate_reach, (column, row) => {
     middle = vec3(F64(column) * plate_size, F64(row) * plate_size, lens.eye.z)
     nearness = 1.0 - (middle - lens.eye).length() / range
     if nearness <= 0.0 or lens.depth(middle) < 1.2 { return }
     shade = scatter(column, row, 3)
-    pen.fill_style = rgb(0x9a7c58).mix(rgb(0xe6d2b0), shade).css(opacity: 0.42 * nearness)
+    pen.global_alpha = 0.45 * shade * nearness
     plate = plate_at(column, row)
     lens.fill(pen, plate)
 
     // The plate's neighbors draw its other three sides.
-    pen.stroke_style = rgb(0x4d3a28).css(opacity: 0.75 * nearness)
+    pen.global_alpha = 0.75 * nearness
     pen.line_width = (0.006 + 0.009 * shade) * lens.focal / lens.depth(middle)
     pen.begin_path()
     lens.trace(pen, plate[..4])
     pen.stroke()
   })
+
+  pen.global_alpha = 1
 }
 
 // The plates are laid like bricks, with their six corners nudged so that no two are alike.

@@ -79,7 +79,7 @@ pub fn Scene.paint(self, pen: Pen, lens: Lens, water: F64) {
   paint_water(pen, lens, @era, water, () => {
     for i in shown {
       prop = @props[i]
-      if prop.foot.z > water + 1.5 { continue }
+      if prop.foot.z > water + 0.8 { continue }
 
       // The added distance leaves out the detail.
       air = Air {
