@@ -44,3 +44,48 @@ main {
 .pad { position: absolute; right: 16px; bottom: 16px; display: grid; grid-template-columns: repeat(3, 44px); gap: 4px }
 .pad button { height: 44px; padding: 0; border: 0; color: inherit; background: var(--glass); touch-action: none }
 .pad button:active { color: var(--ink); background: var(--gold) }
+
+.print { display: block; width: 100%; height: auto; background: #cdb994 }
+
+.held { position: absolute; pointer-events: none; animation: raise 0.35s ease-out }
+.held::before { content: ""; position: absolute; inset: -9px; border: 9px solid var(--paper); border-radius: 3px; box-shadow: var(--lift) }
+.held .print { opacity: 0.6; transition: opacity 0.8s }
+.held.close .print { opacity: 0.42 }
+.held svg { position: absolute; inset: 0; width: 100%; height: 100% }
+@keyframes raise { from { translate: -30% 50%; scale: 0.4; rotate: -6deg; opacity: 0 } }
+
+.corner { color: #fff; filter: drop-shadow(0 0 2px #000) }
+.corner.lined-up { color: #a5f5a0 }
+.corner .ring { fill: none; stroke: currentColor; stroke-width: 3 }
+.corner.lined-up .ring { stroke-width: 6 }
+.corner line { stroke: var(--gold); stroke-width: 2 }
+.corner .dot { fill: var(--gold) }
+.corner text { fill: currentColor; font-size: 20px; font-style: italic; text-anchor: middle }
+
+.hand { position: absolute; left: 16px; bottom: 16px; width: 240px; display: grid; gap: 12px }
+.hand figure { margin: 0; padding: 9px; color: var(--ink); background: var(--paper); box-shadow: var(--lift); rotate: -1.5deg }
+.hand figcaption { margin: 0; padding: 8px 3px 2px; color: inherit }
+.hand h2 { margin: 0 0 2px; font-size: 1.05rem; font-style: italic; line-height: 1.25 }
+.hand p { margin: 0; font-size: 0.92rem; line-height: 1.3 }
+.actions { display: flex; gap: 6px }
+.actions button { flex: 1; height: 44px; font-size: 1rem; white-space: nowrap }
+
+.album {
+  position: absolute;
+  inset: auto 172px 16px 272px;
+  max-width: 1000px;
+  margin-inline: auto;
+  display: flex;
+  gap: 6px;
+  padding: 8px;
+  overflow-x: auto;
+  scrollbar-width: thin;
+  border-radius: var(--radius);
+  background: var(--glass);
+}
+.thumbnail { position: relative; flex: 1 0 54px; min-width: 0; height: auto; padding: 0; border: 2px solid var(--paper); border-radius: 2px; background: #24505c }
+.thumbnail[aria-pressed="true"] { outline: 2px solid var(--gold); outline-offset: 2px }
+.thumbnail svg { position: absolute; color: #cfe6ea }
+.thumbnail.drowned { border-color: #456a73 }
+.thumbnail.drowned .print { opacity: 0.28 }
+.thumbnail.found svg { right: -4px; top: -5px; padding: 2px; border-radius: 50%; color: var(--ink); background: #a5f5a0; stroke-width: 4 }

@@ -6,15 +6,21 @@ import ./paint/scene { Scene }
 import ./rules/camera { Pose }
 import ./rules/progress { Progress }
 import ./rules/walker { Walker }
-import ./rules/world { World }
+import ./rules/world { PictureId, World }
 import ./village/valley { Street, road_y, street_at }
 import ./village/village { lane_x }
 
 pub var world = World(1)
 pub var progress = Progress([])
 var walker = Walker { pose: arrival(0) }
+pub var chosen: PictureId = 0
+pub var is_raised = false
 
 pub live pose = @walker.pose
+pub live picture = @world.pictures[@chosen]
+pub live standing = @progress.standing(@world, @chosen)
+pub live is_close = @picture.is_close(@pose)
+pub live past_scene = Scene(@world.whole, :past)
 pub live present_scene = Scene(@world.ruins, :present)
 
 // The shore belongs to the last street that came out of the water.
@@ -40,6 +46,13 @@ task keep_time {
 fn advance(seconds: F64) {
   @walker.advance(controls.moves, seconds, @world.ruins, @progress.level())
 }
+
+pub fn choose(id: PictureId) {
+  @chosen = id
+  if @standing == :drowned { @is_raised = false }
+}
+
+pub fn raise_or_lower() { @is_raised = not @is_raised and @standing != :drowned }
 
 pub fn turn(radians: F64) { @walker.pose.heading += radians }
 pub fn walk_to(spot: Spot) { @walker.goal = spot }

@@ -66,6 +66,11 @@ pub fn Picture.is_matched(self, pose: Pose) -> Bool {
   @marks.all(mark => mark.lines_up(pose))
 }
 
+// Near enough, and facing nearly enough the right way, to recognize the features.
+pub fn Picture.is_close(self, pose: Pose) -> Bool {
+  (pose.spot - @viewpoint.spot).length() < 8.0 and pose.turn_to(@viewpoint).abs() < 0.8
+}
+
 // Nobody is sent to look for a spot that's under water, or is refused when they stand on it.
 pub proof fn can_be_found(picture: Picture, level: Int) {
   claim picture.is_matched(picture.viewpoint)

@@ -23,6 +23,17 @@ pub fn Progress.level(self) -> Int { @water.level }
 // The top street is dry from the start, and each match uncovers one more.
 pub fn Progress.lowest_street(self) -> Street { @found_count() }
 
+pub table Standing | label: Str {
+  drowned          | "under water"
+  waiting          | "to find"
+  found            | "found"
+}
+
+pub fn Progress.standing(self, world: World, id: PictureId) -> Standing {
+  if @has_found(id) { return :found }
+  if world.pictures[id].street <= @lowest_street() { :waiting } else { :drowned }
+}
+
 // Returns true if the picture is newly found.
 pub fn Progress.try_match(edit self, world: World, id: PictureId, pose: Pose) -> Bool {
   claim result == (not old @has_found(id) and world.pictures[id].is_matched(pose))
@@ -66,7 +77,8 @@ pub fn Progress.recede(edit self, millimeters: u16) {
 pub fn Progress.next_picture(self, world: World) -> PictureId? {
   claim (result is none) == @is_complete()
   claim if result is some(id) {
-    not @has_found(id) and is_dry(world.pictures[id].viewpoint.spot, level_below(@lowest_street()))
+    @standing(world, id) == :waiting
+      and is_dry(world.pictures[id].viewpoint.spot, level_below(@lowest_street()))
   }
 
   for id in 0..picture_count {

@@ -1,0 +1,37 @@
+// The print that's held up against the view, with a ring on each of its features. Close to the
+// right spot, a dot shows where that feature is in the ruins.
+import ./game
+import ./prints { Print }
+import ./rules/camera { frame_height, frame_width }
+import ./rules/picture { Mark, tolerance }
+import ./stage
+
+pub view HeldPrint() {
+  layout = stage.layout
+
+  <div
+    class="held"
+    class.close={game.is_close}
+    style.left="{layout.left}px"
+    style.top="{layout.top}px"
+    style.width="{F64(frame_width) * layout.scale}px"
+  >
+    <Print id={game.chosen} width={frame_width}/>
+    <svg viewBox="0 0 {frame_width} {frame_height}" role="img" aria-label="Corners to line up">
+      for i, mark in game.picture.marks key i { <Corner mark={mark}/> }
+    </svg>
+  </div>
+}
+
+view Corner(mark: Mark) {
+  place = mark.place
+
+  <g class="corner" class.lined-up={game.is_close and mark.lines_up(game.pose)}>
+    <circle class="ring" cx={place.x} cy={place.y} r={tolerance}/>
+    <text x={place.x} y={place.y + 40}>{mark.feature.name}</text>
+    if game.is_close and game.pose.place_of(mark.feature.at) is some(seen) {
+      <line x1={place.x} y1={place.y} x2={seen.x} y2={seen.y}/>
+      <circle class="dot" cx={seen.x} cy={seen.y} r="7"/>
+    }
+  </g>
+}
