@@ -1,12 +1,7 @@
-import test_tabs { BrowserTab, css, open_tab, wait }
+import test_tabs { css, wait }
+import ./helpers { start }
 
 with test_tabs
-
-fn start() -> BrowserTab {
-  tab = open_tab("/")
-  tab.set_frame_rate(10)
-  tab
-}
 
 test "the page shows a blue sky over brown mud, and the lane leads down to the water" {
   set_time_limit(120s)

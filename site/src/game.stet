@@ -6,14 +6,18 @@ import ./paint/scene { Scene }
 import ./rules/camera { Pose }
 import ./rules/progress { Progress }
 import ./rules/walker { Walker }
+import ./rules/walking { has_room }
+import ./rules/water { is_dry }
 import ./rules/world { PictureId, World }
+import ./saves
 import ./village/valley { Street, road_y, street_at }
 import ./village/village { lane_x }
 
-pub var world = World(1)
-pub var progress = Progress([])
-var walker = Walker { pose: arrival(0) }
-pub var chosen: PictureId = 0
+var village_number = saves.finds.village
+pub var world = World(@village_number)
+pub var progress = Progress(saves.finds.found)
+var walker = Walker { pose: resumed(saves.last_pose(@village_number), @world, @progress) }
+pub var chosen: PictureId = @progress.next_picture(@world) else 0
 pub var is_raised = false
 
 pub live pose = @walker.pose
@@ -30,6 +34,28 @@ pub live street = min(street_at(@pose.spot), @progress.lowest_street())
 fn arrival(above: Street) -> Pose {
   y = road_y(above) + 6.0
   Pose.facing(vec2(lane_x(y), y), vec2(lane_x(y - 20.0), y - 20.0))
+}
+
+// A saved pose is used only if the player could have walked there.
+fn resumed(saved: Pose?, place: World, reached: Progress) -> Pose {
+  fresh = arrival(reached.lowest_street())
+  last = saved else return fresh
+  if is_dry(last.spot, reached.level()) and has_room(last.spot, place.ruins) { last } else { fresh }
+}
+
+task keep_pose {
+  restart on @pose
+
+  await sleep(400ms)
+  saves.keep_pose(@village_number, @pose)
+}
+
+task follow_other_tabs {
+  restart on saves.finds
+
+  if saves.finds.village == @village_number {
+    for id in saves.finds.found { @progress.record(id) }
+  }
 }
 
 task keep_time {

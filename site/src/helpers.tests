@@ -1,0 +1,24 @@
+import test_tabs { BrowserTab, open_blank_tab }
+import ./rules/camera { Pose }
+
+// Opens the page as someone who has been here before, and who left off at `pose`.
+pub fn start(found: [Int] = [], pose: Pose? = none) -> BrowserTab {
+  tab = open_blank_tab()
+  save_finds(tab, found)
+  if pose is some(Pose { spot, heading }) {
+    tab.store(
+      :local,
+      "footprints",
+      `{"village":1,` + "\"x\":{spot.x},\"y\":{spot.y},\"heading\":{heading}}",
+    )
+  }
+
+  tab.visit("/")
+  tab.set_frame_rate(10)
+  tab
+}
+
+pub fn save_finds(tab: BrowserTab, found: [Int], village: Int = 1) {
+  ids = found.map(id => "{id}").join(",")
+  tab.store(:local, "finds", "\{\"village\":{village},\"found\":[{ids}]}")
+}

@@ -1,0 +1,37 @@
+import test_tabs { css, wait }
+import vectors { vec2 }
+import ./helpers { save_finds, start }
+
+with test_tabs
+
+test "the player comes back to where they stopped" {
+  set_time_limit(120s)
+  tab = start(found: [0, 1])
+  expect tab.texts(css("#street")) == ["School Lane"]
+  tab.key_down("s")
+  wait(2s)
+  tab.key_up("s")
+  wait(1s)
+  tab.reload()
+  expect tab.texts(css("#street")) == ["Well Lane"]
+}
+
+test "a saved spot that's under water isn't used" {
+  set_time_limit(120s)
+  tab = start(found: [0], pose: Pose { spot: vec2(0.0, 47.0), heading: 0.0 })
+  expect tab.texts(css("#street")) == ["Well Lane"]
+}
+
+test "a save that makes no sense gives a fresh start" {
+  set_time_limit(120s)
+  expect start(found: [0, 99]).count(css(".thumbnail.drowned")) == 10
+}
+
+test "another tab's finds are taken in, but losing the save doesn't flood the village again" {
+  set_time_limit(120s)
+  tab = start(found: [0])
+  save_finds(tab, [1, 2])
+  expect tab.count(css(".thumbnail.found")) == 3
+  tab.store(:local, "finds", none)
+  expect tab.count(css(".thumbnail.found")) == 3 and tab.count(css(".thumbnail.drowned")) == 7
+}
