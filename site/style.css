@@ -89,3 +89,40 @@ main {
 .thumbnail.drowned { border-color: #456a73 }
 .thumbnail.drowned .print { opacity: 0.28 }
 .thumbnail.found svg { right: -4px; top: -5px; padding: 2px; border-radius: 50%; color: var(--ink); background: #a5f5a0; stroke-width: 4 }
+
+/* The past spreads outward from the middle of the print. */
+#past { mask-image: radial-gradient(circle at 50% 45%, #000 calc(var(--share) * 150% - 50%), transparent calc(var(--share) * 150%)) }
+.held.matched { opacity: 0; transition: opacity 1.8s 1s }
+
+.guide {
+  position: absolute;
+  inset-inline: 0;
+  width: fit-content;
+  max-width: calc(100% - 24px);
+  margin: 24px auto 0;
+  padding: 6px 16px;
+  text-align: center;
+  line-height: 1.3;
+  border-radius: 18px;
+  background: var(--glass);
+  pointer-events: none;
+}
+
+.memory {
+  position: absolute;
+  inset: auto 12px 24px;
+  max-width: 720px;
+  margin-inline: auto;
+  padding: 18px 24px;
+  display: flex;
+  gap: 12px 24px;
+  align-items: center;
+  color: var(--ink);
+  background: var(--paper);
+  box-shadow: var(--lift);
+  animation: appear 0.6s;
+}
+.memory h2 { margin: 0 0 4px; font-size: 1.25rem; font-style: italic }
+.memory p { margin: 0; font-size: 1.1rem; line-height: 1.4 }
+.memory button { flex: none; height: 44px; font-size: 1rem }
+@keyframes appear { from { opacity: 0 } }

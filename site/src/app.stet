@@ -2,19 +2,33 @@ import ./album { Album, Hand }
 import ./controls { Pad }
 import ./game
 import ./held { HeldPrint }
+import ./narration { Guide, Memory }
+import ./rules/water { level_below, meters }
+import ./rules/world { picture_count }
 import ./stage { Stage }
 import ./village/valley { street_names }
 
 view Page() {
+  live drop = meters(level_below(0) - game.progress.level())
+
   <main class="dark" on.keydown={controls.press_key(event)} on.keyup={controls.release_key(event)}>
     <Stage/>
     if game.is_raised { <HeldPrint/> }
     <header class="heading">
       <h1>"The Village Comes Back"</h1>
       <p id="street">{street_names[game.street]}</p>
+      <p id="tally">
+        "{game.progress.found_count()} of {picture_count} found · water down {@drop.to_fixed(1)} m"
+      </p>
     </header>
-    <Hand/>
-    <Album/>
-    <Pad/>
+    match game.phase {
+      :searching => {
+        <Hand/>
+        <Album/>
+        <Pad/>
+        <Guide/>
+      }
+      :remembering => if game.past_share == 1.0 { <Memory/> }
+    }
   </main>
 }

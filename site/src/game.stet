@@ -7,11 +7,21 @@ import ./rules/camera { Pose }
 import ./rules/progress { Progress }
 import ./rules/walker { Walker }
 import ./rules/walking { has_room }
-import ./rules/water { is_dry }
+import ./rules/water { is_dry, level_below }
 import ./rules/world { PictureId, World }
-import ./saves
+import ./saves { Finds }
 import ./village/valley { Street, road_y, street_at }
 import ./village/village { lane_x }
+
+// A picture has to stay lined up for this long, so that sweeping past the spot doesn't count.
+const steady_seconds = 0.35
+const fade_in_seconds = 3.5
+const fade_out_seconds = 1.5
+
+// In millimeters a second.
+const drain_rate = 260.0
+
+pub type Phase = searching | remembering
 
 var village_number = saves.finds.village
 pub var world = World(@village_number)
@@ -19,11 +29,17 @@ pub var progress = Progress(saves.finds.found)
 var walker = Walker { pose: resumed(saves.last_pose(@village_number), @world, @progress) }
 pub var chosen: PictureId = @progress.next_picture(@world) else 0
 pub var is_raised = false
+pub var phase = Phase.searching
+var seconds_lined_up = 0.0
+
+// How far the past has faded in, from 0 to 1.
+pub var past_share = 0.0
 
 pub live pose = @walker.pose
 pub live picture = @world.pictures[@chosen]
 pub live standing = @progress.standing(@world, @chosen)
 pub live is_close = @picture.is_close(@pose)
+pub live is_draining = @progress.level() > level_below(@progress.lowest_street())
 pub live past_scene = Scene(@world.whole, :past)
 pub live present_scene = Scene(@world.ruins, :present)
 
@@ -70,7 +86,52 @@ task keep_time {
 }
 
 fn advance(seconds: F64) {
-  @walker.advance(controls.moves, seconds, @world.ruins, @progress.level())
+  match @phase {
+    :searching => {
+      @past_share = max(0.0, @past_share - seconds / fade_out_seconds)
+      @walker.advance(controls.moves, seconds, @world.ruins, @progress.level())
+      watch_for_match(seconds)
+
+      // The water waits until the player can see it go.
+      if @is_draining and @past_share == 0.0 {
+        @progress.recede(u16((seconds * drain_rate).to_int_clamped(1, 1000)))
+      }
+    }
+    :remembering => {
+      @past_share = min(1.0, @past_share + seconds / fade_in_seconds)
+      if @past_share < 0.4 { @walker.ease_toward(@picture.viewpoint, seconds * 6.0) }
+      if @past_share == 1.0 { look_around(seconds) }
+    }
+  }
+}
+
+fn look_around(seconds: F64) {
+  turns = controls.moves.filter(move => move.turn != 0.0)
+  @walker.advance(turns, seconds, @world.ruins, @progress.level())
+}
+
+fn watch_for_match(seconds: F64) {
+  is_lined_up = @is_raised and @picture.is_matched(@pose)
+  @seconds_lined_up = if is_lined_up { @seconds_lined_up + seconds } else { 0.0 }
+  if @seconds_lined_up < steady_seconds { return }
+
+  // A picture that was found before brings back its past too, but doesn't move the water.
+  if @progress.try_match(@world, @chosen, @pose) { save_finds() }
+  @phase = :remembering
+  @past_share = 0.0
+  @walker = Walker { pose: @pose }
+  controls.release_all()
+}
+
+fn save_finds() {
+  saves.add_finds(Finds { village: @village_number, found: @progress.found_ids() })
+}
+
+pub fn walk_on() {
+  if @past_share < 1.0 { return }
+  @phase = :searching
+  @is_raised = false
+  @chosen = @progress.next_picture(@world) else @chosen
 }
 
 pub fn choose(id: PictureId) {
@@ -81,4 +142,7 @@ pub fn choose(id: PictureId) {
 pub fn raise_or_lower() { @is_raised = not @is_raised and @standing != :drowned }
 
 pub fn turn(radians: F64) { @walker.pose.heading += radians }
-pub fn walk_to(spot: Spot) { @walker.goal = spot }
+
+pub fn walk_to(spot: Spot) {
+  if @phase != :remembering { @walker.goal = spot }
+}

@@ -12,6 +12,7 @@ pub view HeldPrint() {
   <div
     class="held"
     class.close={game.is_close}
+    class.matched={game.phase == :remembering}
     style.left="{layout.left}px"
     style.top="{layout.top}px"
     style.width="{F64(frame_width) * layout.scale}px"

@@ -1,4 +1,4 @@
-import test_tabs { BrowserTab, open_blank_tab }
+import test_tabs { BrowserTab, css, open_blank_tab, wait }
 import ./rules/camera { Pose }
 
 // Opens the page as someone who has been here before, and who left off at `pose`.
@@ -21,4 +21,12 @@ pub fn start(found: [Int] = [], pose: Pose? = none) -> BrowserTab {
 pub fn save_finds(tab: BrowserTab, found: [Int], village: Int = 1) {
   ids = found.map(id => "{id}").join(",")
   tab.store(:local, "finds", "\{\"village\":{village},\"found\":[{ids}]}")
+}
+
+pub fn text_of(tab: BrowserTab, selector: Str) -> Text { tab.texts(css(selector)).join("|") }
+
+pub fn hold_key(tab: BrowserTab, key: Str, time: Duration) {
+  tab.key_down(key)
+  wait(time)
+  tab.key_up(key)
 }

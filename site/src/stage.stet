@@ -3,12 +3,15 @@ import browser
 import vectors { vec2 }
 import extra/gestures
 import ./game
+import ./paint/color { Era }
 import ./paint/lens { Layout, Lens }
 import ./rules/camera { Pose }
-import ./rules/water { meters }
+import ./rules/water { meters, river_level }
 
-// A large, dense screen is painted at less than its full sharpness, to keep walking smooth.
-const most_pixels = 3_000_000.0
+// A large, dense screen is painted less sharply while the view moves, to keep walking smooth.
+const pixels_while_moving = 1_600_000.0
+const pixels_at_rest = 8_500_000.0
+const frames_to_settle = 20
 
 pub var layout = window_layout()
 
@@ -25,19 +28,27 @@ task follow_window {
 }
 
 // All that a painting depends on. The canvas is left alone until some of it changes.
-data Shot { pose: Pose, layout: Layout, level: Int }
+data Shot { era: Era, pose: Pose, layout: Layout, level: Int }
 
-fn keep_painted(canvas: HTMLCanvasElement) {
-  var painted: Shot? = none
+fn keep_painted(canvas: HTMLCanvasElement, era: Era) {
+  var painted: Shot? = none, frames_still = 0
   loop {
-    shot = Shot { pose: game.pose, layout: @layout, level: game.progress.level() }
-    if painted != shot { paint(canvas, shot) }
-    painted = shot
+    level = if era == :past { river_level } else { game.progress.level() }
+    shot = Shot { era, pose: game.pose, layout: @layout, level }
+    is_covered = era == :present and game.past_share == 1.0
+    frames_still += 1
+    if painted != shot and not is_covered {
+      paint(canvas, shot, pixels_while_moving)
+      (painted, frames_still) = (shot, 0)
+    } else if frames_still == frames_to_settle {
+      paint(canvas, shot, pixels_at_rest)
+    }
+
     _ = await Window.next_frame()
   }
 }
 
-fn paint(canvas: HTMLCanvasElement, shot: Shot) {
+fn paint(canvas: HTMLCanvasElement, shot: Shot, most_pixels: F64) {
   pen = canvas.get_context("2d") else return
   Layout { width, height, .. } = shot.layout
   sharpness = min(window.device_pixel_ratio, (most_pixels / (width * height)).sqrt())
@@ -48,7 +59,11 @@ fn paint(canvas: HTMLCanvasElement, shot: Shot) {
   }
 
   pen.set_transform(sharpness, 0, 0, sharpness, 0, 0)
-  game.present_scene.paint(pen, Lens(shot.pose, shot.layout), meters(shot.level))
+  (lens, water) = (Lens(shot.pose, shot.layout), meters(shot.level))
+  match shot.era {
+    :past => game.past_scene.paint(pen, lens, water)
+    :present => game.present_scene.paint(pen, lens, water)
+  }
 }
 
 fn pixels(length: F64) -> Int { length.to_int_clamped(1, 16_000) }
@@ -72,7 +87,16 @@ pub view Stage() {
       id="present"
       role="img"
       aria-label="The ruins"
-      on.mount={await keep_painted(element)}
+      on.mount={await keep_painted(element, :present)}
     ></canvas>
+    if game.past_share > 0.0 {
+      <canvas
+        id="past"
+        role="img"
+        aria-label="The village as it was"
+        style.--share={game.past_share}
+        on.mount={await keep_painted(element, :past)}
+      ></canvas>
+    }
   </div>
 }

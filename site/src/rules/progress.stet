@@ -20,6 +20,15 @@ pub fn Progress.found_count(self) -> Int { @found.count(it => it) }
 pub fn Progress.is_complete(self) -> Bool { @found_count() == picture_count }
 pub fn Progress.level(self) -> Int { @water.level }
 
+pub fn Progress.found_ids(self) -> List<PictureId> {
+  var ids = List<PictureId>()
+  for id in 0..picture_count {
+    if @has_found(id) { ids.push(id) }
+  }
+
+  ids
+}
+
 // The top street is dry from the start, and each match uncovers one more.
 pub fn Progress.lowest_street(self) -> Street { @found_count() }
 

@@ -1,0 +1,92 @@
+import test_tabs { css, wait }
+import ./helpers { hold_key, start, text_of }
+
+with test_tabs
+
+fn viewpoint(id: PictureId) -> Pose { World(1).pictures[id].viewpoint }
+
+test "a match fades in the past, and then the water drops and uncovers a street" {
+  set_time_limit(120s)
+  tab = start(pose: viewpoint(0))
+  wait(1s)
+  expect text_of(tab, "#tally") == "0 of 12 found · water down 0.0 m"
+  tab.click("Hold it up")
+  wait(5s)
+  expect text_of(tab, ".memory h2") == "Mam and me, 1935"
+  expect text_of(tab, "#tally") == "1 of 12 found · water down 0.0 m"
+  expect tab.color_at(css("#past"), 640, 5).b > tab.color_at(css("#present"), 640, 5).b
+
+  tab.click("Walk on")
+  wait(3s)
+  expect text_of(tab, ".guide") == "The water is falling. Well Lane is coming back."
+  wait(6s)
+  expect tab.count(css("#past")) == 0
+  expect text_of(tab, "#tally") == "1 of 12 found · water down 1.4 m"
+  expect text_of(tab, ".hand h2") == "Haytime, 1937"
+  tab.reload()
+  expect text_of(tab, "#tally") == "1 of 12 found · water down 1.4 m"
+  expect tab.is_visible("Mam and me, found") and tab.is_visible("Fetching water, to find")
+}
+
+test "the wrong picture doesn't match, and the right one doesn't count twice" {
+  set_time_limit(120s)
+  tab = start(found: [0], pose: viewpoint(0))
+  tab.click("Hold it up")
+  wait(2s)
+  expect tab.count(css("#past")) == 0
+  tab.click("Mam and me, found")
+  wait(5s)
+  tab.click("Walk on")
+  wait(3s)
+  expect text_of(tab, "#tally") == "1 of 12 found · water down 1.4 m"
+}
+
+test "the dots show how far out the view is, and a drag lines them up" {
+  set_time_limit(120s)
+  first = World(1).pictures[0]
+  tab = start(pose: Pose { ..first.viewpoint, heading: first.viewpoint.heading + 0.1 })
+  tab.click("Hold it up")
+  wait(1s)
+  expect text_of(tab, ".guide") == "Step and turn until each dot is in its ring: 0 of 4."
+  for i, mark in first.marks {
+    corner = ".corner:nth-of-type({i + 1})"
+    expect tab.attribute(css("{corner} .ring"), "cx") == "{mark.place.x}"
+    expect tab.attribute(css("{corner} .ring"), "cy") == "{mark.place.y}"
+
+    // A tenth of a radian is 80 units in the middle of the frame, and 112 at its edge.
+    dot_x = (tab.attribute(css("{corner} .dot"), "cx") else "").to_int() else panic("no dot")
+    expect 79 <= dot_x - mark.place.x <= 112
+  }
+
+  // In this window, a unit is 0.8 pixels.
+  tab.point_at(css(".stage"), 700, 300)
+  tab.pointer_down()
+  tab.point_at(css(".stage"), 636, 300)
+  tab.pointer_up()
+  wait(1s)
+  expect text_of(tab, "#tally") == "1 of 12 found · water down 0.0 m"
+}
+
+test "a memory holds the player on the spot" {
+  set_time_limit(120s)
+  tab = start(pose: viewpoint(0))
+  tab.click("Hold it up")
+  wait(5s)
+  before = tab.stored(:local, "footprints")
+  hold_key(tab, "w", 1s)
+  tab.point_at(css(".stage"), 100, 650)
+  tab.pointer_down()
+  tab.pointer_up()
+  wait(2s)
+  expect tab.stored(:local, "footprints") == before
+}
+
+test "the guide says which way a picture's street is" {
+  set_time_limit(120s)
+  tab = start(found: [0])
+  expect text_of(tab, ".guide") == "Follow the lane back up to Fell Road."
+  tab.click("Fetching water, to find")
+  expect text_of(tab, ".guide").starts_with("It was taken in this street.")
+  tab.click("Locking up, under water")
+  expect text_of(tab, ".guide") == "Waterside is still under water. Find another picture first."
+}

@@ -1,0 +1,57 @@
+// What the page says about what's happening.
+import ./game
+import ./rules/camera { frame_height }
+import ./stage
+import ./village/story { occasions }
+import ./village/valley { street_names }
+
+live news = if game.is_raised {
+  alignment()
+} else if game.is_draining {
+  "The water is falling. {street_names[game.progress.lowest_street()]} is coming back."
+} else {
+  directions()
+}
+
+fn alignment() -> Text {
+  if not game.is_close {
+    return "Nothing lines up from here. Look for the ringed corners."
+  }
+
+  marks = game.picture.marks
+  count = marks.count(mark => mark.lines_up(game.pose))
+  if count == marks.size { return "Hold still…" }
+  "Step and turn until each dot is in its ring: {count} of {marks.size}."
+}
+
+fn directions() -> Text {
+  street = game.picture.street
+  name = street_names[street]
+  match game.standing {
+    :drowned => "{name} is still under water. Find another picture first."
+    :found => "You’ve found this one. Line it up again to go back."
+    :waiting if street > game.street => "Follow the lane down to {name}."
+    :waiting if street < game.street => "Follow the lane back up to {name}."
+    :waiting => "It was taken in this street. Find the ruin, and hold the picture up."
+  }
+}
+
+pub view Guide() {
+  below_frame = stage.layout.top + F64(frame_height) * stage.layout.scale
+
+  <p class="guide" role="status" style.top="{below_frame}px">{@news}</p>
+}
+
+pub view Memory() {
+  occasion = occasions[game.chosen]
+
+  <section class="memory" aria-label="Memory">
+    <div id="memory-words">
+      <h2>"{occasion.title}, {occasion.year}"</h2>
+      <p>"“{occasion.memory}”"</p>
+    </div>
+    <button class="primary" autofocus aria-describedby="memory-words" on.click={game.walk_on()}>
+      "Walk on"
+    </button>
+  </section>
+}
