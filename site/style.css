@@ -69,6 +69,7 @@ main {
 .hand p { margin: 0; font-size: 0.92rem; line-height: 1.3 }
 .actions { display: flex; gap: 6px }
 .actions button { flex: 1; height: 44px; font-size: 1rem; white-space: nowrap }
+.actions [aria-pressed="true"] { color: var(--ink); background: var(--paper) }
 
 .album {
   position: absolute;

@@ -29,6 +29,7 @@ pub var progress = Progress(saves.finds.found)
 var walker = Walker { pose: resumed(saves.last_pose(@village_number), @world, @progress) }
 pub var chosen: PictureId = @progress.next_picture(@world) else 0
 pub var is_raised = false
+pub var wants_advice = false
 pub var phase = Phase.searching
 var seconds_lined_up = 0.0
 
@@ -131,15 +132,21 @@ pub fn walk_on() {
   if @past_share < 1.0 { return }
   @phase = :searching
   @is_raised = false
+  @wants_advice = false
   @chosen = @progress.next_picture(@world) else @chosen
 }
 
 pub fn choose(id: PictureId) {
   @chosen = id
-  if @standing == :drowned { @is_raised = false }
+  if @standing == :drowned {
+    @is_raised = false
+    @wants_advice = false
+  }
 }
 
 pub fn raise_or_lower() { @is_raised = not @is_raised and @standing != :drowned }
+
+pub fn ask_gran() { @wants_advice = not @wants_advice and @standing != :drowned }
 
 pub fn turn(radians: F64) { @walker.pose.heading += radians }
 

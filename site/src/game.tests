@@ -1,4 +1,4 @@
-import test_tabs { css, wait }
+import test_tabs { becomes_true, css, wait }
 import ./helpers { hold_key, start, text_of }
 
 with test_tabs
@@ -89,4 +89,20 @@ test "the guide says which way a picture's street is" {
   expect text_of(tab, ".guide").starts_with("It was taken in this street.")
   tab.click("Locking up, under water")
   expect text_of(tab, ".guide") == "Waterside is still under water. Find another picture first."
+}
+
+test "Gran gives directions when she's asked, and leaves off once the picture is found" {
+  set_time_limit(120s)
+  truth = viewpoint(0)
+  tab = start(pose: Pose { ..truth, spot: truth.spot + truth.right() * 1.5 })
+  tab.click("Ask Gran")
+  expect text_of(tab, ".guide") == "Gran: “Step to your left, about 2 paces.”"
+  tab.hover("Step left")
+  tab.pointer_down()
+  expect becomes_true(3s, () => tab.has_text(css(".guide"), "the very spot"))
+  tab.pointer_up()
+  tab.click("Hold it up")
+  wait(5s)
+  tab.click("Walk on")
+  expect tab.attribute("Ask Gran", "aria-pressed") == "false"
 }

@@ -1,16 +1,27 @@
 // What the page says about what's happening.
 import ./game
+import ./rules/advice { advise }
 import ./rules/camera { frame_height }
 import ./stage
 import ./village/story { occasions }
 import ./village/valley { street_names }
 
-live news = if game.is_raised {
+live news = if game.wants_advice {
+  "Gran: “{gran_says()}”"
+} else if game.is_raised {
   alignment()
 } else if game.is_draining {
   "The water is falling. {street_names[game.progress.lowest_street()]} is coming back."
 } else {
   directions()
+}
+
+fn gran_says() -> Text {
+  if game.picture.is_matched(game.pose) {
+    return "That’s the very spot. Hold it up, and keep still."
+  }
+
+  advise(game.pose, game.picture.viewpoint).words()
 }
 
 fn alignment() -> Text {
