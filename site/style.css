@@ -127,3 +127,13 @@ main {
 .memory p { margin: 0; font-size: 1.1rem; line-height: 1.4 }
 .memory button { flex: none; height: 44px; font-size: 1rem }
 @keyframes appear { from { opacity: 0 } }
+
+.plan { position: absolute; top: 64px; right: 16px; width: min(176px, 14vw); border-radius: var(--radius); background: #e4d5b4; box-shadow: var(--lift); opacity: 0.92; pointer-events: none }
+.plan .road { fill: none; stroke: #fbf5e6; stroke-width: 4; stroke-linecap: round }
+.plan polygon { fill: #6b5742 }
+.plan .water { fill: #24505c; opacity: 0.86 }
+.plan .find { fill: #3f9140 }
+.plan .you { fill: #c2362b; stroke: #fff }
+.plan text { fill: var(--ink); font-size: 11.5px; font-style: italic; text-anchor: end }
+.plan text.drowned { fill: #c3d9dc }
+.plan text.wanted { font-weight: 700; text-decoration: underline }

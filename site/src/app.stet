@@ -3,6 +3,7 @@ import ./controls { Pad }
 import ./game
 import ./held { HeldPrint }
 import ./narration { Guide, Memory }
+import ./plan { Plan }
 import ./rules/water { level_below, meters }
 import ./rules/world { picture_count }
 import ./stage { Stage }
@@ -26,6 +27,7 @@ view Page() {
         <Hand/>
         <Album/>
         <Pad/>
+        <Plan/>
         <Guide/>
       }
       :remembering => if game.past_share == 1.0 { <Memory/> }
