@@ -137,3 +137,8 @@ main {
 .plan text { fill: var(--ink); font-size: 11.5px; font-style: italic; text-anchor: end }
 .plan text.drowned { fill: #c3d9dc }
 .plan text.wanted { font-weight: 700; text-decoration: underline }
+
+.ending { position: absolute; inset: 16px 12px auto; max-width: 400px; margin-inline: auto; padding: 14px 18px; text-align: center; border-radius: var(--radius); background: var(--glass); animation: appear 1s }
+.ending h2 { margin: 0; font-size: 1.5rem; font-weight: 400 }
+.ending p { margin: 4px 0 12px; line-height: 1.3 }
+.leave { position: absolute; left: 16px; bottom: 16px; height: 44px; font-size: 1rem }

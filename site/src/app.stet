@@ -1,3 +1,4 @@
+import widgets/dialog
 import ./album { Album, Hand }
 import ./controls { Pad }
 import ./game
@@ -31,6 +32,11 @@ view Page() {
         <Guide/>
       }
       :remembering => if game.past_share == 1.0 { <Memory/> }
+      :at_home => {
+        <Pad/>
+        <button class="primary leave" on.click={game.walk_on()}>"Back to the ruins"</button>
+      }
     }
+    <dialog.ConfirmDialog/>
   </main>
 }

@@ -21,9 +21,10 @@ const fade_out_seconds = 1.5
 // In millimeters a second.
 const drain_rate = 260.0
 
-pub type Phase = searching | remembering
+// Once every picture is found, the player can go home and walk about in the past.
+pub type Phase = searching | remembering | at_home
 
-var village_number = saves.finds.village
+pub var village_number = saves.finds.village
 pub var world = World(@village_number)
 pub var progress = Progress(saves.finds.found)
 var walker = Walker { pose: resumed(saves.last_pose(@village_number), @world, @progress) }
@@ -41,6 +42,7 @@ pub live picture = @world.pictures[@chosen]
 pub live standing = @progress.standing(@world, @chosen)
 pub live is_close = @picture.is_close(@pose)
 pub live is_draining = @progress.level() > level_below(@progress.lowest_street())
+pub live is_over = @progress.is_complete() and not @is_draining
 pub live past_scene = Scene(@world.whole, :past)
 pub live present_scene = Scene(@world.ruins, :present)
 
@@ -70,6 +72,7 @@ task keep_pose {
 task follow_other_tabs {
   restart on saves.finds
 
+  if saves.finds.village > @village_number { begin(saves.finds.village) }
   if saves.finds.village == @village_number {
     for id in saves.finds.found { @progress.record(id) }
   }
@@ -103,6 +106,10 @@ fn advance(seconds: F64) {
       if @past_share < 0.4 { @walker.ease_toward(@picture.viewpoint, seconds * 6.0) }
       if @past_share == 1.0 { look_around(seconds) }
     }
+    :at_home => {
+      @past_share = min(1.0, @past_share + seconds / fade_in_seconds)
+      @walker.advance(controls.moves, seconds, @world.whole, @progress.level())
+    }
   }
 }
 
@@ -129,11 +136,30 @@ fn save_finds() {
 }
 
 pub fn walk_on() {
-  if @past_share < 1.0 { return }
   @phase = :searching
   @is_raised = false
   @wants_advice = false
   @chosen = @progress.next_picture(@world) else @chosen
+}
+
+pub fn go_home() {
+  // Someone who's standing in a ruin would be shut in when its doors came back.
+  if not has_room(@pose.spot, @world.whole) { @walker = Walker { pose: arrival(@street) } }
+  @phase = :at_home
+}
+
+pub fn begin_another_village() {
+  begin(@village_number + 1)
+  save_finds()
+}
+
+fn begin(number: u32) {
+  @village_number = number
+  @world = World(number)
+  @progress = Progress([])
+  @walker = Walker { pose: arrival(0) }
+  @past_share = 0.0
+  walk_on()
 }
 
 pub fn choose(id: PictureId) {

@@ -1,4 +1,6 @@
 // What the page says about what's happening.
+import widgets/dialog
+import ./controls
 import ./game
 import ./rules/advice { advise }
 import ./rules/camera { frame_height }
@@ -48,6 +50,10 @@ fn directions() -> Text {
 }
 
 pub view Guide() {
+  if game.is_over and not game.is_raised and not game.wants_advice { <Ending/> } else { <News/> }
+}
+
+view News() {
   below_frame = stage.layout.top + F64(frame_height) * stage.layout.scale
 
   <p class="guide" role="status" style.top="{below_frame}px">{@news}</p>
@@ -65,4 +71,32 @@ pub view Memory() {
       "Walk on"
     </button>
   </section>
+}
+
+view Ending() {
+  <section class="ending" aria-label="The end">
+    <h2>"Netherfold has come back"</h2>
+    <p>"That was the last picture. The river runs under the bridge again, and you have her key."</p>
+    <div class="actions">
+      <button class="primary" on.click={game.go_home()}>"Walk it as it was"</button>
+      <AnotherVillage/>
+    </div>
+  </section>
+}
+
+pub view AnotherVillage() {
+  fn ask() {
+    controls.release_all()
+    detail =
+      "It has the same story, with new ruins and viewpoints. You can’t come back to this one."
+    if await dialog.confirm(
+      "Start again in another village?",
+      detail: detail,
+      accept: "Start again",
+    ) {
+      game.begin_another_village()
+    }
+  }
+
+  <button on.click={await ask()}>"Another village"</button>
 }

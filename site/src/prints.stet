@@ -5,10 +5,14 @@ import ./paint/sepia { make_print }
 import ./rules/world { PictureId }
 
 var developed: List<HTMLCanvasElement> = []
+var developed_for: u32? = none
 
 // Making one in each frame keeps the page responsive.
 task develop_all {
+  restart on game.village_number
+
   @developed = []
+  @developed_for = game.village_number
   for id, viewpoint in game.world.pictures.map(picture => picture.viewpoint) {
     _ = await Window.next_frame()
     @developed.push(make_print(game.past_scene, viewpoint, id))
@@ -16,7 +20,7 @@ task develop_all {
 }
 
 fn copy_to(canvas: HTMLCanvasElement, id: PictureId) {
-  await until id < @developed.size
+  await until @developed_for == game.village_number and id < @developed.size
   pen = canvas.get_context("2d") else return
   pen.image_smoothing_quality = :high
   pen.draw_image(@developed[id], 0, 0, canvas.width, canvas.height)
@@ -25,7 +29,7 @@ fn copy_to(canvas: HTMLCanvasElement, id: PictureId) {
 pub view Print(id: PictureId, width: Int) {
   <canvas
     class="print"
-    key={id}
+    key="{game.village_number} {id}"
     width={width}
     height={width * 2 / 3}
     aria-hidden="true"

@@ -1,0 +1,67 @@
+import test_tabs { css, wait }
+import ./helpers { hold_key, save_finds, start, text_of }
+import ./rules/camera { Pose }
+import ./rules/world { World }
+
+with test_tabs
+
+fn first(count: Size) -> List<Int> { List.filled_by(count, id => id) }
+
+test "the last match drains the valley, and the player can walk in the past" {
+  set_time_limit(120s)
+  tab = start(found: first(11), pose: World(1).pictures[11].viewpoint)
+  tab.click("Hold it up")
+  wait(5s)
+  tab.click("Walk on")
+  expect not tab.is_visible("Netherfold has come back")
+  wait(8s)
+  expect tab.is_visible("Netherfold has come back")
+  expect text_of(tab, "#tally") == "12 of 12 found · water down 17.3 m"
+  tab.click("Walk it as it was")
+  wait(1s)
+  expect tab.count(css("#past")) == 1
+
+  // This is before the past has finished fading in.
+  tab.click("Back to the ruins")
+  wait(1s)
+  expect tab.count(css("#past")) == 0
+}
+
+test "going home from inside a ruin doesn't shut the player in" {
+  set_time_limit(120s)
+  indoors = World(1).whole.subject_of(occasions[0]).axes.origin
+  tab = start(found: first(12), pose: Pose { spot: indoors, heading: 0.0 })
+  tab.click("Walk it as it was")
+  wait(1s)
+  before = tab.stored(:local, "footprints")
+  hold_key(tab, "w", 300ms)
+  wait(1s)
+  expect tab.stored(:local, "footprints") != before
+}
+
+test "another village is begun only if the player agrees, and it has its own pictures" {
+  set_time_limit(120s)
+  tab = start(found: first(12))
+  wait(2s)
+  before = [30.0, 110.0, 190.0].map(x => tab.color_at(css(".hand .print"), x, 90))
+  tab.click("Another village")
+  tab.click("Cancel")
+  expect tab.count(css(".thumbnail.found")) == 12
+  tab.click("Another village")
+  tab.click("Start again")
+  wait(2s)
+  after = [30.0, 110.0, 190.0].map(x => tab.color_at(css(".hand .print"), x, 90))
+  expect after != before and after.all(color => color.a == 255)
+  tab.reload()
+  expect text_of(tab, "#tally") == "0 of 12 found · water down 0.0 m"
+}
+
+test "a tab follows another to a new village, even in the middle of a memory" {
+  set_time_limit(120s)
+  tab = start(pose: World(1).pictures[0].viewpoint)
+  tab.click("Hold it up")
+  wait(2s)
+  save_finds(tab, [], village: 2)
+  wait(1s)
+  expect tab.count(css("#past")) == 0 and tab.is_visible("Mam and me, to find")
+}
