@@ -3,6 +3,7 @@ import ./album { Album, Hand }
 import ./controls { Pad }
 import ./game
 import ./held { HeldPrint }
+import ./help { Help, run_shortcut }
 import ./narration { Guide, Memory }
 import ./plan { Plan }
 import ./rules/water { level_below, meters }
@@ -13,7 +14,14 @@ import ./village/valley { street_names }
 view Page() {
   live drop = meters(level_below(0) - game.progress.level())
 
-  <main class="dark" on.keydown={controls.press_key(event)} on.keyup={controls.release_key(event)}>
+  <main
+    class="dark"
+    on.keydown={
+      controls.press_key(event)
+      run_shortcut(event)
+    }
+    on.keyup={controls.release_key(event)}
+  >
     <Stage/>
     if game.is_raised { <HeldPrint/> }
     <header class="heading">
@@ -37,6 +45,7 @@ view Page() {
         <button class="primary leave" on.click={game.walk_on()}>"Back to the ruins"</button>
       }
     }
+    <div class="tools"><Help/></div>
     <dialog.ConfirmDialog/>
   </main>
 }

@@ -15,6 +15,7 @@ pub fn start(found: [Int] = [], pose: Pose? = none) -> BrowserTab {
 
   tab.visit("/")
   tab.set_frame_rate(10)
+  if tab.count(css(".welcome")) > 0 { tab.click("Walk down") }
   tab
 }
 

@@ -1,0 +1,75 @@
+// The welcome, which is also the help, and the keys that it lists.
+import icons { Icon }
+import widgets/dialog
+import widgets/shortcuts { Command }
+import ./controls
+import ./game
+import ./narration { AnotherVillage }
+import ./prints { Print }
+import ./rules/world { picture_count }
+
+type Shortcut = raise | next_picture | ask_gran
+
+const commands: List<Command<Shortcut>> = [
+  Command { id: Shortcut.raise, label: "Hold up the picture", keys: "space" },
+  Command { id: Shortcut.next_picture, label: "Next picture", keys: "n" },
+  Command { id: Shortcut.ask_gran, label: "Ask Gran the way", keys: "g" },
+]
+
+var listener = shortcuts.Listener()
+var is_open = game.progress.found_count() == 0
+
+pub fn run_shortcut(event: KeyEvent) {
+  if game.phase != :searching { return }
+  shortcut = @listener.press(event, commands) else return
+  if event.repeat { return }
+  match shortcut {
+    :raise => game.raise_or_lower()
+    :next_picture => game.choose((game.chosen + 1) % picture_count)
+    :ask_gran => game.ask_gran()
+  }
+}
+
+fn open() {
+  controls.release_all()
+  @is_open = true
+}
+
+pub view Help() {
+  <button class="icon" aria-label="How to play" on.click={open()}>
+    <Icon name={icons.circle_question_mark}/>
+  </button>
+  if @is_open { <Welcome/> }
+}
+
+view Welcome() {
+  <dialog.Dialog class="welcome light" aria-label="Welcome" on.close={@is_open = false}>
+    <div class="fan">
+      <Print id={1} width={360}/><Print id={0} width={360}/><Print id={3} width={360}/>
+    </div>
+    <h2>"The Village Comes Back"</h2>
+    <p>
+      "They drowned Netherfold in 1957. This summer the reservoir is drying up, and you’ve come with "
+      "the twelve photographs that your Gran kept in a toffee tin."
+    </p>
+    <p>
+      <b>"Find where each one was taken."</b>
+      " Hold it up, and move until the corners that are left line up with its rings."
+    </p>
+    <div class="keys">
+      <dl class="shortcuts">
+        <div><dt>"Walk"</dt><dd>"WASD, or click"</dd></div>
+        <div><dt>"Turn"</dt><dd>"← →, or drag"</dd></div>
+        <div><dt>"Nudge"</dt><dd>"tap a key"</dd></div>
+      </dl>
+      <shortcuts.Sheet commands={commands}/>
+    </div>
+    <p class="touch-help">
+      "Drag to turn, and tap the ground to walk there. The arrows take small steps."
+    </p>
+    <div class="actions">
+      <button class="primary" autofocus on.click={@is_open = false}>"Walk down"</button>
+      if game.progress.found_count() > 0 { <AnotherVillage/> }
+    </div>
+  </dialog.Dialog>
+}

@@ -1,0 +1,36 @@
+import test_tabs { css, open_tab, wait }
+import ./helpers { start, text_of }
+
+with test_tabs
+
+test "the keys do what the welcome says, once it's closed" {
+  set_time_limit(120s)
+  tab = open_tab("/")
+  tab.press("n")
+  tab.click("Walk down")
+  expect text_of(tab, ".hand h2") == "Mam and me, 1935"
+  tab.press("n")
+  expect text_of(tab, ".hand h2") == "Haytime, 1937"
+  tab.press("g")
+  expect text_of(tab, ".guide").starts_with("Gran:")
+
+  // Space isn't also a press of the button that has the focus, and holding it doesn't flicker.
+  tab.click("Mam and me, to find")
+  tab.key_down("space")
+  tab.key_repeat("space")
+  tab.key_up("space")
+  expect tab.count(css(".held")) == 1
+  tab.press_in("Lower it", "space")
+  expect tab.count(css(".held")) == 0
+}
+
+test "opening the help stops a walk" {
+  set_time_limit(120s)
+  tab = start(found: [0, 1])
+  tab.key_down("s")
+  tab.click("How to play")
+  tab.key_up("s")
+  tab.click("Walk down")
+  wait(3s)
+  expect text_of(tab, "#street") == "School Lane"
+}
