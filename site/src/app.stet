@@ -1,5 +1,6 @@
 import widgets/dialog
 import ./album { Album, Hand }
+import ./bells { SoundSwitch }
 import ./controls { Pad }
 import ./game
 import ./held { HeldPrint }
@@ -45,7 +46,7 @@ view Page() {
         <button class="primary leave" on.click={game.walk_on()}>"Back to the ruins"</button>
       }
     }
-    <div class="tools"><Help/></div>
+    <div class="tools"><SoundSwitch/><Help/></div>
     <dialog.ConfirmDialog/>
   </main>
 }

@@ -35,3 +35,12 @@ test "another tab's finds are taken in, but losing the save doesn't flood the vi
   tab.store(:local, "finds", none)
   expect tab.count(css(".thumbnail.found")) == 3 and tab.count(css(".thumbnail.drowned")) == 7
 }
+
+test "the bells stay off once they've been turned off" {
+  set_time_limit(120s)
+  tab = start(found: [0])
+  expect tab.attribute("Bells", "aria-pressed") == "true"
+  tab.click("Bells")
+  tab.reload()
+  expect tab.attribute("Bells", "aria-pressed") == "false"
+}
