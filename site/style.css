@@ -163,3 +163,48 @@ main:has(.welcome) > :is(.hand, .album, .pad, .plan, .guide, .heading, .held, .e
   .keys { display: none }
   .touch-help { display: block }
 }
+
+/* In a small window, the print in the hand shrinks to stay clear of the frame. */
+@media (orientation: landscape) and ((max-width: 1100px) or (max-height: 560px)) {
+  .hand { width: min(240px, 25vw - 32px) }
+  .hand .actions button { padding-inline: 6px; font-size: 0.9rem }
+  .album { left: min(272px, 25vw) }
+}
+
+@media (orientation: landscape) and (max-height: 560px) {
+  .heading h1, .plan, .fan { display: none }
+  .heading { top: 6px; font-size: 0.8rem }
+  #street { font-size: 1.3rem }
+  .hand h2, .hand p, .guide { font-size: 0.8rem }
+  .guide { margin-top: 2px; padding-block: 3px }
+  .album { bottom: 6px; padding: 6px }
+  .memory { bottom: 8px; padding: 8px 16px }
+  .memory h2, .memory p { font-size: 0.95rem }
+}
+
+/* An upright window has its panels below the frame. */
+@media (orientation: portrait) {
+  .heading { left: 14px; font-size: 0.9rem }
+  #street { font-size: 1.5rem }
+  .plan { display: none }
+  .guide { margin-top: 16px; font-size: 0.9rem }
+  .album { inset: auto 0 0; border-radius: 0 }
+  .pad { right: 10px; bottom: 66px }
+  .hand { left: 10px; bottom: 66px; width: min(100% - 20px, 420px); gap: 8px; pointer-events: none }
+  .hand figure { display: grid; grid-template-columns: 38% 1fr; gap: 8px; align-items: center; padding: 6px; rotate: none }
+  .hand figcaption { padding: 0 }
+  .hand h2 { font-size: 0.98rem }
+  .hand .actions { display: grid; gap: 4px; width: 150px; pointer-events: auto }
+  .thumbnail { max-width: 62px }
+  .memory { flex-direction: column; align-items: stretch }
+  .ending { top: 100px }
+}
+
+@media (prefers-reduced-motion: reduce) {
+  .held { animation: none }
+}
+
+@media (max-width: 900px) {
+  .corner text { font-size: 30px; translate: 0 8px }
+  .corner .ring, .corner line { stroke-width: 5 }
+}

@@ -7,6 +7,12 @@ import ./rules/world { PictureId, picture_count }
 import ./village/story { occasions }
 
 pub view Album() {
+  task show_chosen {
+    restart on game.chosen
+
+    Window.scroll_into_view("picture-{game.chosen}")
+  }
+
   <div class="album" role="group" aria-label="Pictures">
     for id in 0..picture_count {
       <Thumbnail id={id} standing={game.progress.standing(game.world, id)}/>
@@ -16,6 +22,7 @@ pub view Album() {
 
 view Thumbnail(id: PictureId, standing: Standing) {
   <button
+    id="picture-{id}"
     class="thumbnail {standing.name}"
     aria-label="{occasions[id].title}, {standing.label}"
     aria-pressed={game.chosen == id}

@@ -36,3 +36,38 @@ test "the prints are sepia, and the one in the hand changes with the choice" {
   tab.click("Haytime, to find")
   expect [20.0, 80.0, 130.0].map(y => tab.color_at(print, 150, y)) != first
 }
+
+test "the panels keep clear of the held print, on a laptop, a tablet and a phone either way up" {
+  set_time_limit(120s)
+  tab = start()
+  tab.set_reduced_motion(true)
+  tab.click("Hold it up")
+  for (width, height) in [(1366, 650), (1024, 768), (768, 1024), (375, 667), (844, 390)] {
+    tab.resize(width, height)
+    boxes = tab.bounding_boxes(
+      css(".held, .guide, .hand figure, .hand .actions, .album, .pad, .plan, .tools")
+    )
+    for i, box in boxes {
+      expect box.x >= 0.0 and box.x + box.width <= F64(width)
+      expect box.y >= 0.0 and box.y + box.height <= F64(height)
+      expect not boxes[..i].any(other => other.overlaps(box))
+    }
+  }
+}
+
+test "a touch that's interrupted doesn't leave the player walking" {
+  set_time_limit(120s)
+  tab = start(found: [0, 1])
+  tab.finger_down("Step back", 20, 20)
+  tab.cancel_touch()
+  wait(2s)
+  expect tab.texts(css("#street")) == ["School Lane"]
+  tab.finger_down("Step back", 20, 20)
+  wait(1500ms)
+  expect tab.texts(css("#street")) == ["Well Lane"]
+}
+
+test "clicking about at random breaks nothing" {
+  set_time_limit(240s)
+  start(found: [0]).run_random_steps(30)
+}

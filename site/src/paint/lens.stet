@@ -25,10 +25,11 @@ pub const frame_only = Layout {
 
 // Leaves room for the panels, which are beside the frame in a wide window and below it otherwise.
 pub fn Layout.of_window(width: F64, height: F64) -> Layout {
-  is_wide = width >= height
+  is_wide = width > height
   room = if is_wide { max(width * 0.5, width - 560.0) } else { width - 28.0 }
-  scale = max(0.1, min(room / F64(frame_width), height * 0.6 / F64(frame_height)))
-  middle = height * if is_wide { 0.45 } else { 0.36 }
+  headroom = height * if is_wide { 0.6 } else { 0.4 }
+  scale = max(0.1, min(room / F64(frame_width), headroom / F64(frame_height)))
+  middle = height * if is_wide { 0.45 } else { 0.33 }
   left = (width - F64(frame_width) * scale) / 2.0
   Layout { width, height, left, top: middle - F64(frame_height) * scale / 2.0, scale }
 }
