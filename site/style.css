@@ -147,7 +147,8 @@ main {
 .tools > button { width: 40px; height: 40px; border: 0; color: inherit; background: var(--glass) }
 
 .welcome { width: min(560px, 100vw - 24px); max-width: none; padding: 28px 30px; color: var(--ink); background: var(--paper); border-radius: 4px }
-.welcome::backdrop { background: rgb(20 14 8 / 0.3); backdrop-filter: none }
+.welcome::backdrop { background: transparent; backdrop-filter: none }
+@media (min-width: 1200px) { .welcome { margin-left: 32px } }
 .welcome h2 { margin: 22px 0 10px; font-size: clamp(1.6rem, 6vw, 2.2rem); font-weight: 400; text-align: center }
 .welcome p { margin: 0 0 10px; color: inherit; font-size: 1.08rem; line-height: 1.4 }
 .fan { display: flex; justify-content: center }
@@ -155,6 +156,7 @@ main {
 .fan :nth-child(1) { rotate: -7deg; translate: 0 8px }
 .fan :nth-child(2) { z-index: 1 }
 .fan :nth-child(3) { rotate: 6deg; translate: 0 8px }
+.welcome kbd { color: inherit; border-color: #b8a888 }
 .keys { display: grid; grid-template-columns: 1fr 1fr; gap: 28px; margin: 14px 0 18px }
 .touch-help { display: none }
 main:has(.welcome) > :is(.hand, .album, .pad, .plan, .guide, .heading, .held, .ending) { opacity: 0 }

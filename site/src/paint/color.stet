@@ -22,16 +22,16 @@ const bytes: List<Text> = List.filled_by(256, value => value.hex(2))
 fn byte(value: F64) -> Text { bytes[value.to_int_clamped(0, 255)] }
 
 // The direction of the sun, which is low and uphill, so that it lights the fronts of the houses.
-pub const sun: Point = vec3(-0.8, 0.4, 0.45)
+pub const sun: Point = vec3(-0.48, 0.76, 0.44)
 
 // How this color looks on a surface that faces this way: warm in the sun, and cool in the shade.
 pub fn Color.lit(self, normal: Point) -> Color {
   direct = max(0.0, normal.dot(sun))
   sky = 1.0 + 0.12 * normal.z + 0.08 * normal.x
   Color {
-    red: @red * (0.56 * sky + 0.98 * direct),
-    green: @green * (0.58 * sky + 0.8 * direct),
-    blue: @blue * (0.68 * sky + 0.48 * direct),
+    red: @red * (0.56 * sky + 0.9 * direct),
+    green: @green * (0.57 * sky + 0.76 * direct),
+    blue: @blue * (0.66 * sky + 0.46 * direct),
   }
 }
 

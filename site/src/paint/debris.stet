@@ -3,7 +3,7 @@ import vectors { vec3 }
 import ../village/structure { Block }
 import ../village/valley { ground_height, on_ground }
 import ../village/wall { Wall }
-import ./color { Color, Era, scatter }
+import ./color { Color, rgb, scatter }
 import ./face { Face }
 import ./masonry { Side, normal_of }
 
@@ -18,7 +18,7 @@ pub fn silt_bank(wall: Wall, side: Side, depth: F64, pattern: Int) -> Face {
   })
 
   normal = (normal_of(wall, side) * 0.15 + vec3(0.0, 0.0, 1.0)).normalize_or_zero()
-  Face { normal, color: Era.present.palette().ground * 0.88, polygons: [outline], range: 120.0 }
+  Face { normal, color: rgb(0xa08e7a), polygons: [outline], range: 120.0 }
 }
 
 pub fn block_faces(block: Block, color: Color) -> List<Face> {

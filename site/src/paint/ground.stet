@@ -12,7 +12,7 @@ const plate_size = 0.62
 const plate_reach = 27
 
 pub fn paint_mud(pen: Pen, lens: Lens) {
-  paint_patches(pen, lens, rgb(0x6e563c).css(opacity: 0.1))
+  paint_patches(pen, lens, rgb(0x6e563c).css(opacity: 0.06))
   range = plate_size * F64(plate_reach)
 
   // Setting a color is slow, so the plates differ only in their opacity.
@@ -68,7 +68,7 @@ fn paint_patches(pen: Pen, lens: Lens, color: Str) {
 }
 
 pub fn paint_meadow(pen: Pen, lens: Lens) {
-  paint_patches(pen, lens, rgb(0x4a5a28).css(opacity: 0.08))
+  paint_patches(pen, lens, rgb(0x4a5a28).css(opacity: 0.045))
   spacing = 0.7
   lens.each_cell(spacing, 24, (column, row) => {
     foot =

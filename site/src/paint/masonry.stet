@@ -121,7 +121,8 @@ pub fn edge_faces(wall: Wall, color: Color) -> List<Face> {
     }
   }
 
-  faces
+  // The upright ends go last, since the nearest one hides the sills and lintels behind it.
+  faces.sorted_by(face => -face.normal.z.abs())
 }
 
 // Each edge runs counterclockwise round its slab.

@@ -11,11 +11,17 @@ import ./face { Air, Face }
 import ./fittings { Sign, fitting_faces, sign_of }
 import ./lens { Lens, Pen, Polygon }
 import ./masonry { Finish, Side, edge_faces, on_side, side_faces }
-import ./roof { roof_planes, slates }
+import ./roof { paint_smoke, roof_planes, slates, smoking_chimneys }
 
 data Part { along: Span, across: Span, faces: List<Face> }
 
-pub type Model { axes: Axes, parts: List<Part>, sign: Sign?, pub readonly shadow: List<Polygon> }
+pub type Model {
+  axes: Axes,
+  parts: List<Part>,
+  sign: Sign?,
+  chimneys: List<Point>,
+  pub readonly shadow: List<Polygon>,
+}
 
 pub fn Model.new(structure: Structure) -> Model {
   finish = finish_of(structure)
@@ -32,7 +38,13 @@ pub fn Model.new(structure: Structure) -> Model {
     parts.push(roof_part(structure, planes))
   }
 
-  Model { axes: structure.axes, parts, sign: sign_of(structure), shadow: casters.map(shadow_of) }
+  Model {
+    axes: structure.axes,
+    parts,
+    sign: sign_of(structure),
+    chimneys: smoking_chimneys(structure),
+    shadow: casters.map(shadow_of),
+  }
 }
 
 fn finish_of(structure: Structure) -> Finish {
@@ -41,13 +53,15 @@ fn finish_of(structure: Structure) -> Finish {
     structure.kind is :cottage | :inn or (structure.kind is :house | :shop and pattern % 5 < 3)
   if is_limewashed and not structure.is_ruined {
     return Finish {
-      color: one_of([0xe6e6e6, 0xe6dcc0, 0xe2cbc4], pattern / 7),
+      color: one_of([0xc8d2e2, 0xc6c4ae, 0xc2b6c2], pattern / 7),
       relief: 0.2,
       pattern,
     }
   }
 
-  Finish { color: rgb(0x85857e).mix(rgb(0x968a7a), scatter(pattern, 0)), relief: 1.0, pattern }
+  stone = rgb(0x85857e).mix(rgb(0x968a7a), scatter(pattern, 0))
+  weathering = if structure.is_ruined { 0.5 } else { 0.0 }
+  Finish { color: stone.mix(rgb(0x4c585c), weathering), relief: 1.0, pattern }
 }
 
 fn wall_parts(structure: Structure, wall: Wall, finish: Finish) -> List<Part> {
@@ -112,6 +126,7 @@ fn shadow_of(polygon: Polygon) -> Polygon {
 }
 
 pub fn Model.paint(self, pen: Pen, lens: Lens, air: Air) {
+  for chimney in @chimneys { paint_smoke(pen, lens, chimney) }
   eye = @axes.local(lens.eye.xy())
   order = List
     .filled_by(@parts.size, i => i)

@@ -1,7 +1,10 @@
+import browser
+import vectors { vec3 }
 import ../geometry { Point }
 import ../village/structure { Structure, wall_thickness }
 import ./color { Color, one_of, rgb, scatter }
 import ./face { Face }
+import ./lens { Lens, Pen, add_oval }
 
 pub fn roof_planes(structure: Structure) -> List<Face> {
   color = one_of([0x555b66, 0x6b6459, 0x8f5a44], structure.variety)
@@ -68,4 +71,24 @@ pub fn slates(plane: Face, pattern: Int) -> List<Face> {
 
 fn on_plane(corners: [Point], along: F64, up: F64) -> Point {
   corners[0].mix(corners[1], along).mix(corners[corners.size - 1].mix(corners[2], along), up)
+}
+
+pub fn smoking_chimneys(structure: Structure) -> List<Point> {
+  kind = structure.kind
+  if structure.is_ruined or not (kind.has_chimneys() or kind == :chimney) { return [] }
+  gable = structure.walls[1 + structure.variety % 2 * 2]
+  [gable.axes.point(0.0, 0.0, structure.floor + kind.eaves + kind.rise + 0.9)]
+}
+
+pub fn paint_smoke(pen: Pen, lens: Lens, chimney: Point) {
+  pen.fill_style = "#ffffff26"
+  for puff in 0..14 {
+    age = F64(puff) / 4.0
+    middle = chimney + vec3(0.22 * age * age + 0.1 * (age * 3.0).sin(), 0.0, age)
+    if not (2.0 < lens.depth(middle) < 120.0) { return }
+    radius = (0.16 + 0.2 * age) * lens.focal / lens.depth(middle)
+    pen.begin_path()
+    add_oval(pen, lens.project(middle), radius, radius)
+    pen.fill()
+  }
 }

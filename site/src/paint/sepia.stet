@@ -13,7 +13,7 @@ pub fn make_print(past: Scene, viewpoint: Pose, pattern: Int) -> HTMLCanvasEleme
   pen = paper.get_context("2d") else return paper
   past.paint(pen, Lens(viewpoint, frame_only), meters(river_level))
   add_wear(pen, pattern)
-  wash(pen, :color, "#8a7154")
+  wash(pen, :color, "#857259")
   wash(pen, :multiply, "#fff0d4")
   paper
 }
@@ -30,7 +30,7 @@ fn add_wear(pen: Pen, pattern: Int) {
   (x, y) = (width / 2.0, height / 2.0)
   corners = pen.create_radial_gradient(x, y, y * 0.8, x, y, x * 1.3)
   corners.add_color_stop(0, "#20100000")
-  corners.add_color_stop(1, "#20100090")
+  corners.add_color_stop(1, "#20100070")
   pen.fill_style = corners
   pen.fill_rect(0, 0, width, height)
 
