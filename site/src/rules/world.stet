@@ -21,10 +21,13 @@ pub type World {
   // Each picture is uncovered by the time that as many have been found as come before it.
   claim every id in 0..@pictures.size { @pictures[id].street <= id }
 
+// The first village's seed was chosen for its photographs, and its view of the church tower.
+const first_seed = 2513
+
 // The same number always gives the same world.
-pub fn World.new(number: Int) -> World {
+pub fn World.new(number: u32) -> World {
   for attempt in 0..1000 {
-    var rng = random.stream(number, attempt)
+    var rng = random.stream(first_seed + Int(number) - 1, attempt)
     if try_world(edit rng) is some(world) { return world }
   }
 

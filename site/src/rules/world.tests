@@ -4,7 +4,7 @@ import ./water { level_below, meters }
 
 test "every marked feature is above the water, and in sight both then and now" {
   set_time_limit(120s)
-  world = World(each(1..=10))
+  world = World(u32(each(1..=10)))
   for picture in world.pictures {
     eye = picture.viewpoint.eye()
     for mark in picture.marks {
@@ -17,7 +17,7 @@ test "every marked feature is above the water, and in sight both then and now" {
 
 test "no picture is matched from 2 m to 10 m away, whichever way the player looks" {
   set_time_limit(120s)
-  for picture in World(each(1..=3)).pictures {
+  for picture in World(u32(each(1..=3))).pictures {
     truth = picture.viewpoint
     first = picture.marks[0].feature.at.xy()
     aside = Pose.facing(truth.spot, first).turn_to(truth)
