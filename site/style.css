@@ -13,12 +13,13 @@
   --lift: 0 6px 24px rgb(20 12 4 / 0.4);
 }
 
+html, body { background: #201a16 }
+
 main {
   position: fixed;
   inset: 0;
   overflow: clip;
   color: var(--paper);
-  background: #201a16;
   user-select: none;
   -webkit-user-select: none;
 }
@@ -148,7 +149,7 @@ main {
 
 .welcome { width: min(560px, 100vw - 24px); max-width: none; padding: 28px 30px; color: var(--ink); background: var(--paper); border-radius: 4px }
 .welcome::backdrop { background: transparent; backdrop-filter: none }
-@media (min-width: 1200px) { .welcome { margin-left: 32px } }
+@media (min-width: 1200px) { .welcome { margin-right: 32px } }
 .welcome h2 { margin: 22px 0 10px; font-size: clamp(1.6rem, 6vw, 2.2rem); font-weight: 400; text-align: center }
 .welcome p { margin: 0 0 10px; color: inherit; font-size: 1.08rem; line-height: 1.4 }
 .fan { display: flex; justify-content: center }

@@ -29,9 +29,9 @@ pub fn Color.lit(self, normal: Point) -> Color {
   direct = max(0.0, normal.dot(sun))
   sky = 1.0 + 0.12 * normal.z + 0.08 * normal.x
   Color {
-    red: @red * (0.56 * sky + 0.9 * direct),
-    green: @green * (0.57 * sky + 0.76 * direct),
-    blue: @blue * (0.66 * sky + 0.46 * direct),
+    red: @red * (0.7 * sky + 0.74 * direct),
+    green: @green * (0.69 * sky + 0.62 * direct),
+    blue: @blue * (0.77 * sky + 0.33 * direct),
   }
 }
 

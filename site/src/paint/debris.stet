@@ -18,7 +18,7 @@ pub fn silt_bank(wall: Wall, side: Side, depth: F64, pattern: Int) -> Face {
   })
 
   normal = (normal_of(wall, side) * 0.15 + vec3(0.0, 0.0, 1.0)).normalize_or_zero()
-  Face { normal, color: rgb(0xa08e7a), polygons: [outline], range: 120.0 }
+  Face { normal, color: rgb(0x948570), polygons: [outline], range: 120.0 }
 }
 
 pub fn block_faces(block: Block, color: Color) -> List<Face> {

@@ -129,7 +129,7 @@ fn fill_below(pen: Pen, lens: Lens, contours: [Polygon]) {
 // `paint_reflections` is called with the pen clipped to the water.
 pub fn paint_water(pen: Pen, lens: Lens, era: Era, level: F64, paint_reflections: fn()) {
   for damp in [0.34, 0.2, 0.08] {
-    pen.fill_style = rgb(0x3d2f22).css(opacity: 0.16)
+    pen.fill_style = rgb(0x3d2f22).css(opacity: if era == :past { 0.05 } else { 0.16 })
     lens.fill(pen, contour(level + damp))
   }
 

@@ -77,7 +77,7 @@ fn wall_parts(structure: Structure, wall: Wall, finish: Finish) -> List<Part> {
   faces.append(side_faces(wall, :inner, lining))
   if not structure.is_ruined { faces.append(fitting_faces(wall, structure.variety)) }
   var parts: List<Part> = [part_at(wall.axes.origin, structure, faces)]
-  if structure.is_ruined {
+  if structure.is_ruined and structure.kind != :bridge {
     for side in Side.all {
       bank = silt_bank(wall, side, structure.silt_depth, finish.pattern)
       parts.push(part_at(wall.axes.spot(0.0, side.sign * wall.thickness), structure, [bank]))
