@@ -1,0 +1,53 @@
+import test_tabs { BrowserTab, css, wait }
+import ./helpers { save_finds, start, text_of }
+import ./rules/world { World }
+
+with test_tabs
+
+// On the lane below Fell Road, a step from the first shore.
+const at_the_shore = Pose.facing(vec2(-6.5, 295.0), vec2(-3.0, 275.0))
+
+fn is_stone(tab: BrowserTab, canvas: Str, x: F64, y: F64) -> Bool {
+  tab.color_at(css(canvas), x, y).g < 165
+}
+
+test "the top of the cross is under its ring, both in the print and in the ruins" {
+  set_time_limit(120s)
+  cross = World(1).pictures[6]
+  tab = start(found: [0, 1, 2, 3, 4, 5], pose: cross.viewpoint)
+  wait(2s)
+  tab.click("Hold it up")
+  (x, y) = (F64(cross.marks[0].place.x) * 0.8, F64(cross.marks[0].place.y) * 0.8)
+  wait(1s)
+
+  // In this window the frame is 720 pixels wide, and its corner is at (280, 120).
+  frame = tab.bounding_box(css(".held"))
+  expect (frame.x, frame.y, frame.width) == (280.0, 120.0, 720.0)
+  for (canvas, left, top) in [("#present", 280.0, 120.0), (".held .print", 0.0, 0.0)] {
+    expect [-6.0, 6.0].any(aside => is_stone(tab, canvas, left + x + aside, top + y + 6.0))
+    expect not is_stone(tab, canvas, left + x, top + y - 6.0)
+  }
+}
+
+test "the water on the canvas gives way to mud" {
+  set_time_limit(120s)
+  tab = start(pose: at_the_shore)
+  water = tab.color_at(css("#present"), 640, 650)
+  save_finds(tab, [0])
+  wait(3s)
+  mud = tab.color_at(css("#present"), 640, 650)
+  expect water.b > water.r and mud.r > mud.b
+}
+
+test "a click on the ground walks there, and a drag that ends there doesn't" {
+  set_time_limit(120s)
+  tab = start(found: [0], pose: at_the_shore)
+  for (from, street) in [(600.0, "Fell Road"), (640.0, "Well Lane")] {
+    tab.point_at(css(".stage"), from, 680)
+    tab.pointer_down()
+    tab.point_at(css(".stage"), 640, 680)
+    tab.pointer_up()
+    wait(2s)
+    expect text_of(tab, "#street") == street
+  }
+}
