@@ -71,3 +71,13 @@ test "clicking about at random breaks nothing" {
   set_time_limit(240s)
   start(found: [0]).run_random_steps(30)
 }
+
+test "leaving the tab lets go of the keys" {
+  set_time_limit(120s)
+  tab = start(found: [0, 1])
+  tab.key_down("s")
+  tab.hide()
+  tab.show()
+  wait(2s)
+  expect tab.texts(css("#street")) == ["School Lane"]
+}

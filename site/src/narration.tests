@@ -65,3 +65,17 @@ test "a tab follows another to a new village, even in the middle of a memory" {
   wait(1s)
   expect tab.count(css("#past")) == 0 and tab.is_visible("Mam and me, to find")
 }
+
+test "at home the doors are shut" {
+  set_time_limit(120s)
+  cottage = World(1).whole.subject_of(occasions[0]).axes
+  tab = start(found: first(12), pose: Pose.facing(cottage.spot(0.0, 3.0), cottage.origin))
+  tab.click("Walk it as it was")
+  hold_key(tab, "w", 1s)
+  tab.click("Back to the ruins")
+
+  // The plan's marker reads "translate(x y) …", and the cottage's front is 2.5 m from its middle.
+  marker = tab.attribute(css(".you"), "transform") else panic("no marker")
+  y = marker.cut(')').0.cut(' ').1?.to_float() else panic("no position")
+  expect y > cottage.origin.y + 2.5
+}
