@@ -1,6 +1,20 @@
 import vectors { vec2 }
+import ../village/feature { Feature }
+import ../village/wall { turns_at }
 import ./camera { Pose }
 import ./water { level_below, meters }
+
+fn is_corner(feature: Feature, village: Village) -> Bool {
+  village.structures.any(structure => structure.walls.any(wall => turns_at(wall, feature.at)))
+}
+
+// Each of these villages once had a mark on a straight edge.
+test "every mark is on a true corner" {
+  world = World(each<u32>(1, 16, 101, 130, 136))
+  for mark in world.pictures.flat_map(picture => picture.marks) {
+    expect is_corner(mark.feature, world.ruins)
+  }
+}
 
 test "every marked feature is above the water, and in sight both then and now" {
   set_time_limit(120s)

@@ -1,10 +1,16 @@
 // A wall is cut into upright slabs. That one shape makes gables, arches, chimneys and gateposts,
 // and a ruin is the same slabs cut shorter.
+import math { tau }
 import ../geometry { Axes, Point, Span, mix }
 import ./valley { ground_height }
 
 // Two lengths that are closer than this are the same.
 pub const hair = 0.001
+
+// A corner is judged along 36 spokes, none of which is level or upright. Each is tried at a
+// distance that's less than any slab is wide, and at one that's large enough to see from the road.
+const spokes = List.filled_by(36, i => tau * (F64(i) + 0.5) / 36.0)
+const spoke_lengths = [0.04, 0.15]
 
 // A straight edge in a wall's face, with its height at each end.
 pub data Edge { span: Span, left: F64, right: F64 }
@@ -113,7 +119,25 @@ pub fn Wall.contains(self, point: Point) -> Bool {
   local.y.abs() < @thickness / 2.0 and @covers(local.x, point.z)
 }
 
-// Whether the stone that stands has a corner at this point of its outer face.
+// Whether the stone that stands has a corner at this point of its outer face. A slab's corner isn't
+// enough, since the next slab may carry its edge straight on.
 pub fn Wall.has_corner(self, point: Point) -> Bool {
-  @slabs.any(slab => slab.corners().any(((x, z)) => (@on_face(x, z) - point).length() < hair))
+  @slabs.any(
+    slab => slab.corners()
+      .any(((x, z)) => (@on_face(x, z) - point).length() < hair and @bends_at(x, z))
+  )
+}
+
+// Stone and air each take half of the spokes on a straight edge, and one of them takes more at a
+// corner. One spoke more isn't enough, since that's only a nick or a slight bend.
+fn Wall.bends_at(self, x: F64, z: F64) -> Bool {
+  var in_stone = 0, in_air = 0
+  for angle in spokes {
+    covered =
+      spoke_lengths.count(length => @covers(x + length * angle.cos(), z + length * angle.sin()))
+    if covered == spoke_lengths.size { in_stone += 1 }
+    if covered == 0 { in_air += 1 }
+  }
+
+  min(in_stone, in_air) > 0 and max(in_stone, in_air) > spokes.size / 2 + 1
 }
