@@ -21,7 +21,7 @@ const mark_spacing = 110
 pub fn photograph(occasion: Occasion, whole: Village, ruins: Village, edit rng: Rng) -> Picture? {
   claim if result is some(picture) {
     picture.street == occasion.street
-      and every mark in picture.marks { mark.feature.survives_in(ruins) }
+      and every mark in picture.marks { mark.feature.survives(whole, ruins) }
   }
 
   for attempt in 0..tries {
@@ -30,7 +30,7 @@ pub fn photograph(occasion: Occasion, whole: Village, ruins: Village, edit rng: 
     viewpoint = choose_viewpoint(occasion, whole, swing, edit rng)
     if not is_well_placed(viewpoint, occasion, whole) { continue }
     features = choose_features(viewpoint, occasion, whole, ruins)
-    picture = develop(viewpoint, occasion.street, features, ruins) else continue
+    picture = develop(viewpoint, occasion.street, features, whole, ruins) else continue
     if pins_down_its_spot(picture) { return picture }
   }
 
@@ -87,8 +87,10 @@ fn choose_features(
     candidates.sort_by(mark => merit(mark.feature, chosen, subject))
     mark = candidates.pop() else break
     feature = mark.feature
-    if feature.survives_in(ruins)
-        and feature.is_seen_from(eye, whole)
+
+    // Most features face away from the camera, and that's the quickest thing to find out.
+    if feature.is_seen_from(eye, whole)
+        and feature.survives(whole, ruins)
         and feature.is_seen_from(eye, ruins) {
       chosen.push(feature)
       candidates.retain(

@@ -29,11 +29,17 @@ pub type Picture {
 
 // Marks those of the features that are in the frame and survive. Returns none if the photograph
 // can't be used.
-pub fn develop(viewpoint: Pose, street: Street, features: [Feature], ruins: Village) -> Picture? {
+pub fn develop(
+  viewpoint: Pose,
+  street: Street,
+  features: [Feature],
+  whole: Village,
+  ruins: Village,
+) -> Picture? {
   claim if result is some(picture) {
     identical(picture.viewpoint, viewpoint)
       and picture.street == street
-      and every mark in picture.marks { mark.feature.survives_in(ruins) }
+      and every mark in picture.marks { mark.feature.survives(whole, ruins) }
   }
 
   if not is_dry(viewpoint.spot, level_below(street)) { return none }
@@ -41,7 +47,7 @@ pub fn develop(viewpoint: Pose, street: Street, features: [Feature], ruins: Vill
   for feature in features {
     place = viewpoint.place_of(feature.at) else continue
     is_new = marks.all(mark => mark.place != place)
-    if is_new and place.is_in_frame() and feature.survives_in(ruins) {
+    if is_new and place.is_in_frame() and feature.survives(whole, ruins) {
       marks.push(Mark { feature, place })
     }
   }

@@ -3,7 +3,7 @@ import vectors { vec2, vec3 }
 import ../village/structure { Structure }
 
 // This cottage's front is at y = 102.5, which is 10 m from the viewpoint.
-fn ruins(silt_depth: F64) -> Village {
+fn cottage(silt_depth: F64) -> Village {
   Village {
     structures: [Structure { ..Structure(:cottage, vec2(0.0, 100.0), 0.0, 0), silt_depth }],
   }
@@ -15,7 +15,8 @@ const door = Feature { name: "doorway", at: vec3(0.55, 102.5, 8.3) }
 const lintel = Feature { name: "window", at: vec3(-2.7, 102.5, 8.3) }
 
 fn sample() -> Picture {
-  develop(viewpoint, 8, [sill, door, lintel], ruins(0.3)) else panic("the sample was refused")
+  develop(viewpoint, 8, [sill, door, lintel], cottage(0.0), cottage(0.3))
+    else panic("the sample was refused")
 }
 
 test "three surviving features are enough, and are marked where they fall" {
@@ -23,14 +24,14 @@ test "three surviving features are enough, and are marked where they fall" {
 }
 
 test "a feature doesn't count if it's buried, repeated or out of the frame" {
-  expect develop(viewpoint, 8, [sill, door, lintel], ruins(1.2)) is none
-  expect develop(viewpoint, 8, [sill, door, door], ruins(0.3)) is none
+  expect develop(viewpoint, 8, [sill, door, lintel], cottage(0.0), cottage(1.2)) is none
+  expect develop(viewpoint, 8, [sill, door, door], cottage(0.0), cottage(0.3)) is none
   turned = Pose { ..viewpoint, heading: viewpoint.heading + 0.35 }
-  expect develop(turned, 8, [sill, door, lintel], ruins(0.3)) is none
+  expect develop(turned, 8, [sill, door, lintel], cottage(0.0), cottage(0.3)) is none
 }
 
 test "a picture is refused if its viewpoint will be under water" {
-  expect develop(viewpoint, 7, [sill, door, lintel], ruins(0.3)) is none
+  expect develop(viewpoint, 7, [sill, door, lintel], cottage(0.0), cottage(0.3)) is none
 }
 
 fn moved(x: F64, y: F64) -> Pose { Pose { ..viewpoint, spot: viewpoint.spot + vec2(x, y) } }

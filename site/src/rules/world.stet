@@ -16,7 +16,7 @@ pub type World {
 }
   claim @pictures.size == picture_count
   claim every picture in @pictures {
-    every mark in picture.marks { mark.feature.survives_in(@ruins) }
+    every mark in picture.marks { mark.feature.survives(@whole, @ruins) }
   }
   // Each picture is uncovered by the time that as many have been found as come before it.
   claim every id in 0..@pictures.size { @pictures[id].street <= id }

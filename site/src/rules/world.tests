@@ -9,9 +9,10 @@ fn is_corner(feature: Feature, village: Village) -> Bool {
 }
 
 // Each of these villages once had a mark on a straight edge.
-test "every mark is on a true corner" {
+test "every mark is on a true corner, both then and now" {
   world = World(each<u32>(1, 16, 101, 130, 136))
   for mark in world.pictures.flat_map(picture => picture.marks) {
+    expect is_corner(mark.feature, world.whole)
     expect is_corner(mark.feature, world.ruins)
   }
 }

@@ -65,9 +65,14 @@ table opening_name(filling: Filling) -> Str {
   :air     => "stonework"
 }
 
-// A feature survives if its corner still stands, and isn't buried.
-pub fn Feature.survives_in(self, ruins: Village) -> Bool {
-  ruins.structures.any(
+// A corner that was only made when a wall broke isn't in any photograph, so it hasn't survived.
+pub fn Feature.survives(self, whole: Village, ruins: Village) -> Bool {
+  @stands_in(ruins) and @stands_in(whole)
+}
+
+// Whether the stone has a corner here that isn't buried.
+fn Feature.stands_in(self, village: Village) -> Bool {
+  village.structures.any(
     structure => structure.stands_on(@at.xy(), margin: 0.01)
       and @at.z > ground_height(@at.xy()) + structure.silt_depth
       and structure.walls.any(wall => wall.has_corner(@at))

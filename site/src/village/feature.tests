@@ -15,9 +15,24 @@ test "a cottage's features are its windows, doorways, eaves and chimneys" {
 
 test "a feature is lost if its wall falls, or silt covers it" {
   cottage = cottage_at(100.0)
-  expect sill.survives_in(village_of([Structure { ..cottage, silt_depth: 0.8 }]))
-  expect not sill.survives_in(village_of([Structure { ..cottage, silt_depth: 1.1 }]))
-  expect not sill.survives_in(village_of([Structure { ..cottage, walls: cottage.walls[..2] }]))
+  whole = village_of([cottage])
+  expect sill.survives(whole, village_of([Structure { ..cottage, silt_depth: 0.8 }]))
+  expect not sill.survives(whole, village_of([Structure { ..cottage, silt_depth: 1.1 }]))
+  expect not sill.survives(whole, village_of([Structure { ..cottage, walls: cottage.walls[..2] }]))
+}
+
+test "the middle of a chimney's top doesn't survive, even if the chimney has split there" {
+  cottage = cottage_at(100.0)
+  gable = cottage.walls[1]
+  middle = Feature { name: "chimney", at: gable.on_face(0.0, gable.floor + 5.9) }
+  end = Feature { name: "chimney", at: gable.on_face(-0.5, gable.floor + 5.9) }
+  var split = copy cottage
+  split.walls[1].slabs.retain(slab => slab.span().middle() < 0.0)
+  (whole, ruins) = (village_of([cottage]), village_of([split]))
+
+  expect not middle.survives(whole, whole)
+  expect middle.stands_in(ruins) and not middle.survives(whole, ruins)
+  expect end.survives(whole, ruins)
 }
 
 test "a feature is hidden from behind, and by a neighbor" {

@@ -1,6 +1,7 @@
 // A wall is cut into upright slabs. That one shape makes gables, arches, chimneys and gateposts,
 // and a ruin is the same slabs cut shorter.
 import math { tau }
+import vectors { vec2 }
 import ../geometry { Axes, Point, Span, mix }
 import ./valley { ground_height }
 
@@ -9,7 +10,9 @@ pub const hair = 0.001
 
 // A corner is judged along 36 spokes, none of which is level or upright. Each is tried at a
 // distance that's less than any slab is wide, and at one that's large enough to see from the road.
-const spokes = List.filled_by(36, i => tau * (F64(i) + 0.5) / 36.0)
+const spokes =
+  List.filled_by(36, i => tau * (F64(i) + 0.5) / 36.0).map(it => vec2(it.cos(), it.sin()))
+
 const spoke_lengths = [0.04, 0.15]
 
 // A straight edge in a wall's face, with its height at each end.
@@ -37,6 +40,10 @@ pub fn Slab.span(self) -> Span { @top.span }
 
 pub fn Slab.part(self, span: Span) -> Slab {
   Slab { bottom: @bottom.part(span), top: @top.part(span) }
+}
+
+fn Slab.covers(self, x: F64, z: F64) -> Bool {
+  @top.span.has(x) and @bottom.height_at(x) <= z <= @top.height_at(x)
 }
 
 pub fn Slab.corners(self) -> List<(F64, F64)> {
@@ -108,11 +115,7 @@ fn part_over(edges: [Edge], span: Span) -> Edge {
 }
 
 // Whether there's stone at this place in the wall's face.
-pub fn Wall.covers(self, x: F64, z: F64) -> Bool {
-  @slabs.any(
-    slab => slab.top.span.has(x) and slab.bottom.height_at(x) <= z <= slab.top.height_at(x)
-  )
-}
+pub fn Wall.covers(self, x: F64, z: F64) -> Bool { @slabs.any(slab => slab.covers(x, z)) }
 
 pub fn Wall.contains(self, point: Point) -> Bool {
   local = @axes.local(point.xy())
@@ -131,10 +134,12 @@ pub fn Wall.has_corner(self, point: Point) -> Bool {
 // Stone and air each take half of the spokes on a straight edge, and one of them takes more at a
 // corner. One spoke more isn't enough, since that's only a nick or a slight bend.
 fn Wall.bends_at(self, x: F64, z: F64) -> Bool {
+  nearby = @slabs.filter(slab => slab.span().gap(x) < spoke_lengths[1])
   var in_stone = 0, in_air = 0
-  for angle in spokes {
-    covered =
-      spoke_lengths.count(length => @covers(x + length * angle.cos(), z + length * angle.sin()))
+  for spoke in spokes {
+    covered = spoke_lengths.count(
+      length => nearby.any(slab => slab.covers(x + length * spoke.x, z + length * spoke.y))
+    )
     if covered == spoke_lengths.size { in_stone += 1 }
     if covered == 0 { in_air += 1 }
   }
