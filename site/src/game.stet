@@ -7,7 +7,7 @@ import ./rules/camera { Pose }
 import ./rules/progress { Progress }
 import ./rules/walker { Walker }
 import ./rules/walking { has_room }
-import ./rules/water { is_dry, level_below }
+import ./rules/water { is_dry }
 import ./rules/world { PictureId, World }
 import ./saves { Finds }
 import ./village/valley { Street, road_y, street_at }
@@ -41,7 +41,7 @@ pub live pose = @walker.pose
 pub live picture = @world.pictures[@chosen]
 pub live standing = @progress.standing(@world, @chosen)
 pub live is_close = @picture.is_close(@pose)
-pub live is_draining = @progress.level() > level_below(@progress.lowest_street())
+pub live is_draining = not @progress.has_uncovered(@progress.lowest_street())
 pub live is_over = @progress.is_complete() and not @is_draining
 pub live past_scene = Scene(@world.whole, :past)
 pub live present_scene = Scene(@world.ruins, :present)
@@ -119,7 +119,8 @@ fn look_around(seconds: F64) {
 }
 
 fn watch_for_match(seconds: F64) {
-  is_lined_up = @is_raised and @picture.is_matched(@pose)
+  is_lined_up =
+    @is_raised and @progress.has_uncovered(@picture.street) and @picture.is_matched(@pose)
   @seconds_lined_up = if is_lined_up { @seconds_lined_up + seconds } else { 0.0 }
   if @seconds_lined_up < steady_seconds { return }
 

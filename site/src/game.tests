@@ -41,6 +41,19 @@ test "the wrong picture doesn't match, and the right one doesn't count twice" {
   expect text_of(tab, "#tally") == "1 of 12 found · water down 1.4 m"
 }
 
+// This viewpoint is high in its street, so it's dry while the street itself is still under water.
+test "a picture that's lined up early counts once the water has left its street" {
+  set_time_limit(120s)
+  tab = start(found: [0, 1, 2, 3, 4, 5], pose: viewpoint(8))
+  helpers.save_finds(tab, [0, 1, 2, 3, 4, 5, 6])
+  tab.click("Outside the Fleece, to find")
+  tab.click("Hold it up")
+  wait(3s)
+  expect text_of(tab, ".guide") == "Hold still…" and tab.count(css(".thumbnail.found")) == 7
+  wait(4s)
+  expect text_of(tab, "#tally") == "8 of 12 found · water down 10.1 m"
+}
+
 test "the dots show how far out the view is, and a drag lines them up" {
   set_time_limit(120s)
   first = World(1).pictures[0]

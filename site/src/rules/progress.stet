@@ -8,9 +8,24 @@ import ./world { PictureId, World, picture_count }
 pub type Progress { found: List<Bool>, water: Water }
   claim @found.size == picture_count
   // The water doesn't run ahead of the player.
-  claim @water.level >= level_below(@found.count(it => it))
+  claim level_below(@found.count(it => it)) <= @water.level <= level_below(0)
+  claim every method { @carries_on_from(old self) }
+
+// The water is no higher, every spot that was dry still is, and no find has been forgotten.
+pub spec fn Progress.carries_on_from(self, earlier: Progress) -> Bool {
+  @level() <= earlier.level()
+    and (every spot: Spot {
+      if is_dry(spot, earlier.level()) { is_dry(spot, @level()) }
+    })
+    and every id in 0..picture_count {
+      if earlier.has_found(id) { @has_found(id) }
+    }
+}
 
 pub fn Progress.new(found_ids: [PictureId]) -> Progress {
+  claim every id in 0..picture_count { result.has_found(id) == found_ids.has(id) }
+  claim result.level() == level_below(result.found_count())
+
   found = List.filled_by(picture_count, id => found_ids.any(it => it == id))
   Progress { found, water: Water(found.count(it => it)) }
 }
@@ -21,6 +36,8 @@ pub fn Progress.is_complete(self) -> Bool { @found_count() == picture_count }
 pub fn Progress.level(self) -> Int { @water.level }
 
 pub fn Progress.found_ids(self) -> List<PictureId> {
+  claim every id in 0..picture_count { result.has(id) == @has_found(id) }
+
   var ids = List<PictureId>()
   for id in 0..picture_count {
     if @has_found(id) { ids.push(id) }
@@ -29,8 +46,19 @@ pub fn Progress.found_ids(self) -> List<PictureId> {
   ids
 }
 
+// A save that has all of a game's finds, and perhaps another tab's too, never floods anything.
+pub proof fn reloading_loses_nothing(progress: Progress, saved: [PictureId]) {
+  claim if progress.found_ids().all(id => saved.has(id)) {
+    Progress(saved).carries_on_from(progress)
+  }
+}
+
 // The top street is dry from the start, and each match uncovers one more.
-pub fn Progress.lowest_street(self) -> Street { @found_count() }
+pub fn Progress.lowest_street(self) -> Street {
+  claim result == @found.count(it => it)
+
+  @found_count()
+}
 
 pub table Standing | label: Str {
   drowned          | "under water"
@@ -43,17 +71,34 @@ pub fn Progress.standing(self, world: World, id: PictureId) -> Standing {
   if world.pictures[id].street <= @lowest_street() { :waiting } else { :drowned }
 }
 
+// A street is earned at once, but the water takes some seconds to leave it.
+pub fn Progress.has_uncovered(self, street: Street) -> Bool { @level() <= level_below(street) }
+
 // Returns true if the picture is newly found.
 pub fn Progress.try_match(edit self, world: World, id: PictureId, pose: Pose) -> Bool {
-  claim result == (not old @has_found(id) and world.pictures[id].is_matched(pose))
-  claim if result {
-    @has_found(id) and @lowest_street() == old @lowest_street() + 1
+  spec wanted = world.pictures[id]
+  claim result
+    == (not old @has_found(id)
+      and old @level() <= level_below(wanted.street)
+      and wanted.is_matched(pose))
+  claim every other in 0..picture_count {
+    @has_found(other) == ((result and other == id) or (old self).has_found(other))
   }
 
+  claim if result { @lowest_street() == old @lowest_street() + 1 }
   claim if not result { identical(self, old self) }
   claim @level() == old @level()
 
-  if @has_found(id) or not world.pictures[id].is_matched(pose) { return false }
+  // Nobody finds a picture that the album shows as drowned, or whose spot is under water.
+  claim if result {
+    (old self).standing(world, id) == :waiting and is_dry(wanted.viewpoint.spot, @level())
+  }
+
+  picture = world.pictures[id]
+  if @has_found(id) or not @has_uncovered(picture.street) or not picture.is_matched(pose) {
+    return false
+  }
+
   @record(id)
   true
 }
@@ -97,4 +142,18 @@ pub fn Progress.next_picture(self, world: World) -> PictureId? {
   }
 
   none
+}
+
+// The player is never stuck: once the water has fallen, the next picture's own viewpoint is
+// accepted.
+pub proof fn next_picture_is_accepted(progress: Progress, world: World) {
+  claim if progress.next_picture(world) is some(id) {
+    is_accepted_after_draining(progress, world, id)
+  }
+}
+
+spec fn is_accepted_after_draining(progress: Progress, world: World, id: PictureId) -> Bool {
+  var later = progress
+  later.recede(60_000)
+  later.try_match(world, id, world.pictures[id].viewpoint)
 }

@@ -18,14 +18,13 @@ fn ground_level(spot: Spot) -> Int { (ground_height(spot) * 1000.0).to_int_clamp
 
 pub fn is_dry(spot: Spot, level: Int) -> Bool { ground_level(spot) > level }
 
-// Only `fall` can change the level, so nothing can raise it.
 pub type Water { pub readonly level: Int }
+  claim every method { @level <= old @level }
 
 pub fn Water.new(street: Street) -> Water { Water { level: level_below(street) } }
 
 // Lets the water down by at most `step`, until the street is clear of it.
 pub fn Water.fall(edit self, street: Street, step: u16) {
-  claim @level <= old @level
   claim if old @level >= level_below(street) {
     @level == max(level_below(street), old @level - step)
   }
