@@ -1,17 +1,15 @@
 // The state of the visit, and all that changes it.
-import vectors { vec2 }
 import ./controls
 import ./geometry { Spot }
 import ./paint/scene { Scene }
 import ./rules/camera { Pose }
 import ./rules/progress { Progress }
-import ./rules/walker { Walker }
+import ./rules/walker { Walker, arrival }
 import ./rules/walking { has_room }
 import ./rules/water { is_dry }
 import ./rules/world { PictureId, World }
 import ./saves { Finds }
-import ./village/valley { Street, road_y, street_at }
-import ./village/village { lane_x }
+import ./village/valley { street_at }
 
 // A picture has to stay lined up for this long, so that sweeping past the spot doesn't count.
 const steady_seconds = 0.35
@@ -48,12 +46,6 @@ pub live present_scene = Scene(@world.ruins, :present)
 
 // The shore belongs to the last street that came out of the water.
 pub live street = min(street_at(@pose.spot), @progress.lowest_street())
-
-// On the lane above a street, looking down at the water.
-fn arrival(above: Street) -> Pose {
-  y = road_y(above) + 6.0
-  Pose.facing(vec2(lane_x(y), y), vec2(lane_x(y - 20.0), y - 20.0))
-}
 
 // A saved pose is used only if the player could have walked there.
 fn resumed(saved: Pose?, place: World, reached: Progress) -> Pose {
@@ -103,7 +95,10 @@ fn advance(seconds: F64) {
     }
     :remembering => {
       @past_share = min(1.0, @past_share + seconds / fade_in_seconds)
-      if @past_share < 0.4 { @walker.ease_toward(@picture.viewpoint, seconds * 6.0) }
+      if @past_share < 0.4 {
+        @walker.ease_toward(@picture.viewpoint, seconds * 6.0, @progress.level())
+      }
+
       if @past_share == 1.0 { look_around(seconds) }
     }
     :at_home => {

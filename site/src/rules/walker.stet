@@ -1,8 +1,11 @@
 // How the player's steps and turns play out over time.
+import vectors { vec2 }
 import ../geometry { Spot }
-import ../village/village { Village }
+import ../village/valley { Street, last_street, road_y }
+import ../village/village { Village, lane_x }
 import ./camera { Pose }
-import ./walking { walk }
+import ./walking { has_room, walk }
+import ./water { is_dry, level_below }
 
 pub table Move | label: Str     | ahead: F64 | aside: F64 | turn: F64 {
   turn_left    | "Turn left"    | 0.0        | 0.0        | 1.0
@@ -21,6 +24,9 @@ const top_turn = 1.7
 pub data Walker { pose: Pose, goal: Spot? = none, pace: F64 = 0.0, turning_pace: F64 = 0.0 }
 
 pub fn Walker.advance(edit self, moves: [Move], seconds: F64, village: Village, level: Int) {
+  claim if is_dry(old @pose.spot, level) { is_dry(@pose.spot, level) }
+  claim if has_room(old @pose.spot, village) { has_room(@pose.spot, village) }
+
   if not moves.is_empty() { @goal = none }
   turn = moves.sum(move => move.turn).sign()
   @turning_pace = next_pace(@turning_pace, turn != 0.0, seconds)
@@ -51,10 +57,28 @@ fn next_pace(pace: F64, is_moving: Bool, seconds: F64) -> F64 {
   if is_moving { (pace + seconds * (0.25 + 2.5 * pace)).clamp(0.09, 1.0) } else { 0.0 }
 }
 
-// Goes a share of the way to another pose.
-pub fn Walker.ease_toward(edit self, pose: Pose, share: F64) {
-  @pose = Pose {
-    spot: @pose.spot.mix(pose.spot, share),
-    heading: @pose.heading + @pose.turn_to(pose) * share,
-  }
+// Goes a share of the way to another pose. The shore winds, so that way may cross an inlet.
+pub fn Walker.ease_toward(edit self, pose: Pose, share: F64, level: Int) {
+  claim if is_dry(old @pose.spot, level) { is_dry(@pose.spot, level) }
+
+  spot = @pose.spot.mix(pose.spot, share)
+  if is_dry(spot, level) { @pose.spot = spot }
+  @pose.heading += @pose.turn_to(pose) * share
 }
+
+// On the lane above a street, looking down at the water.
+pub fn arrival(above: Street) -> Pose {
+  claim is_dry(result.spot, level_below(above))
+
+  arrivals[above]
+}
+
+type DryInEachStreet = List<Pose>
+  where it.size == last_street + 1
+    and every street in 0..=last_street { is_dry(it[street].spot, level_below(street)) }
+
+// A proof can't follow the lane's cosine, so the compiler works these out, and checks each one.
+const arrivals: DryInEachStreet = List.filled_by(last_street + 1, street => {
+  y = road_y(street) + 6.0
+  Pose.facing(vec2(lane_x(y), y), vec2(lane_x(y - 20.0), y - 20.0))
+})

@@ -17,6 +17,10 @@ const ducked_height = 1.5
 // along whatever is blocking it.
 pub fn walk(from: Spot, step: Spot, village: Village, level: Int) -> Spot {
   claim if is_dry(from, level) { is_dry(result, level) }
+  claim if has_room(from, village) { has_room(result, village) }
+  claim if is_dry(from + step, level) and has_room(from + step, village) {
+    identical(result, from + step)
+  }
 
   for way in [step, vec2(step.x, 0.0), vec2(0.0, step.y)] {
     to = from + way
