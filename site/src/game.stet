@@ -1,15 +1,10 @@
 // The state of the visit, and all that changes it.
 import ./controls
+import ./current
 import ./geometry { Spot }
 import ./paint/scene { Scene }
-import ./rules/camera { Pose }
-import ./rules/progress { Progress }
-import ./rules/walker { Walker, arrival }
-import ./rules/walking { has_room }
-import ./rules/water { is_dry }
 import ./rules/world { PictureId, World }
 import ./saves { Finds }
-import ./village/valley { street_at }
 
 // A picture has to stay lined up for this long, so that sweeping past the spot doesn't count.
 const steady_seconds = 0.35
@@ -22,10 +17,12 @@ const drain_rate = 260.0
 // Once every picture is found, the player can go home and walk about in the past.
 pub type Phase = searching | remembering | at_home
 
-pub var village_number = saves.finds.village
-pub var world = World(@village_number)
-pub var progress = Progress(saves.finds.found)
-var walker = Walker { pose: resumed(saves.last_pose(@village_number), @world, @progress) }
+pub live village_number = current.playing.village
+pub live world = World(@village_number)
+pub live progress = current.playing.progress
+pub live pose = current.playing.walker.pose
+pub live street = current.playing.street()
+
 pub var chosen: PictureId = @progress.next_picture(@world) else 0
 pub var is_raised = false
 pub var wants_advice = false
@@ -35,7 +32,6 @@ var seconds_lined_up = 0.0
 // How far the past has faded in, from 0 to 1.
 pub var past_share = 0.0
 
-pub live pose = @walker.pose
 pub live picture = @world.pictures[@chosen]
 pub live standing = @progress.standing(@world, @chosen)
 pub live is_close = @picture.is_close(@pose)
@@ -44,14 +40,9 @@ pub live is_over = @progress.is_complete() and not @is_draining
 pub live past_scene = Scene(@world.whole, :past)
 pub live present_scene = Scene(@world.ruins, :present)
 
-// The shore belongs to the last street that came out of the water.
-pub live street = min(street_at(@pose.spot), @progress.lowest_street())
-
-// A saved pose is used only if the player could have walked there.
-fn resumed(saved: Pose?, place: World, reached: Progress) -> Pose {
-  fresh = arrival(reached.lowest_street())
-  last = saved else return fresh
-  if is_dry(last.spot, reached.level()) and has_room(last.spot, place.ruins) { last } else { fresh }
+// A save may be older than a change to how villages are built, and have the player in a wall.
+task start_in_the_open {
+  current.change((edit visit) => visit.step_clear(@world.ruins))
 }
 
 task keep_pose {
@@ -64,10 +55,7 @@ task keep_pose {
 task follow_other_tabs {
   restart on saves.finds
 
-  if saves.finds.village > @village_number { begin(saves.finds.village) }
-  if saves.finds.village == @village_number {
-    for id in saves.finds.found { @progress.record(id) }
-  }
+  catch_up(saves.finds)
 }
 
 task keep_time {
@@ -85,32 +73,33 @@ fn advance(seconds: F64) {
   match @phase {
     :searching => {
       @past_share = max(0.0, @past_share - seconds / fade_out_seconds)
-      @walker.advance(controls.moves, seconds, @world.ruins, @progress.level())
+      current.change((edit visit) => visit.walk(controls.moves, seconds, @world.ruins))
       watch_for_match(seconds)
 
       // The water waits until the player can see it go.
       if @is_draining and @past_share == 0.0 {
-        @progress.recede(u16((seconds * drain_rate).to_int_clamped(1, 1000)))
+        drop = u16((seconds * drain_rate).to_int_clamped(1, 1000))
+        current.change((edit visit) => visit.recede(drop))
       }
     }
     :remembering => {
       @past_share = min(1.0, @past_share + seconds / fade_in_seconds)
       if @past_share < 0.4 {
-        @walker.ease_toward(@picture.viewpoint, seconds * 6.0, @progress.level())
+        current.change((edit visit) => visit.ease_toward(@picture.viewpoint, seconds * 6.0))
       }
 
       if @past_share == 1.0 { look_around(seconds) }
     }
     :at_home => {
       @past_share = min(1.0, @past_share + seconds / fade_in_seconds)
-      @walker.advance(controls.moves, seconds, @world.whole, @progress.level())
+      current.change((edit visit) => visit.walk(controls.moves, seconds, @world.whole))
     }
   }
 }
 
 fn look_around(seconds: F64) {
   turns = controls.moves.filter(move => move.turn != 0.0)
-  @walker.advance(turns, seconds, @world.ruins, @progress.level())
+  current.change((edit visit) => visit.walk(turns, seconds, @world.ruins))
 }
 
 fn watch_for_match(seconds: F64) {
@@ -120,10 +109,12 @@ fn watch_for_match(seconds: F64) {
   if @seconds_lined_up < steady_seconds { return }
 
   // A picture that was found before brings back its past too, but doesn't move the water.
-  if @progress.try_match(@world, @chosen, @pose) { save_finds() }
+  var is_new = false
+  current.change((edit visit) => is_new = visit.try_match(@world, @chosen))
+  if is_new { save_finds() }
   @phase = :remembering
   @past_share = 0.0
-  @walker = Walker { pose: @pose }
+  current.change((edit visit) => visit.stand_still())
   controls.release_all()
 }
 
@@ -140,22 +131,22 @@ pub fn walk_on() {
 
 pub fn go_home() {
   // Someone who's standing in a ruin would be shut in when its doors came back.
-  if not has_room(@pose.spot, @world.whole) { @walker = Walker { pose: arrival(@street) } }
+  current.change((edit visit) => visit.step_clear(@world.whole))
   @phase = :at_home
 }
 
 pub fn begin_another_village() {
-  begin(@village_number + 1)
+  catch_up(Finds { village: @village_number + 1 })
   save_finds()
 }
 
-fn begin(number: u32) {
-  @village_number = number
-  @world = World(number)
-  @progress = Progress([])
-  @walker = Walker { pose: arrival(0) }
-  @past_share = 0.0
-  walk_on()
+fn catch_up(finds: Finds) {
+  is_elsewhere = finds.village > @village_number
+  current.change((edit visit) => visit.catch_up(finds.village, finds.found))
+  if is_elsewhere {
+    @past_share = 0.0
+    walk_on()
+  }
 }
 
 pub fn choose(id: PictureId) {
@@ -170,8 +161,8 @@ pub fn raise_or_lower() { @is_raised = not @is_raised and @standing != :drowned 
 
 pub fn ask_gran() { @wants_advice = not @wants_advice and @standing != :drowned }
 
-pub fn turn(radians: F64) { @walker.pose.heading += radians }
+pub fn turn(radians: F64) { current.change((edit visit) => visit.turn(radians)) }
 
 pub fn walk_to(spot: Spot) {
-  if @phase != :remembering { @walker.goal = spot }
+  if @phase != :remembering { current.change((edit visit) => visit.head_for(spot)) }
 }

@@ -1,5 +1,6 @@
 import test_tabs { becomes_true, css, wait }
 import ./helpers { hold_key, start, text_of }
+import ./rules/camera { Pose }
 
 with test_tabs
 

@@ -1,4 +1,6 @@
 import test_tabs { BrowserTab, css, open_blank_tab, wait }
+import vectors { vec2 }
+import ./geometry { Spot }
 import ./rules/camera { Pose }
 
 // Opens the page as someone who has been here before, and who left off at `pose`.
@@ -30,4 +32,12 @@ pub fn hold_key(tab: BrowserTab, key: Str, time: Duration) {
   tab.key_down(key)
   wait(time)
   tab.key_up(key)
+}
+
+// The plan's marker reads "translate(x y) …".
+pub fn spot_on_plan(tab: BrowserTab) -> Spot {
+  marker = tab.attribute(css(".you"), "transform") else panic("no marker")
+  numbers = marker.cut(')').0.replace("translate(", "").split(' ').list()
+  [x, y] = numbers.filter_map(it => it.to_float()) else panic("no position")
+  vec2(x, y)
 }

@@ -74,8 +74,6 @@ test "at home the doors are shut" {
   hold_key(tab, "w", 1s)
   tab.click("Back to the ruins")
 
-  // The plan's marker reads "translate(x y) …", and the cottage's front is 2.5 m from its middle.
-  marker = tab.attribute(css(".you"), "transform") else panic("no marker")
-  y = marker.cut(')').0.cut(' ').1?.to_float() else panic("no position")
-  expect y > cottage.origin.y + 2.5
+  // The cottage's front is 2.5 m from its middle.
+  expect helpers.spot_on_plan(tab).y > cottage.origin.y + 2.5
 }

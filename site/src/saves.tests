@@ -1,6 +1,9 @@
 import test_tabs { css, wait }
 import vectors { vec2 }
 import ./helpers { save_finds, start }
+import ./rules/walker { arrival }
+import ./rules/world { World }
+import ./village/story { occasions }
 
 with test_tabs
 
@@ -20,6 +23,13 @@ test "a saved spot that's under water isn't used" {
   set_time_limit(120s)
   tab = start(found: [0], pose: Pose { spot: vec2(0.0, 47.0), heading: 0.0 })
   expect tab.texts(css("#street")) == ["Well Lane"]
+}
+
+test "a saved spot that's inside a wall isn't used" {
+  set_time_limit(120s)
+  cross = World(1).ruins.subject_of(occasions[6]).axes.origin
+  tab = start(found: [0, 1, 2, 3, 4], pose: Pose { spot: cross, heading: 0.0 })
+  expect (helpers.spot_on_plan(tab) - arrival(5).spot).length() < 0.001
 }
 
 test "a save that makes no sense gives a fresh start" {

@@ -1,0 +1,89 @@
+// One game: which village it's in, how far the water has fallen, and where the player is.
+import ../geometry { Spot }
+import ../village/valley { Street, street_at }
+import ../village/village { Village }
+import ./camera { Pose }
+import ./progress { Progress }
+import ./walker { Move, Walker, arrival }
+import ./walking { has_room }
+import ./water { is_dry }
+import ./world { PictureId, World, picture_count }
+
+pub type Visit {
+  pub readonly village: u32,
+  pub readonly progress: Progress,
+  pub readonly walker: Walker,
+}
+  // The player is never in the water.
+  claim is_dry(@walker.pose.spot, @progress.level())
+
+// The water can be higher only in a later village, and there's no way back to an earlier one.
+pub spec fn Visit.carries_on_from(self, earlier: Visit) -> Bool {
+  @village > earlier.village
+    or (@village == earlier.village and @progress.carries_on_from(earlier.progress))
+}
+
+// `last_pose` is where the player left off, and is used only if it's dry.
+pub fn Visit.new(village: u32, found: [PictureId], last_pose: Pose? = none) -> Visit {
+  claim result.village == village and result.progress == Progress(found)
+  claim if last_pose is some(pose) and is_dry(pose.spot, result.progress.level()) {
+    identical(result.walker.pose, pose)
+  }
+
+  progress = Progress(found)
+  pose = if last_pose is some(last) and is_dry(last.spot, progress.level()) {
+    last
+  } else {
+    arrival(progress.lowest_street())
+  }
+
+  Visit { village, progress, walker: Walker { pose } }
+}
+
+// The shore belongs to the last street that came out of the water.
+pub fn Visit.street(self) -> Street { min(street_at(@walker.pose.spot), @progress.lowest_street()) }
+
+// Takes in what another tab has saved. That tab may be in an earlier village, or a later one.
+pub fn Visit.catch_up(edit self, village: u32, found: [PictureId]) {
+  claim @carries_on_from(old self)
+  claim @village == max(old @village, village)
+  claim every id in 0..picture_count {
+    @progress.has_found(id)
+      == ((@village == village and found.has(id))
+        or (@village == old @village and (old @progress).has_found(id)))
+  }
+
+  if village > @village { self = Visit(village, []) }
+  if village == @village {
+    for id in found { @progress.record(id) }
+  }
+}
+
+pub fn Visit.try_match(edit self, world: World, id: PictureId) -> Bool {
+  @progress.try_match(world, id, @walker.pose)
+}
+
+pub fn Visit.recede(edit self, millimeters: u16) { @progress.recede(millimeters) }
+
+pub fn Visit.walk(edit self, moves: [Move], seconds: F64, among: Village) {
+  @walker.advance(moves, seconds, among, @progress.level())
+}
+
+pub fn Visit.ease_toward(edit self, pose: Pose, share: F64) {
+  @walker.ease_toward(pose, share, @progress.level())
+}
+
+pub fn Visit.turn(edit self, radians: F64) { @walker.pose.heading += radians }
+pub fn Visit.head_for(edit self, goal: Spot) { @walker.goal = goal }
+pub fn Visit.stand_still(edit self) { @walker = Walker { pose: @walker.pose } }
+
+// Moves the player to the lane if they're inside a wall, or shut in a building.
+pub fn Visit.step_clear(edit self, among: Village) {
+  claim if has_room(old @walker.pose.spot, among) { identical(self, old self) }
+
+  if has_room(@walker.pose.spot, among) { return }
+
+  // Their own street may still be draining, but the top one is always dry.
+  street = if @progress.has_uncovered(@street()) { @street() } else { 0 }
+  @walker = Walker { pose: arrival(street) }
+}
