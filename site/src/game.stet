@@ -111,15 +111,11 @@ fn watch_for_match(seconds: F64) {
   // A picture that was found before brings back its past too, but doesn't move the water.
   var is_new = false
   current.change((edit visit) => is_new = visit.try_match(@world, @chosen))
-  if is_new { save_finds() }
+  if is_new { saves.keep_finds(current.playing) }
   @phase = :remembering
   @past_share = 0.0
   current.change((edit visit) => visit.stand_still())
   controls.release_all()
-}
-
-fn save_finds() {
-  saves.add_finds(Finds { village: @village_number, found: @progress.found_ids() })
 }
 
 pub fn walk_on() {
@@ -137,12 +133,14 @@ pub fn go_home() {
 
 pub fn begin_another_village() {
   catch_up(Finds { village: @village_number + 1 })
-  save_finds()
 }
 
 fn catch_up(finds: Finds) {
   is_elsewhere = finds.village > @village_number
   current.change((edit visit) => visit.catch_up(finds.village, finds.found))
+
+  // Another tab may have saved over this one's finds, and a reload would then raise the water.
+  saves.keep_finds(current.playing)
   if is_elsewhere {
     @past_share = 0.0
     walk_on()

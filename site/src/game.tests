@@ -1,5 +1,5 @@
 import test_tabs { becomes_true, css, wait }
-import ./helpers { hold_key, start, text_of }
+import ./helpers { hold_key, save_finds, start, text_of }
 import ./rules/camera { Pose }
 
 with test_tabs
@@ -46,7 +46,7 @@ test "the wrong picture doesn't match, and the right one doesn't count twice" {
 test "a picture that's lined up early counts once the water has left its street" {
   set_time_limit(120s)
   tab = start(found: [0, 1, 2, 3, 4, 5], pose: viewpoint(8))
-  helpers.save_finds(tab, [0, 1, 2, 3, 4, 5, 6])
+  save_finds(tab, [0, 1, 2, 3, 4, 5, 6])
   tab.click("Outside the Fleece, to find")
   tab.click("Hold it up")
   wait(3s)

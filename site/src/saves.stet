@@ -4,7 +4,8 @@ import math { tau }
 import storage
 import ./geometry { Spot }
 import ./rules/camera { Pose }
-import ./rules/world { PictureId }
+import ./rules/visit { Visit }
+import ./rules/world { PictureId, picture_count }
 
 // Villages are numbered in the order that they're played, so a higher number is a later game.
 pub data Finds { village: u32 = 1, found: List<PictureId> = [] }
@@ -18,12 +19,40 @@ live footprints_slot = storage.slot("footprints", Footprints {}, shows_notice: f
 
 pub live finds = @finds_slot.value
 
+pub fn Finds.of(visit: Visit) -> Finds {
+  Finds { village: visit.village, found: visit.progress.found_ids() }
+}
+
 // Another tab may have saved too, so this only ever adds.
-pub fn add_finds(more: Finds) {
-  @finds_slot.change(it => {
-    if it.village < more.village { it = Finds { village: more.village } }
-    if it.village == more.village { it.found += more.found.filter(id => not it.found.has(id)) }
-  })
+fn Finds.add(edit self, more: Finds) {
+  claim @village == max(old @village, more.village)
+  claim every id in 0..picture_count {
+    @found.has(id)
+      == ((@village == old @village and (old @found).has(id))
+        or (@village == more.village and more.found.has(id)))
+  }
+
+  if @village < more.village { self = Finds { village: more.village } }
+  if @village == more.village { @found += more.found.filter(id => not @found.has(id)) }
+}
+
+// Whatever was in the save before, saving a game and reloading it floods nothing.
+pub proof fn saving_loses_nothing(visit: Visit, before: Finds, pose: Pose?) {
+  claim reloaded(before, Finds.of(visit), pose).carries_on_from(visit)
+}
+
+fn reloaded(before: Finds, more: Finds, pose: Pose?) -> Visit {
+  var saved = before
+  saved.add(more)
+  Visit(saved.village, saved.found, pose)
+}
+
+// Writes only if the save lacks something, or two tabs would answer each other for ever.
+pub fn keep_finds(visit: Visit) {
+  more = Finds.of(visit)
+  var merged = copy @finds
+  merged.add(more)
+  if merged != @finds { @finds_slot.change(it => it.add(more)) }
 }
 
 pub fn last_pose(village: u32) -> Pose? {

@@ -1,6 +1,6 @@
 import test_tabs { css, wait }
 import vectors { vec2 }
-import ./helpers { save_finds, start }
+import ./helpers { save_finds, spot_on_plan, start, text_of }
 import ./rules/walker { arrival }
 import ./rules/world { World }
 import ./village/story { occasions }
@@ -29,7 +29,7 @@ test "a saved spot that's inside a wall isn't used" {
   set_time_limit(120s)
   cross = World(1).ruins.subject_of(occasions[6]).axes.origin
   tab = start(found: [0, 1, 2, 3, 4], pose: Pose { spot: cross, heading: 0.0 })
-  expect (helpers.spot_on_plan(tab) - arrival(5).spot).length() < 0.001
+  expect (spot_on_plan(tab) - arrival(5).spot).length() < 0.001
 }
 
 test "a save that makes no sense gives a fresh start" {
@@ -44,6 +44,40 @@ test "another tab's finds are taken in, but losing the save doesn't flood the vi
   expect tab.count(css(".thumbnail.found")) == 3
   tab.store(:local, "finds", none)
   expect tab.count(css(".thumbnail.found")) == 3 and tab.count(css(".thumbnail.drowned")) == 7
+  tab.reload()
+  expect tab.count(css(".thumbnail.found")) == 3
+}
+
+test "the game goes on when there's no room to save it" {
+  set_time_limit(120s)
+  tab = start(pose: World(1).pictures[0].viewpoint)
+  tab.set_storage_full(true)
+  tab.click("Hold it up")
+  wait(1s)
+  expect text_of(tab, "#tally") == "1 of 12 found · water down 0.0 m"
+}
+
+test "a find that another tab saves over is put back, so a reload doesn't raise the water" {
+  set_time_limit(120s)
+  tab = start(found: [0])
+
+  // A browser has no lock on its storage, so this is what's left if both save at the same moment.
+  save_finds(tab, [1])
+  tab.reload()
+  expect text_of(tab, "#tally") == "2 of 12 found · water down 2.9 m"
+}
+
+test "two tabs that each find a picture at the same time both keep both" {
+  set_time_limit(240s)
+  pictures = World(1).pictures
+  (first, second) = (start(pose: pictures[0].viewpoint), start(pose: pictures[1].viewpoint))
+  second.click("Haytime, to find")
+  first.click("Hold it up")
+  second.click("Hold it up")
+  wait(1s)
+  expect text_of(first, "#tally") == "2 of 12 found · water down 0.0 m"
+  second.reload()
+  expect text_of(second, "#tally") == "2 of 12 found · water down 2.9 m"
 }
 
 test "the bells stay off once they've been turned off" {
