@@ -21,7 +21,10 @@ const mark_spacing = 110
 pub fn photograph(occasion: Occasion, whole: Village, ruins: Village, edit rng: Rng) -> Picture? {
   claim if result is some(picture) {
     picture.street == occasion.street
-      and every mark in picture.marks { mark.feature.survives(whole, ruins) }
+      and pins_down_its_spot(picture)
+      and every mark in picture.marks {
+        mark.feature.survives(whole, ruins) and mark.feature.is_seen_from(picture.viewpoint.eye(), whole) and mark.feature.is_seen_from(picture.viewpoint.eye(), ruins)
+      }
   }
 
   for attempt in 0..tries {
@@ -79,6 +82,10 @@ fn choose_features(
   whole: Village,
   ruins: Village,
 ) -> List<Feature> {
+  claim every feature in result {
+    feature.is_seen_from(viewpoint.eye(), whole) and feature.is_seen_from(viewpoint.eye(), ruins)
+  }
+
   subject = whole.subject_of(occasion)
   eye = viewpoint.eye()
   var candidates = marks_in_frame(viewpoint, occasion.street, whole)
@@ -125,7 +132,7 @@ fn marks_in_frame(viewpoint: Pose, street: Street, whole: Village) -> List<Mark>
 
 // Features that are all in one wall can look the same from several meters away. This tries a ring
 // of spots round the viewpoint, each with the heading that suits it best.
-fn pins_down_its_spot(picture: Picture) -> Bool {
+pub fn pins_down_its_spot(picture: Picture) -> Bool {
   truth = picture.viewpoint
   for step in 0..48 {
     spot = Axes(truth.spot, tau * F64(step) / 48.0).spot(1.5, 0.0)

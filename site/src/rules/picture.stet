@@ -3,7 +3,7 @@ import ../village/feature { Feature }
 import ../village/valley { Street }
 import ../village/village { Village }
 import ./camera { Place, Pose }
-import ./water { is_dry, level_below }
+import ./water { is_above_water, is_dry, level_below }
 
 // How far a feature may fall from its mark, in the frame's units.
 pub const tolerance = 18
@@ -26,9 +26,10 @@ pub type Picture {
     every earlier in 0..later { @marks[earlier].place != @marks[later].place }
   }
   claim is_dry(@viewpoint.spot, level_below(@street))
+  claim every mark in @marks { is_above_water(mark.feature.at, level_below(@street)) }
 
-// Marks those of the features that are in the frame and survive. Returns none if the photograph
-// can't be used.
+// Marks those of the features that are in the frame, survive and will be out of the water. Returns
+// none if the photograph can't be used.
 pub fn develop(
   viewpoint: Pose,
   street: Street,
@@ -39,12 +40,16 @@ pub fn develop(
   claim if result is some(picture) {
     identical(picture.viewpoint, viewpoint)
       and picture.street == street
-      and every mark in picture.marks { mark.feature.survives(whole, ruins) }
+      and every mark in picture.marks {
+        mark.feature.survives(whole, ruins)
+          and any offered in features { identical(offered, mark.feature) }
+      }
   }
 
   if not is_dry(viewpoint.spot, level_below(street)) { return none }
   var marks = List<Mark>()
   for feature in features {
+    if not is_above_water(feature.at, level_below(street)) { continue }
     place = viewpoint.place_of(feature.at) else continue
     is_new = marks.all(mark => mark.place != place)
     if is_new and place.is_in_frame() and feature.survives(whole, ruins) {

@@ -34,6 +34,17 @@ test "a picture is refused if its viewpoint will be under water" {
   expect develop(viewpoint, 7, [sill, door, lintel], cottage(0.0), cottage(0.3)) is none
 }
 
+test "a feature doesn't count if it will still be under water" {
+  uphill = Pose { ..viewpoint, spot: vec2(0.0, 130.0) }
+  far_lintel = Feature { name: "window", at: vec3(2.7, 102.5, 8.3) }
+  (whole, ruins) = (cottage(0.0), cottage(0.3))
+
+  // Below this street the water is at 7.53 m, which covers just the sill.
+  expect develop(uphill, 7, [sill, door, lintel], whole, ruins) is none
+  expect develop(uphill, 7, [far_lintel, door, lintel], whole, ruins) is not none
+  expect develop(viewpoint, 7, [far_lintel, door, lintel], whole, ruins) is none
+}
+
 fn moved(x: F64, y: F64) -> Pose { Pose { ..viewpoint, spot: viewpoint.spot + vec2(x, y) } }
 
 test "a match allows 18 units, which is 22 cm at this distance" {

@@ -1,5 +1,5 @@
 // The reservoir. Its levels are whole millimeters above the river's bed.
-import ../geometry { Spot }
+import ../geometry { Point, Spot }
 import ../village/valley { Street, ground_height, last_street }
 
 pub const river_level = 330
@@ -17,6 +17,7 @@ pub fn meters(level: Int) -> F64 { F64(level) / 1000.0 }
 fn ground_level(spot: Spot) -> Int { (ground_height(spot) * 1000.0).to_int_clamped(0, 1_000_000) }
 
 pub fn is_dry(spot: Spot, level: Int) -> Bool { ground_level(spot) > level }
+pub fn is_above_water(point: Point, level: Int) -> Bool { point.z > meters(level) }
 
 pub type Water { pub readonly level: Int }
   claim every method { @level <= old @level }

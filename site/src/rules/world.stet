@@ -3,7 +3,7 @@ import random
 import ../village/ruin { drown }
 import ../village/story { occasions }
 import ../village/village { Village }
-import ./photographer { photograph }
+import ./photographer { photograph, pins_down_its_spot }
 import ./picture { Picture }
 
 pub const picture_count = 12
@@ -18,6 +18,14 @@ pub type World {
   claim every picture in @pictures {
     every mark in picture.marks { mark.feature.survives(@whole, @ruins) }
   }
+  // Nobody is asked to line up a corner that's hidden, either in the print or in the ruins.
+  claim every picture in @pictures {
+    every mark in picture.marks {
+      mark.feature.is_seen_from(picture.viewpoint.eye(), @whole)
+        and mark.feature.is_seen_from(picture.viewpoint.eye(), @ruins)
+    }
+  }
+  claim every picture in @pictures { pins_down_its_spot(picture) }
   // Each picture is uncovered by the time that as many have been found as come before it.
   claim every id in 0..@pictures.size { @pictures[id].street <= id }
 
