@@ -21,7 +21,10 @@ expect words_at(0.0, 0.0, 0.05) == "Turn a touch to your right, love."
 
 test "someone who keeps to the roads and then does as Gran says finds all twelve pictures" {
   set_time_limit(120s)
-  world = World(u32(each(1..=6)))
+  play_to_the_end(World(u32(each(1..=6))))
+}
+
+pub fn play_to_the_end(world: World) {
   var progress = Progress([])
   var walker = Walker { pose: Pose { spot: vec2(0.0, road_y(0)), heading: 0.0 } }
   var road = road_y(0)

@@ -1,6 +1,7 @@
 import vectors { vec2 }
 import ../village/feature { Feature }
 import ../village/wall { turns_at }
+import ./advice { play_to_the_end }
 import ./camera { Pose }
 import ./water { level_below, meters }
 
@@ -8,21 +9,12 @@ fn is_corner(feature: Feature, village: Village) -> Bool {
   village.structures.any(structure => structure.walls.any(wall => turns_at(wall, feature.at)))
 }
 
-// Each of these villages once had a mark on a straight edge.
-test "every mark is on a true corner, both then and now" {
-  world = World(each<u32>(1, 16, 101, 130, 136))
-  for mark in world.pictures.flat_map(picture => picture.marks) {
-    expect is_corner(mark.feature, world.whole)
-    expect is_corner(mark.feature, world.ruins)
-  }
-}
-
-test "every marked feature is above the water, and in sight both then and now" {
-  set_time_limit(120s)
-  world = World(u32(each(1..=10)))
+fn expect_sound_marks(world: World) {
   for picture in world.pictures {
     eye = picture.viewpoint.eye()
     for mark in picture.marks {
+      expect is_corner(mark.feature, world.whole)
+      expect is_corner(mark.feature, world.ruins)
       expect mark.feature.at.z > meters(level_below(picture.street))
       expect mark.feature.is_seen_from(eye, world.whole)
       expect mark.feature.is_seen_from(eye, world.ruins)
@@ -30,9 +22,8 @@ test "every marked feature is above the water, and in sight both then and now" {
   }
 }
 
-test "no picture is matched from 2 m to 10 m away, whichever way the player looks" {
-  set_time_limit(120s)
-  for picture in World(u32(each(1..=3))).pictures {
+fn expect_no_distant_match(world: World) {
+  for picture in world.pictures {
     truth = picture.viewpoint
     first = picture.marks[0].feature.at.xy()
     aside = Pose.facing(truth.spot, first).turn_to(truth)
@@ -50,6 +41,46 @@ test "no picture is matched from 2 m to 10 m away, whichever way the player look
       }
     }
   }
+}
+
+test "every marked feature is a corner, above the water, and in sight both then and now" {
+  set_time_limit(120s)
+  expect_sound_marks(World(u32(each(1..=10))))
+}
+
+test "the villages that once had a mark on a straight edge no longer do" {
+  set_time_limit(120s)
+  expect_sound_marks(World(each<u32>(1, 16, 101, 130, 136)))
+}
+
+test "no picture is matched from 2 m to 10 m away, whichever way the player looks" {
+  set_time_limit(120s)
+  expect_no_distant_match(World(u32(each(1..=3))))
+}
+
+test "any village can be built, has sound pictures and can be played to the end" (number: u32) {
+  set_time_limit(10m)
+  world = World(number)
+  expect_sound_marks(world)
+  expect_no_distant_match(world)
+  play_to_the_end(world)
+}
+
+// At this rate, the chance that all of a village's 1,000 attempts fail is under 1 in 10^45.
+test "at least one attempt at a village in ten succeeds" {
+  set_time_limit(120s)
+  var rng = random.new(1), built = 0
+  for _ in 0..100 {
+    if try_world(edit rng) is not none { built += 1 }
+  }
+
+  expect built >= 10
+}
+
+// A save holds only the village's number, so a change here moves people's viewpoints.
+test "the first village's viewpoints stay where they are" {
+  expect World(1).pictures.map(picture => picture.viewpoint.spot.x.to_fixed(1)).join(" ")
+    == "-17.6 10.5 -27.7 8.6 4.0 12.5 -26.4 -10.8 40.5 17.1 -1.2 6.1"
 }
 
 test "a number always gives the same world, and another number gives another" {
