@@ -131,9 +131,7 @@ pub fn go_home() {
   @phase = :at_home
 }
 
-pub fn begin_another_village() {
-  catch_up(Finds { village: @village_number + 1 })
-}
+pub fn begin_another_village() { catch_up(Finds { village: @village_number + 1 }) }
 
 fn catch_up(finds: Finds) {
   is_elsewhere = finds.village > @village_number

@@ -1,6 +1,7 @@
 import test_tabs { becomes_true, css, wait }
-import ./helpers { hold_key, save_finds, start, text_of }
+import ./helpers { hold_key, save_finds, spot_on_plan, start, text_of }
 import ./rules/camera { Pose }
+import ./village/story { occasions }
 
 with test_tabs
 
@@ -119,4 +120,15 @@ test "Gran gives directions when she's asked, and leaves off once the picture is
   wait(5s)
   tab.click("Walk on")
   expect tab.attribute("Ask Gran", "aria-pressed") == "false"
+}
+
+test "a slow frame doesn't carry the player through a wall" {
+  set_time_limit(120s)
+  cottage = World(1).whole.subject_of(occasions[0]).axes
+  tab = start(pose: Pose.facing(cottage.spot(1.1, 3.5), cottage.spot(1.1, 0.0)))
+  tab.set_frame_rate(1)
+  hold_key(tab, "w", 15s)
+
+  // The cottage's front is 2.5 m from its middle.
+  expect 2.5 < cottage.local(spot_on_plan(tab)).y < 3.2
 }

@@ -10,3 +10,14 @@ test "a turn goes the short way round" {
   wound_up = Pose { ..looking_uphill, heading: pi / 2.0 + 3.0 * tau - 0.25 }
   expect looking_uphill.turn_to(wound_up).is_near(-0.25, 0.000001)
 }
+
+test "the frame takes in its edges, and nothing beyond them" {
+  expect Place { x: 0, y: 0 }.is_in_frame() and Place { x: 900, y: 600 }.is_in_frame()
+  outside = each(
+    Place { x: -1, y: 0 },
+    Place { x: 0, y: -1 },
+    Place { x: 901, y: 0 },
+    Place { x: 0, y: 601 },
+  )
+  expect not outside.is_in_frame()
+}

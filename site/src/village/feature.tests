@@ -1,4 +1,5 @@
 import vectors { vec2, vec3 }
+import ./figure { Figure, Look }
 
 fn cottage_at(y: F64) -> Structure { Structure(:cottage, vec2(0.0, y), 0.0, 0) }
 fn village_of(structures: List<Structure>) -> Village { Village { structures } }
@@ -40,4 +41,23 @@ test "a feature is hidden from behind, and by a neighbor" {
   expect sill.is_seen_from(uphill, village_of([cottage_at(100.0)]))
   expect not sill.is_seen_from(downhill, village_of([cottage_at(100.0)]))
   expect not sill.is_seen_from(uphill, village_of([cottage_at(100.0), cottage_at(115.0)]))
+}
+
+test "a ruin's wall hides a feature, but its windows don't" {
+  ruins = village_of([Structure { ..cottage_at(115.0), is_ruined: true }])
+
+  // This cottage's windows are from x = 1.7 to 2.7, and from z = 8.0 to 9.2.
+  seen = [(2.2, 8.6), (1.6, 8.6), (2.2, 9.3)].map(
+    ((x, z)) => Feature { ..sill, at: vec3(x, 102.5, z) }.is_seen_from(vec3(x, 125.0, z), ruins)
+  )
+  expect seen == [true, false, false]
+}
+
+test "a horse in the way hides a feature, but a dog is too short to" {
+  seen = [(Look.horse, 1.7), (Look.horse, 3.0), (Look.dog, 1.7)].map(((look, x)) => {
+    village = Village { figures: [Figure { look, spot: vec2(x, 110.0), variety: 0 }] }
+    sill.is_seen_from(vec3(1.7, 125.0, 9.1), village)
+  })
+
+  expect seen == [false, true, true]
 }
