@@ -24,34 +24,39 @@ A held picture has a ring on each of its three or four features. Near the right 
 
 ## The rules
 
-These are proved, in site/src/rules.
+These are proved, for every village. Each says where its proof stops.
 
-- **A picture is used only if at least three features in it survive.** Each of a village's twelve pictures marks three or more, at different places in its frame, and each of those passes the test for survival in that village's ruins. That test, which asks for a corner that still stands above the silt, is itself only tested.
-- **Its viewpoint will be dry** once the water has left its street. Until all twelve are found, in whatever order, there's always one left whose viewpoint is dry at the level that the player has earned. Working out the ground's height is only tested.
+- **A picture is used only if at least three features in it survive.** Each of a village's twelve pictures marks three or more, at different places in its frame. Each of those is above the water once that has left its street, and passes the checks for being a corner and for being in sight, both in the whole village and in its ruins. The geometry of those checks is only tested.
+- **Its viewpoint will be dry** once the water has left its street. Until all twelve are found, in whatever order, there's always one left whose viewpoint is dry, and is accepted as a match, at the level that the player has earned. Here and below, working out the ground's height is only tested.
 - **Matches are judged by where those same features fall in the frame.** A view matches exactly when each is within 18 units of its place in the photograph, in a frame that's 900 wide. The true viewpoint always matches. The perspective that places them is only tested.
-- **Each new match earns one more street,** and a repeated or wrong one changes nothing.
-- **The water never rises over a place that has been uncovered.** No change to a game's progress raises it. Carrying that progress over a reload, or between tabs, is only tested. Starting another village, or reloading after the browser has lost its save, begins a new game at high water.
-- **A step from dry ground never ends in the water.**
+- **A match counts exactly when its picture is new and the water has left its street.** It then finds that picture and no other, and earns one more street. Any other try changes nothing. That the page judges the picture in the player's hand, from where they stand, is only tested. Finds that come from a save or another tab are taken on trust.
+- **The water never rises over a place that has been uncovered,** and no find is forgotten. While the page is open, the only way to higher water is on to a later village. That covers every handler, action and task, including any that's added: the game's var is in current.stet, whose one function makes each caller prove it. A second writer in that file wouldn't be covered. Drawing the water at that level is only tested.
+- **Saving a game and loading it floods nothing,** whatever was in the save before. A loaded game has just the saved finds, and the water that they've earned. When the page saves, and the trip through the browser's storage, are only tested. If the browser loses the save while no tab is open, or has no room for it, a reload goes back to whatever it does have.
+- **The player is never in the water,** whether they walk, arrive, come back from a save, are eased onto a viewpoint or are moved out of a wall.
 
-These are only tested. Those about whole villages are tried on between three and ten of them.
+The proof about handlers rests on Stet's model of a page, which is experimental. `stet prove` notes that the rule in current.stet is "empty", but it does refuse a function, an action or a task that floods the village.
 
-- A village with a dozen usable pictures is found. One that lacks them is thrown away and built again.
-- Drowning takes every roof, topples some walls and adds silt.
-- Each marked feature is above the water, and in sight both in the photograph and in the ruins.
-- No picture matches from a grid of spots between 2 m and 10 m from its viewpoint.
+These are only tested. The first four are tried on some fixed villages and on 200 generated numbers, and `stet test site/src/rules/world.tests --for 10m` tries more.
+
+- A village with a dozen usable pictures is found. About two attempts in five succeed, and the page gives up after 1,000.
+- Each marked feature is a true corner, both then and now, according to a separate model of a corner.
+- No picture matches from a grid of spots between 2 m and 10 m from its viewpoint. All that's proved is that each has passed a check of 48 spots 1.5 m away.
 - Someone who keeps to the roads and follows Gran's advice finds all twelve pictures.
-- Walls stop the player, and a ruin's doorways don't.
+- Drowning takes every roof, topples some walls and adds silt, in four villages.
+- Walls stop the player, even in a slow frame, and a ruin's doorways don't.
+- Two tabs keep each other's finds, even if one saves over the other's.
 - The page's controls, saving, figures, rings and plan, its layout at five sizes, and a few pixels of its canvases. The rest of the painting was checked by eye. Nothing checks how the bells sound.
 
 ## Choices
 
-- Two pictures are in the top street, so there's a choice of two for most of the game. A picture can't be held up until its street is uncovered.
+- Two pictures are in the top street, so there's a choice of two for most of the game. A picture can be held up once its street has been earned, and counts a few seconds later, when the water has left it.
+- A feature survives if the stone's outline bends there, above the silt, both in the photograph and in the ruins. It needn't bend the same way, so the end of a sill counts after the wall beside it has fallen lower. A step under about 4 cm or a bend under about 15° doesn't count, and nor does a joint between two slabs.
 - The camera is always level and at eye height, so a viewpoint is just a spot and a heading.
 - Lining up a picture that's already found brings its memory back, and leaves the water alone.
-- A save holds only a village's number. So a change to how villages are generated changes the saved ones too, and `first_seed` in rules/world.stet would need choosing again.
+- A save holds only a village's number. So a change to how villages are generated changes the saved ones too, and `first_seed` in rules/world.stet would need choosing again. A test notices if the first village's viewpoints move.
 
 ## The code
 
-In site/src, village/ builds the village and drowns it, rules/ takes the pictures and judges the player, and paint/ draws in perspective. None of those has vars or views. game.stet has the state, and the files beside it have the views.
+In site/src, village/ builds the village and drowns it, rules/ takes the pictures and judges the player, and paint/ draws in perspective. None of those has vars or views. current.stet holds the game that's being played, game.stet has the rest of the state and all that changes it, and the files beside them have the views.
 
 The page uses Stet's look, icons, dialog, shortcuts and extra/gestures. It leaves out extra/zoomable, since a held print has to stay at the scale of the view, and toasts, since the one line of guidance should last as long as it's true. The walking keys don't go through shortcuts, which doesn't report a key being let go.
