@@ -23,7 +23,9 @@ pub fn photograph(occasion: Occasion, whole: Village, ruins: Village, edit rng: 
     picture.street == occasion.street
       and pins_down_its_spot(picture)
       and every mark in picture.marks {
-        mark.feature.survives(whole, ruins) and mark.feature.is_seen_from(picture.viewpoint.eye(), whole) and mark.feature.is_seen_from(picture.viewpoint.eye(), ruins)
+        mark.feature.survives(whole, ruins)
+          and mark.feature.is_seen_from(picture.viewpoint.eye(), whole)
+          and mark.feature.is_seen_from(picture.viewpoint.eye(), ruins)
       }
   }
 
