@@ -66,6 +66,17 @@ test "a tab follows another to a new village, even in the middle of a memory" {
   expect tab.count(css("#past")) == 0 and tab.is_visible("Mam and me, to find")
 }
 
+test "a question about leaving one village goes when another tab has moved on to the next" {
+  set_time_limit(120s)
+  tab = start(found: [0])
+  tab.click("How to play")
+  tab.click("Another village")
+  expect tab.is_visible("Start again")
+  save_finds(tab, [0, 1, 2], village: 2)
+  expect not tab.is_visible("Start again")
+  expect tab.stored(:local, "finds") == `{"village":2,"found":[0,1,2]}`
+}
+
 test "at home the doors are shut" {
   set_time_limit(120s)
   cottage = World(1).whole.subject_of(occasions[0]).axes
