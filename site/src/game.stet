@@ -2,6 +2,7 @@
 import ./controls
 import ./current
 import ./geometry { Spot }
+import ./leaving { Consent }
 import ./paint/scene { Scene }
 import ./rules/world { PictureId, World }
 import ./saves { Finds }
@@ -131,7 +132,7 @@ pub fn go_home() {
   @phase = :at_home
 }
 
-pub fn begin_another_village() { catch_up(Finds { village: @village_number + 1 }) }
+pub fn begin_another_village(consent: Consent) { catch_up(Finds { village: consent.village + 1 }) }
 
 fn catch_up(finds: Finds) {
   is_elsewhere = finds.village > @village_number
