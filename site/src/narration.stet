@@ -1,7 +1,7 @@
 // What the page says about what's happening.
-import widgets/dialog
 import ./controls
 import ./game
+import ./leaving { ask_to_leave }
 import ./rules/advice { advise }
 import ./rules/camera { frame_height }
 import ./stage
@@ -85,18 +85,17 @@ view Ending() {
 }
 
 pub view AnotherVillage() {
-  fn ask() {
+  var asked_about: u32? = none
+
+  // If another tab moves on, this stops, and its question goes.
+  task ask {
+    run while @asked_about == game.village_number
+
     controls.release_all()
-    detail =
-      "It has the same story, with new ruins and viewpoints. You can’t come back to this one."
-    if await dialog.confirm(
-      "Start again in another village?",
-      detail: detail,
-      accept: "Start again",
-    ) {
-      game.begin_another_village()
-    }
+    answer = await ask_to_leave(game.village_number)
+    @asked_about = none
+    if answer is some(consent) { game.begin_another_village(consent) }
   }
 
-  <button on.click={await ask()}>"Another village"</button>
+  <button on.click={@asked_about = game.village_number}>"Another village"</button>
 }
