@@ -88,3 +88,15 @@ test "at home the doors are shut" {
   // The cottage's front is 2.5 m from its middle.
   expect helpers.spot_on_plan(tab).y > cottage.origin.y + 2.5
 }
+
+test "another village is offered as long as there's a number left for it" {
+  set_time_limit(120s)
+  tab = start()
+  save_finds(tab, [0], village: 4_294_967_294)
+  tab.click("How to play")
+  tab.click("Another village")
+  tab.click("Start again")
+  save_finds(tab, [0], village: 4_294_967_295)
+  expect tab.count(css(".thumbnail.found")) == 1 and tab.is_visible("Walk down")
+  expect not tab.is_visible("Another village")
+}
