@@ -1,7 +1,7 @@
 // What the page says about what's happening.
 import ./controls
 import ./game
-import ./leaving { ask_to_leave }
+import ./leaving { Leavable, ask_to_leave }
 import ./rules/advice { advise }
 import ./rules/camera { frame_height }
 import ./stage
@@ -85,17 +85,21 @@ view Ending() {
 }
 
 pub view AnotherVillage() {
-  var asked_about: u32? = none
+  var asked_about: Leavable? = none
+  live village = Leavable.of(game.village_number)
 
   // If another tab moves on, this stops, and its question goes.
   task ask {
-    run while @asked_about == game.village_number
+    run while @asked_about == @village
 
+    number = @asked_about else return
     controls.release_all()
-    answer = await ask_to_leave(game.village_number)
+    answer = await ask_to_leave(number)
     @asked_about = none
     if answer is some(consent) { game.begin_another_village(consent) }
   }
 
-  <button on.click={@asked_about = game.village_number}>"Another village"</button>
+  if @village is not none {
+    <button on.click={@asked_about = @village}>"Another village"</button>
+  }
 }
