@@ -13,24 +13,40 @@ table move_of(code: Str) -> Move? {
   else                   => none
 }
 
-// Each move is kept under whatever is holding it, since two keys can hold the same one.
+// A tap can be over before the next frame, so a press is made to last at least this many seconds.
+const shortest_press = 0.05
+
 type Holder = keyboard(code: Text) | pointer(id: Int)
 
-var held = Map<Holder, Move>()
+// `holder` is none once it has let go, and `seconds` is how long the move has been played for.
+data Press { move: Move, holder: Holder?, seconds: F64 = 0.0 }
 
-pub live moves = @held.values()
+var presses = List<Press>()
+
+// Returns the moves for a frame of this length. Call it once in every frame.
+pub fn play(seconds: F64) -> List<Move> {
+  @presses.retain(press => press.holder is not none or press.seconds < shortest_press)
+  for edit press in @presses { press.seconds += seconds }
+  @presses.map(press => press.move)
+}
 
 pub fn press_key(event: KeyEvent) {
   // A Mac doesn't report the keys that are let go while Command is down.
   if event.ctrl or event.alt or event.meta { return release_all() }
   move = move_of(event.code) else return
   event.prevent_default()
-  if not event.repeat { @held[:keyboard(event.code)] = move }
+  if not event.repeat { hold(move, :keyboard(event.code)) }
 }
 
 pub fn release_key(event: KeyEvent) { release(:keyboard(event.code)) }
-pub fn release_all() { @held.clear() }
-fn release(holder: Holder) { _ = @held.swap_remove(holder) }
+pub fn release_all() { @presses.clear() }
+fn hold(move: Move, holder: Holder) { @presses.push(Press { move, holder }) }
+
+fn release(holder: Holder) {
+  for edit press in @presses {
+    if press.holder == holder { press.holder = none }
+  }
+}
 
 // A key that's let go in another window is never reported.
 task release_on_leaving {
@@ -46,7 +62,7 @@ pub view Pad() {
       <button
         aria-label={move.label}
         tabindex="-1"
-        on.pointerdown={@held[:pointer(event.id)] = move}
+        on.pointerdown={hold(move, :pointer(event.id))}
         on.pointerup={release(:pointer(event.id))}
         on.pointerleave={release(:pointer(event.id))}
         on.pointercancel={release(:pointer(event.id))}

@@ -4,6 +4,7 @@ import ./current
 import ./geometry { Spot }
 import ./leaving { Consent }
 import ./paint/scene { Scene }
+import ./rules/walker { Move }
 import ./rules/world { PictureId, World }
 import ./saves { Finds }
 
@@ -63,6 +64,7 @@ task keep_time {
   var last_frame = await Window.next_frame()
   loop {
     now = await Window.next_frame()
+    if now == last_frame { continue }
 
     // A longer frame than this could carry the player through a wall.
     advance(min(now - last_frame, 100.0) / 1000.0)
@@ -71,10 +73,11 @@ task keep_time {
 }
 
 fn advance(seconds: F64) {
+  moves = controls.play(seconds)
   match @phase {
     :searching => {
       @past_share = max(0.0, @past_share - seconds / fade_out_seconds)
-      current.change((edit visit) => visit.walk(controls.moves, seconds, @world.ruins))
+      current.change((edit visit) => visit.walk(moves, seconds, @world.ruins))
       watch_for_match(seconds)
 
       // The water waits until the player can see it go.
@@ -89,17 +92,17 @@ fn advance(seconds: F64) {
         current.change((edit visit) => visit.ease_toward(@picture.viewpoint, seconds * 6.0))
       }
 
-      if @past_share == 1.0 { look_around(seconds) }
+      if @past_share == 1.0 { look_around(moves, seconds) }
     }
     :at_home => {
       @past_share = min(1.0, @past_share + seconds / fade_in_seconds)
-      current.change((edit visit) => visit.walk(controls.moves, seconds, @world.whole))
+      current.change((edit visit) => visit.walk(moves, seconds, @world.whole))
     }
   }
 }
 
-fn look_around(seconds: F64) {
-  turns = controls.moves.filter(move => move.turn != 0.0)
+fn look_around(moves: [Move], seconds: F64) {
+  turns = moves.filter(move => move.turn != 0.0)
   current.change((edit visit) => visit.walk(turns, seconds, @world.ruins))
 }
 
