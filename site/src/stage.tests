@@ -1,4 +1,4 @@
-import test_tabs { BrowserTab, css, wait }
+import test_tabs { BrowserTab, TestColor, css, wait }
 import ./helpers { save_finds, start, text_of }
 import ./rules/world { World }
 
@@ -50,4 +50,18 @@ test "a click on the ground walks there, and a drag that ends there doesn't" {
     wait(2s)
     expect text_of(tab, "#street") == street
   }
+}
+
+fn skyline(tab: BrowserTab) -> List<TestColor> {
+  List.filled_by(12, i => tab.color_at(css("#present"), F64(i * 100 + 50), 420.0))
+}
+
+test "a player who hasn't moved sees the new ruins when another tab begins a new village" {
+  set_time_limit(120s)
+  tab = start()
+  wait(3s)
+  before = skyline(tab)
+  save_finds(tab, [], village: 2)
+  wait(1s)
+  expect skyline(tab) != before
 }
