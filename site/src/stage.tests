@@ -1,5 +1,5 @@
 import test_tabs { BrowserTab, TestColor, css, wait }
-import ./helpers { save_finds, start, text_of }
+import ./helpers { hold_key, save_finds, start, text_of }
 import ./rules/world { World }
 
 with test_tabs
@@ -64,4 +64,28 @@ test "a player who hasn't moved sees the new ruins when another tab begins a new
   save_finds(tab, [], village: 2)
   wait(1s)
   expect skyline(tab) != before
+}
+
+type Change = village | water | step | turn | window | screen
+
+test "whatever changes, the canvas comes to show just what a reload would paint" {
+  set_time_limit(120s)
+  tab = start()
+  wait(3s)
+  look = (tab.attribute(css("#present"), "width"), skyline(tab))
+  match each(Change.all) {
+    :village => save_finds(tab, [], village: 2)
+    :water => save_finds(tab, [0])
+    :step => hold_key(tab, "a", 1s)
+    :turn => hold_key(tab, "q", 1s)
+    :window => tab.resize(1200, 700)
+    :screen => tab.resize(1280, 800, pixel_ratio: 1.25)
+  }
+
+  wait(9s)
+  changed = (tab.attribute(css("#present"), "width"), skyline(tab))
+  tab.reload()
+  wait(3s)
+  expect changed == (tab.attribute(css("#present"), "width"), skyline(tab))
+  expect changed != look
 }
