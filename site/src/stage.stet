@@ -28,13 +28,14 @@ task follow_window {
 }
 
 // All that a painting depends on. The canvas is left alone until some of it changes.
-data Shot { era: Era, pose: Pose, layout: Layout, level: Int }
+data Shot { village: u32, era: Era, pose: Pose, layout: Layout, pixel_ratio: F64, level: Int }
 
 fn keep_painted(canvas: HTMLCanvasElement, era: Era) {
   var painted: Shot? = none, frames_still = 0
   loop {
     level = if era == :past { river_level } else { game.progress.level() }
-    shot = Shot { era, pose: game.pose, layout: @layout, level }
+    (village, pixel_ratio) = (game.village_number, window.device_pixel_ratio)
+    shot = Shot { village, era, pose: game.pose, layout: @layout, pixel_ratio, level }
     is_covered = era == :present and game.past_share == 1.0
     frames_still += 1
     if painted != shot and not is_covered {
@@ -51,7 +52,7 @@ fn keep_painted(canvas: HTMLCanvasElement, era: Era) {
 fn paint(canvas: HTMLCanvasElement, shot: Shot, most_pixels: F64) {
   pen = canvas.get_context("2d") else return
   Layout { width, height, .. } = shot.layout
-  sharpness = min(window.device_pixel_ratio, (most_pixels / (width * height)).sqrt())
+  sharpness = min(shot.pixel_ratio, (most_pixels / (width * height)).sqrt())
   (columns, rows) = (pixels(width * sharpness), pixels(height * sharpness))
   if canvas.width != columns or canvas.height != rows {
     canvas.width = columns
