@@ -57,6 +57,17 @@ test "the game goes on when there's no room to save it" {
   expect text_of(tab, "#tally") == "1 of 12 found · water down 0.0 m"
 }
 
+test "a find that there was no room to save isn't lost if there's room by the time of a reload" {
+  set_time_limit(120s)
+  tab = start(pose: World(1).pictures[0].viewpoint)
+  tab.set_storage_full(true)
+  tab.click("Hold it up")
+  wait(1s)
+  tab.set_storage_full(false)
+  tab.reload()
+  expect text_of(tab, "#tally") == "1 of 12 found · water down 1.4 m"
+}
+
 test "a find that another tab saves over is put back, so a reload doesn't raise the water" {
   set_time_limit(120s)
   tab = start(found: [0])
