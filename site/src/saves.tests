@@ -1,4 +1,4 @@
-import test_tabs { css, wait }
+import test_tabs { css, open_blank_tab, wait }
 import vectors { vec2 }
 import ./helpers { save_finds, spot_on_plan, start, text_of }
 import ./rules/walker { arrival }
@@ -66,6 +66,40 @@ test "a find that there was no room to save isn't lost if there's room by the ti
   tab.set_storage_full(false)
   tab.reload()
   expect text_of(tab, "#tally") == "1 of 12 found · water down 1.4 m"
+}
+
+type Unsaved = find | new_village | overwritten_find
+type Parting = reload | hide | close
+
+test "whatever couldn't be saved at the time is saved when the player goes, however they go" {
+  set_time_limit(120s)
+  tab = start(found: [1], pose: World(1).pictures[0].viewpoint)
+  tab.set_storage_full(true)
+  wanted = match each(Unsaved.all) {
+    :find => {
+      tab.click("Hold it up")
+      `{"village":1,"found":[1,0]}`
+    }
+    :new_village => {
+      for button in ["How to play", "Another village", "Start again"] { tab.click(button) }
+      `{"village":2,"found":[]}`
+    }
+    :overwritten_find => {
+      save_finds(tab, [0])
+      `{"village":1,"found":[0,1]}`
+    }
+  }
+
+  wait(1s)
+  expect tab.stored(:local, "finds") != wanted
+  tab.set_storage_full(false)
+  match each(Parting.all) {
+    :reload => tab.reload()
+    :hide => tab.hide()
+    :close => tab.close()
+  }
+
+  expect open_blank_tab().stored(:local, "finds") == wanted
 }
 
 test "a find that another tab saves over is put back, so a reload doesn't raise the water" {
