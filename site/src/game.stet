@@ -54,6 +54,14 @@ task keep_pose {
   saves.keep_pose(@village_number, @pose)
 }
 
+// There may be room by now for a save that failed.
+task keep_finds_on_parting {
+  loop {
+    await Window.wait_for(["visibilitychange", "pagehide"])
+    saves.keep_finds(current.playing)
+  }
+}
+
 task follow_other_tabs {
   restart on saves.finds
 

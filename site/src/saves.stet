@@ -48,11 +48,12 @@ fn reloaded(before: Finds, more: Finds, pose: Pose?) -> Visit {
 }
 
 // Writes only if the save lacks something, or two tabs would answer each other for ever.
+// After a failure, the slot shows what it failed to write.
 pub fn keep_finds(visit: Visit) {
   more = Finds.of(visit)
   var merged = copy @finds
   merged.add(more)
-  if merged != @finds { @finds_slot.change(it => it.add(more)) }
+  if merged != @finds or @finds_slot.has_failed { @finds_slot.change(it => it.add(more)) }
 }
 
 pub fn last_pose(village: u32) -> Pose? {
