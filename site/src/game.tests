@@ -132,3 +132,20 @@ test "a slow frame doesn't carry the player through a wall" {
   // The cottage's front is 2.5 m from its middle.
   expect 2.5 < cottage.local(spot_on_plan(tab)).y < 3.2
 }
+
+// How far the water falls in half a second, in millimeters. The plan has the shore, to within 6 mm.
+fn fall_in_half_a_second(frame_rate: Int) -> F64 {
+  tab = start()
+  tab.resize(320, 240)
+  tab.set_frame_rate(frame_rate)
+  wait(200ms)
+  save_finds(tab, [0])
+  wait(500ms)
+  height = (tab.attribute(css(".plan .water"), "height") else "").to_float() else panic("no water")
+  (309.5 - height) * 60.0
+}
+
+test "the water doesn't dawdle on a screen that has 144 frames a second" {
+  set_time_limit(120s)
+  expect fall_in_half_a_second(144) > 120.0
+}
