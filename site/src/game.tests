@@ -149,3 +149,8 @@ test "the water doesn't dawdle on a screen that has 144 frames a second" {
   set_time_limit(120s)
   expect fall_in_half_a_second(144) > 120.0
 }
+
+test "the water falls 260 mm a second, however fast the frames come" {
+  set_time_limit(120s)
+  expect fall_in_half_a_second(each(30, 60, 75, 90, 165, 360)).is_near(130.0, 10.0)
+}
