@@ -31,6 +31,9 @@ pub var wants_advice = false
 pub var phase = Phase.searching
 var seconds_lined_up = 0.0
 
+// The water falls by whole millimeters, and this part of one is left for the next frame.
+var drop_owed = 0.0
+
 // How far the past has faded in, from 0 to 1.
 pub var past_share = 0.0
 
@@ -89,10 +92,7 @@ fn advance(seconds: F64) {
       watch_for_match(seconds)
 
       // The water waits until the player can see it go.
-      if @is_draining and @past_share == 0.0 {
-        drop = u16((seconds * drain_rate).to_int_clamped(1, 1000))
-        current.change((edit visit) => visit.recede(drop))
-      }
+      if @is_draining and @past_share == 0.0 { drain(seconds) }
     }
     :remembering => {
       @past_share = min(1.0, @past_share + seconds / fade_in_seconds)
@@ -107,6 +107,13 @@ fn advance(seconds: F64) {
       current.change((edit visit) => visit.walk(moves, seconds, @world.whole))
     }
   }
+}
+
+fn drain(seconds: F64) {
+  due = @drop_owed + seconds * drain_rate
+  drop = u16(due.to_int_clamped(0, 1000))
+  @drop_owed = due - F64(drop)
+  current.change((edit visit) => visit.recede(drop))
 }
 
 fn look_around(moves: [Move], seconds: F64) {
