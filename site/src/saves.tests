@@ -32,6 +32,13 @@ test "a saved spot that's inside a wall isn't used" {
   expect (spot_on_plan(tab) - arrival(5).spot).length() < 0.001
 }
 
+test "a saved spot that's inside the church tower isn't used" {
+  set_time_limit(120s)
+  tower = World(1).ruins.structures.first_where(it => it.kind == :tower) else panic("no tower")
+  tab = start(found: [0, 1, 2, 3], pose: Pose { spot: tower.axes.origin, heading: 0.0 })
+  expect (spot_on_plan(tab) - arrival(4).spot).length() < 0.001
+}
+
 test "a save that makes no sense gives a fresh start" {
   set_time_limit(120s)
   expect start(found: [0, 99]).count(css(".thumbnail.drowned")) == 10
