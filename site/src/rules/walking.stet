@@ -38,7 +38,7 @@ pub fn has_room(spot: Spot, village: Village) -> Bool {
 
 fn structure_blocks(structure: Structure, spot: Spot) -> Bool {
   if not structure.stands_on(spot, margin: body_radius) { return false }
-  structure.has_roof() or structure.walls.any(wall => wall_blocks(wall, spot))
+  structure.is_shut() or structure.walls.any(wall => wall_blocks(wall, spot))
 }
 
 fn wall_blocks(wall: Wall, spot: Spot) -> Bool {

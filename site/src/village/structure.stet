@@ -62,6 +62,12 @@ pub fn Structure.radius(self) -> F64 { @kind.length.hypot(@kind.depth) / 2.0 }
 
 pub fn Structure.has_roof(self) -> Bool { not @is_ruined and @kind.form is :gabled | :spired }
 
+// Doors last as long as the roof does, and a tower or a chimney has no doorway at all.
+pub fn Structure.is_shut(self) -> Bool {
+  has_doorway = @walls.any(wall => wall.openings.any(opening => opening.sill <= 0.0))
+  @has_roof() or (@kind.form != :single_wall and not has_doorway)
+}
+
 pub fn Structure.stands_on(self, spot: Spot, margin: F64 = 0.0) -> Bool {
   local = @axes.local(spot)
   local.x.abs() < @kind.length / 2.0 + margin and local.y.abs() < @kind.depth / 2.0 + margin
