@@ -52,6 +52,13 @@ test "a click on the ground walks there, and a drag that ends there doesn't" {
   }
 }
 
+test "the bridge's arches don't show through its ramp" {
+  set_time_limit(120s)
+  tab = start(found: List.filled_by(12, id => id))
+  wait(1s)
+  expect tab.color_at(css("#present"), 630, 424) == tab.color_at(css("#present"), 630, 400)
+}
+
 fn skyline(tab: BrowserTab) -> List<TestColor> {
   List.filled_by(12, i => tab.color_at(css("#present"), F64(i * 100 + 50), 420.0))
 }
