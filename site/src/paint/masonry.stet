@@ -121,8 +121,8 @@ pub fn edge_faces(wall: Wall, color: Color) -> List<Face> {
     }
   }
 
-  // The upright ends go last, since the nearest one hides the sills and lintels behind it.
-  faces.sorted_by(face => -face.normal.z.abs())
+  // The nearest upright end hides the sills and lintels behind it. Nothing hides a sloping top.
+  faces.sorted_by(face => (0.001 < face.normal.z < 0.999, -face.normal.z.abs()))
 }
 
 // Each edge runs counterclockwise round its slab.
