@@ -55,6 +55,13 @@ test "the panels keep clear of the held print, on a laptop, a tablet and a phone
   }
 }
 
+test "the guide doesn't cover the picture's note on a phone whose browser shows its bars" {
+  set_time_limit(120s)
+  tab = start()
+  tab.resize(375, 553)
+  expect not tab.bounding_box(css(".guide")).overlaps(tab.bounding_box(css(".hand p")))
+}
+
 test "a touch that's interrupted doesn't leave the player walking" {
   set_time_limit(120s)
   tab = start(found: [0, 1])
