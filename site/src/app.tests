@@ -1,4 +1,4 @@
-import test_tabs { css, wait }
+import test_tabs { BrowserTab, css, wait }
 import ./helpers { start }
 
 with test_tabs
@@ -37,21 +37,41 @@ test "the prints are sepia, and the one in the hand changes with the choice" {
   expect [20.0, 80.0, 130.0].map(y => tab.color_at(print, 150, y)) != first
 }
 
+fn expect_panels_apart(tab: BrowserTab, width: Int, height: Int) {
+  tab.resize(width, height)
+  boxes = tab.bounding_boxes(
+    css(".held, .guide, .hand figure, .hand .actions, .album, .pad, .plan, .tools")
+  )
+  for i, box in boxes {
+    expect box.x >= 0.0 and box.x + box.width <= F64(width)
+    expect box.y >= 0.0 and box.y + box.height <= F64(height)
+    expect not boxes[..i].any(other => other.overlaps(box))
+  }
+}
+
 test "the panels keep clear of the held print, on a laptop, a tablet and a phone either way up" {
   set_time_limit(120s)
   tab = start()
   tab.set_reduced_motion(true)
   tab.click("Hold it up")
   for (width, height) in [(1366, 650), (1024, 768), (768, 1024), (375, 667), (844, 390)] {
-    tab.resize(width, height)
-    boxes = tab.bounding_boxes(
-      css(".held, .guide, .hand figure, .hand .actions, .album, .pad, .plan, .tools")
-    )
-    for i, box in boxes {
-      expect box.x >= 0.0 and box.x + box.width <= F64(width)
-      expect box.y >= 0.0 and box.y + box.height <= F64(height)
-      expect not boxes[..i].any(other => other.overlaps(box))
-    }
+    expect_panels_apart(tab, width, height)
+  }
+}
+
+test "the panels keep apart in small windows, whether the print is held up or not" {
+  set_time_limit(240s)
+
+  // The picture that's next has the longest note.
+  tab = start(found: [0, 1, 2])
+  tab.set_reduced_motion(true)
+  if each(false, true) { tab.click("Hold it up") }
+  for width in [320, 360, 390, 430, 540] {
+    for height in [550, 620, 680, 740, 750, 900] { expect_panels_apart(tab, width, height) }
+  }
+
+  for width in [640, 740, 932] {
+    for height in [320, 420, 560, 570, 630] { expect_panels_apart(tab, width, height) }
   }
 }
 
