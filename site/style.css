@@ -98,6 +98,7 @@ main {
 
 .guide {
   position: absolute;
+  top: var(--below-frame);
   inset-inline: 0;
   width: fit-content;
   max-width: calc(100% - 24px);
@@ -174,6 +175,10 @@ main:has(.welcome) > :is(.hand, .album, .pad, .plan, .guide, .heading, .held, .e
   .album { left: min(272px, 25vw) }
 }
 
+@media (orientation: landscape) and (max-width: 1100px) and (min-height: 561px) {
+  .guide { max-width: 50vw }
+}
+
 @media (orientation: landscape) and (max-height: 560px) {
   .heading h1, .plan, .fan { display: none }
   .heading { top: 6px; font-size: 0.8rem }
@@ -201,6 +206,12 @@ main:has(.welcome) > :is(.hand, .album, .pad, .plan, .guide, .heading, .held, .e
   .thumbnail { max-width: 62px }
   .memory { flex-direction: column; align-items: stretch }
   .ending { top: 100px }
+}
+
+/* A short one has room below the frame for the guide or the hand, but not for both. */
+@media (orientation: portrait) and (max-height: 740px) {
+  .heading h1, main:has(.held) .hand figure { display: none }
+  main:not(:has(.held)) .guide { top: 56px }
 }
 
 @media (prefers-reduced-motion: reduce) {

@@ -56,7 +56,7 @@ pub view Guide() {
 view News() {
   below_frame = stage.layout.top + F64(frame_height) * stage.layout.scale
 
-  <p class="guide" role="status" style.top="{below_frame}px">{@news}</p>
+  <p class="guide" role="status" style.--below-frame="{below_frame}px">{@news}</p>
 }
 
 pub view Memory() {
