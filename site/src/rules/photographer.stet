@@ -10,6 +10,7 @@ import ../village/valley { Street, breadth, on_ground, road_y, street_at }
 import ../village/village { Village }
 import ./camera { Place, Pose, frame_height, frame_width }
 import ./picture { Mark, Picture, develop }
+import ./walking { has_room }
 
 const tries = 150
 const most_marks = 4
@@ -21,6 +22,7 @@ const mark_spacing = 110
 pub fn photograph(occasion: Occasion, whole: Village, ruins: Village, edit rng: Rng) -> Picture? {
   claim if result is some(picture) {
     picture.street == occasion.street
+      and has_room(picture.viewpoint.spot, ruins)
       and pins_down_its_spot(picture)
       and every mark in picture.marks {
         mark.feature.survives(whole, ruins)
@@ -34,6 +36,7 @@ pub fn photograph(occasion: Occasion, whole: Village, ruins: Village, edit rng: 
     swing = mix(0.62, 1.15, (F64(attempt) / F64(tries)).powi(2))
     viewpoint = choose_viewpoint(occasion, whole, swing, edit rng)
     if not is_well_placed(viewpoint, occasion, whole) { continue }
+    if not has_room(viewpoint.spot, ruins) { continue }
     features = choose_features(viewpoint, occasion, whole, ruins)
     picture = develop(viewpoint, occasion.street, features, whole, ruins) else continue
     if pins_down_its_spot(picture) { return picture }

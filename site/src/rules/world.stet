@@ -5,6 +5,7 @@ import ../village/story { occasions }
 import ../village/village { Village }
 import ./photographer { photograph, pins_down_its_spot }
 import ./picture { Picture }
+import ./walking { has_room }
 
 pub const picture_count = 12
 pub type PictureId = Int where 0 <= it < picture_count
@@ -25,6 +26,8 @@ pub type World {
         and mark.feature.is_seen_from(picture.viewpoint.eye(), @ruins)
     }
   }
+  // Nobody is sent to a spot that's in a wall or out of bounds.
+  claim every picture in @pictures { has_room(picture.viewpoint.spot, @ruins) }
   claim every picture in @pictures { pins_down_its_spot(picture) }
   // Each picture is uncovered by the time that as many have been found as come before it.
   claim every id in 0..@pictures.size { @pictures[id].street <= id }
