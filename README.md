@@ -9,6 +9,14 @@ It's a web page that draws on a 2D canvas, and is written in Stet. Stet's pages 
     stet test           # runs the tests, some of them in Chromium
     stet release        # writes the site to site/dist
 
+## Open questions
+
+- **How exact is "the exact spot"?** About one picture in three matches from somewhere 1.5 m away, though none in villages 1 to 600 does from 2 m. The player is then eased onto the true spot. Smaller rings would make the game harder, and a stricter choice of pictures would move the viewpoints of saved villages.
+- **Does a corner survive if it now bends the other way?** The end of a sill counts after the wall beside it has fallen lower. In villages 1 to 200 that's 37 of 9,476 marks, and 4 pictures would have fewer than three without them. The first village has none. Refusing them would move some saved viewpoints too.
+- **Must a picture have a ring on its subject?** In villages 1 to 600, 16 of the 7,200 pictures have all of theirs on other things, such as a neighbor's walls.
+- **Should a save be trusted?** One that's edited can claim any finds, though the game can still be finished. One that can't be read starts again from the first village, at high water.
+- **Should finds outlast a crash?** They're in the browser's local storage, where a browser that's killed can lose a minute of saves, and the water would then be higher. Stet's `:unsent` area is safer, but today's saves would have to be moved there.
+
 ## How to play
 
 | To | Use |
@@ -24,14 +32,15 @@ A held picture has a ring on each of its three or four features. Near the right 
 
 ## The rules
 
-These are proved, for every village. Each says where its proof stops.
+These are proved, for every village. Each says where its proof stops. They all rest on the small functions that give the ground's height and each street's water level, and that say what's dry or above the water, and those are only tested.
 
 - **A picture is used only if at least three features in it survive.** Each of a village's twelve pictures marks three or more, at different places in its frame. Each of those is above the water once that has left its street, and passes the checks for being a corner and for being in sight, both in the whole village and in its ruins. The geometry of those checks is only tested.
-- **Its viewpoint will be dry** once the water has left its street. Until all twelve are found, in whatever order, there's always one left whose viewpoint is dry, and is accepted as a match, at the level that the player has earned. Here and below, working out the ground's height is only tested.
+- **Its viewpoint will be dry** once the water has left its street. Until all twelve are found, in whatever order, there's always one left whose viewpoint is dry, and is accepted as a match, at the level that the player has earned. Every viewpoint passes the check for room to stand in the ruins. That the player can walk there is only tested.
 - **Matches are judged by where those same features fall in the frame.** A view matches exactly when each is within 18 units of its place in the photograph, in a frame that's 900 wide. The true viewpoint always matches. The perspective that places them is only tested.
-- **A match counts exactly when its picture is new and the water has left its street.** It then finds that picture and no other, and earns one more street. Any other try changes nothing. That the page judges the picture in the player's hand, from where they stand, is only tested. Finds that come from a save or another tab are taken on trust.
-- **The water never rises over a place that has been uncovered,** and no find is forgotten. While the page is open, the only way to higher water is on to a later village. That covers every handler, action and task, including any that's added: the game's var is in current.stet, whose one function makes each caller prove it. A second writer in that file wouldn't be covered. Drawing the water at that level is only tested.
-- **Saving a game and loading it floods nothing,** whatever was in the save before. A loaded game has just the saved finds, and the water that they've earned. When the page saves, and the trip through the browser's storage, are only tested. If the browser loses the save while no tab is open, or has no room for it, a reload goes back to whatever it does have.
+- **A match counts exactly when its picture is new and the water has left its street.** It then finds that picture and no other, and earns one more street. Any other try changes nothing. That the page judges the picture in the player's hand, from where they stand, and then lets the water down, is only tested. Finds that come from a save or another tab are taken on trust.
+- **The water never rises over a place that has been uncovered,** and no find is forgotten. While the page is open, the only way to higher water is on to a later village. That covers every handler, action and task, including any that's added: the game's var is in current.stet, whose one function makes each caller prove it. package.stet stops other files from calling a second writer there, but a task or a change to that function, inside that file, wouldn't be covered. Drawing the water at that level is only tested.
+- **"Another village" needs a yes,** and it's a yes to leaving the village that was asked about. That the page then goes just one village on from there is only tested, and so is following another tab to a later one. Only game.stet and the loading of a save can do either.
+- **Saving a game and loading it floods nothing,** whatever was in the save before. A loaded game has just the saved finds, and the water that they've earned. When the page saves, the line that loads, and the trip through the browser's storage are only tested. A save that fails is tried again when the tab is hidden, reloaded or closed. If there's still no room, or the browser loses the save while no tab is open, a reload goes back to whatever it does have.
 - **The player is never in the water,** whether they walk, arrive, come back from a save, are eased onto a viewpoint or are moved out of a wall.
 
 The proof about handlers rests on Stet's model of a page, which is experimental. `stet prove` notes that the rule in current.stet is "empty", but it does refuse a function, an action or a task that floods the village.
@@ -40,19 +49,24 @@ These are only tested. The first four are tried on some fixed villages and on 20
 
 - A village with a dozen usable pictures is found. About two attempts in five succeed, and the page gives up after 1,000.
 - Each marked feature is a true corner, both then and now, according to a separate model of a corner.
-- No picture matches from a grid of spots between 2 m and 10 m from its viewpoint. All that's proved is that each has passed a check of 48 spots 1.5 m away.
+- No picture matches from a grid of spots between 2 m and 10 m from its viewpoint. All that's proved is that each has passed a check of 48 spots 1.5 m away, and it may still match between those.
 - Someone who keeps to the roads and follows Gran's advice finds all twelve pictures.
 - Drowning takes every roof, topples some walls and adds silt, in four villages.
-- Walls stop the player, even in a slow frame, and a ruin's doorways don't.
+- Walls stop the player, even in a slow frame, and a ruin's doorways don't. There's a way out from the middle of any building that the player can stand in.
 - Two tabs keep each other's finds, even if one saves over the other's.
-- The page's controls, saving, figures, rings and plan, its layout at five sizes, and a few pixels of its canvases. The rest of the painting was checked by eye. Nothing checks how the bells sound.
+- The briefest tap on a key or an arrow is a nudge, and the water falls at one speed, however fast the frames come.
+- The canvas comes to show what a reload would paint, after any change.
+- The page's controls, saving, figures, rings and plan, its layout at 50 sizes, the painting of sloping tops, and a few pixels of its canvases. The rest of the painting was checked by eye. Nothing checks how the bells sound.
 
 ## Choices
 
 - Two pictures are in the top street, so there's a choice of two for most of the game. A picture can be held up once its street has been earned, and counts a few seconds later, when the water has left it.
-- A feature survives if the stone's outline bends there, above the silt, both in the photograph and in the ruins. It needn't bend the same way, so the end of a sill counts after the wall beside it has fallen lower. A step under about 4 cm or a bend under about 15° doesn't count, and nor does a joint between two slabs.
+- A feature survives if the stone's outline bends there, above the silt, both in the photograph and in the ruins. A step under about 4 cm or a bend under about 15° doesn't count, and nor does a joint between two slabs.
 - The camera is always level and at eye height, so a viewpoint is just a spot and a heading.
 - Lining up a picture that's already found brings its memory back, and leaves the water alone.
+- The panels keep apart down to 320 by 550 pixels upright, and 640 by 320 sideways. In a short upright window, the picture's note is hidden while it's held up.
+- A wall's edges are painted in a fixed order, so when it's seen end on, the foot of a farther step can show through a level top.
+- Village 4,294,967,295 is the last, and doesn't offer another.
 - A save holds only a village's number. So a change to how villages are generated changes the saved ones too, and `first_seed` in rules/world.stet would need choosing again. A test notices if the first village's viewpoints move.
 
 ## The code

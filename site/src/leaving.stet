@@ -4,8 +4,7 @@ import widgets/dialog
 // The number of a village that has another after it.
 pub type Leavable = u32 where it < u32.max_value()
 
-// A yes, and the village that it was about. Another tab may have moved on while the question was
-// up.
+// A yes, and the village that it was about. Another tab may have moved on since it was asked.
 pub check Consent { pub village: Leavable }
 
 pub fn ask_to_leave(village: Leavable) -> Consent? {
