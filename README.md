@@ -9,14 +9,6 @@ It's a web page that draws on a 2D canvas, and is written in Stet. Stet's pages 
     stet test           # runs the tests, some of them in Chromium
     stet release        # writes the site to site/dist
 
-## Open questions
-
-- **How exact is "the exact spot"?** About one picture in three matches from somewhere 1.5 m away, though none in villages 1 to 600 does from 2 m. The player is then eased onto the true spot. Smaller rings would make the game harder, and a stricter choice of pictures would move the viewpoints of saved villages.
-- **Does a corner survive if it now bends the other way?** The end of a sill counts after the wall beside it has fallen lower. In villages 1 to 200 that's 37 of 9,476 marks, and 4 pictures would have fewer than three without them. The first village has none. Refusing them would move some saved viewpoints too.
-- **Must a picture have a ring on its subject?** In villages 1 to 600, 16 of the 7,200 pictures have all of theirs on other things, such as a neighbor's walls.
-- **Should a save be trusted?** One that's edited can claim any finds, though the game can still be finished. One that can't be read starts again from the first village, at high water.
-- **Should finds outlast a crash?** They're in the browser's local storage, where a browser that's killed can lose a minute of saves, and the water would then be higher. Stet's `:unsent` area is safer, but today's saves would have to be moved there.
-
 ## How to play
 
 | To | Use |
@@ -29,6 +21,14 @@ It's a web page that draws on a 2D canvas, and is written in Stet. Stet's pages 
 | Get directions | Ask Gran, or G |
 
 A held picture has a ring on each of its three or four features. Near the right spot, a dot shows where each of them is in the ruins. Bring every dot into its ring, and keep it there for a moment. Your finds and your position are kept in the browser.
+
+## Memories and keepsakes
+
+- **A memory can be walked in** once it has faded in, up to 35 m from the viewpoint. Its walls and shut doors stop the player, and so does today's shore. Mist shows where it ends, Gran's words can be put aside, and the water waits. "Walk on", or a reload, returns the player to the viewpoint in the ruins. Lining up a found picture opens its memory again.
+- **Each picture has a keepsake,** which is in the same place then and now, and whenever that village is played. It's outdoors, off the roads, 8 to 30 m from its viewpoint, within 3 m of a wall that's still a meter high, and over 6 m from any other keepsake. It glints in its own memory, where Gran points the way, but it can't be taken there. No print shows it, and nothing in the ruins or on the plan marks it.
+- **A dig takes a second,** where the player stands, in the ruins only. A keepsake counts if its picture is found and it isn't yet dug up. Within 1 m it comes up, within 3 m Gran says "Close, love", and otherwise "Only silt". The last twenty holes stay until a reload. Digging never moves the water, and the pictures can be finished without it. After "Walk on", the guide mentions a keepsake that's still buried, and the next picture.
+- **The tin** lists all twelve. A found picture has its print beside the same view in the ruins, its memory, and its keepsake or "Still in the silt". An unfound one gives away nothing new. Keepsakes are kept as finds are, across reloads and tabs. Another village starts with none, and so does a save from before there were any.
+- **Her key** is offered within 2 m of her front door on Waterside, in the village as it was, to a player who has all twelve keepsakes. With fewer, they're told there how many are missing.
 
 ## The rules
 
@@ -57,6 +57,14 @@ These are only tested. The first four are tried on some fixed villages and on 20
 - The briefest tap on a key or an arrow is a nudge, and the water falls at one speed, however fast the frames come.
 - The canvas comes to show what a reload would paint, after any change.
 - The page's controls, saving, figures, rings and plan, its layout at 50 sizes, the painting of sloping tops, and a few pixels of its canvases. The rest of the painting was checked by eye. Nothing checks how the bells sound.
+
+## Limits
+
+- **The rings allow some slack.** About one picture in three matches from somewhere 1.5 m away, though none in villages 1 to 600 does from 2 m. The player is then eased onto the true spot.
+- **The end of a sill counts as a corner** even after the wall beside it has fallen lower, so that it now bends the other way. In villages 1 to 200 that's 37 of 9,476 marks.
+- **A ring needn't be on the picture's subject.** In villages 1 to 600, 16 of the 7,200 pictures have all of theirs on other things, such as a neighbor's walls.
+- **Saves are trusted.** One that's edited can claim any finds or keepsakes, though the game can still be finished. One that can't be read starts again from the first village, at high water.
+- **A crash may lose the last minute.** Saves are in the browser's local storage, where a browser that's killed can lose a minute of them, and the water would then be higher.
 
 ## Choices
 
