@@ -88,3 +88,31 @@ test "a number always gives the same world, and another number gives another" {
   expect World(1).pictures == World(1).pictures
   expect World(1).pictures != World(2).pictures
 }
+
+// Adds up where every slab, stone, figure, viewpoint and ring is, so that moving any of them shows.
+fn fingerprint(world: World) -> Text {
+  var total = 0.0
+  for village in [copy world.whole, copy world.ruins] {
+    total += village.figures.sum(figure => figure.spot.x + figure.spot.y)
+    for structure in village.structures {
+      total += structure.silt_depth + structure.rubble.sum(block => block.axes.origin.x)
+      for wall in structure.walls {
+        total += wall.axes.origin.x + wall.slabs.sum(slab => slab.top.left)
+      }
+    }
+  }
+
+  for picture in world.pictures {
+    Pose { spot, heading } = picture.viewpoint
+    total += spot.x + spot.y + heading + F64(picture.marks.sum(mark => mark.place.x + mark.place.y))
+  }
+
+  total.to_fixed(3)
+}
+
+test "villages have the ruins, photographs and viewpoints that they had before keepsakes" {
+  set_time_limit(120s)
+  numbers: List<u32> = [1, 2, 3, 7, 100, 4_294_967_295]
+  expect numbers.map(number => fingerprint(World(number)))
+    == ["149758.908", "147004.525", "143316.638", "148781.804", "149120.830", "150009.791"]
+}
