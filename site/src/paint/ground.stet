@@ -3,8 +3,8 @@
 import browser
 import vectors { vec2, vec3 }
 import ../geometry { Axes, Spot }
-import ../village/valley { on_ground, road_width, road_y, street_at }
-import ../village/village { lane_x }
+import ../village/valley { on_ground }
+import ../village/village { is_on_road }
 import ./color { rgb, scatter }
 import ./lens { Lens, Pen, Polygon, add_oval }
 
@@ -92,10 +92,6 @@ pub fn paint_meadow(pen: Pen, lens: Lens) {
       )
     }
   })
-}
-
-fn is_on_road(spot: Spot) -> Bool {
-  min((spot.y - road_y(street_at(spot))).abs(), (spot.x - lane_x(spot.y)).abs()) < road_width / 2.0
 }
 
 fn paint_dot(pen: Pen, middle: Spot, half_width: F64, half_height: F64, color: Str) {

@@ -1,8 +1,10 @@
-// One village, before and after the water, with its dozen pictures.
+// One village, before and after the water, with its dozen pictures and their keepsakes.
 import random
+import ../geometry { Spot }
 import ../village/ruin { drown }
 import ../village/story { occasions }
 import ../village/village { Village }
+import ./hiding { are_apart, hide_keepsakes, is_hiding_place }
 import ./photographer { photograph, pins_down_its_spot }
 import ./picture { Picture }
 import ./walking { has_room }
@@ -14,6 +16,8 @@ pub type World {
   pub readonly whole: Village,
   pub readonly ruins: Village,
   pub readonly pictures: List<Picture>,
+  // Where each picture's keepsake lies, both then and now.
+  pub readonly keepsakes: List<Spot>,
 }
   claim @pictures.size == picture_count
   claim every picture in @pictures {
@@ -31,6 +35,13 @@ pub type World {
   claim every picture in @pictures { pins_down_its_spot(picture) }
   // Each picture is uncovered by the time that as many have been found as come before it.
   claim every id in 0..@pictures.size { @pictures[id].street <= id }
+  claim @keepsakes.size == picture_count
+  claim every id in 0..picture_count {
+    is_hiding_place(@keepsakes[id], @pictures[id], @whole, @ruins)
+  }
+  claim every later in 0..picture_count {
+    every earlier in 0..later { are_apart(@keepsakes[earlier], @keepsakes[later]) }
+  }
 
 // The first village's seed was chosen for its photographs, and its view of the church tower.
 const first_seed = 2513
@@ -54,5 +65,12 @@ fn try_world(edit rng: random.Rng) -> World? {
     pictures.push(try photograph(occasion, whole, ruins, edit rng))
   }
 
-  World { whole, ruins, pictures }
+  // Saves are older than keepsakes, so these come last, and a village isn't given up for their
+  // sake.
+  for _ in 0..1000 {
+    keepsakes = hide_keepsakes(pictures, whole, ruins, edit rng) else continue
+    return World { whole, ruins, pictures, keepsakes }
+  }
+
+  panic("there was nowhere to hide a keepsake")
 }

@@ -3,6 +3,7 @@ import ../village/feature { Feature }
 import ../village/wall { turns_at }
 import ./advice { play_to_the_end }
 import ./camera { Pose }
+import ./hiding { expect_well_hidden }
 import ./water { level_below, meters }
 
 fn is_corner(feature: Feature, village: Village) -> Bool {
@@ -58,11 +59,14 @@ test "no picture is matched from 2 m to 10 m away, whichever way the player look
   expect_no_distant_match(World(u32(each(1..=3))))
 }
 
-test "any village can be built, has sound pictures and can be played to the end" (number: u32) {
+test "any village can be built, has sound pictures and keepsakes, and can be played to the end" (
+  number: u32,
+) {
   set_time_limit(10m)
   world = World(number)
   expect_sound_marks(world)
   expect_no_distant_match(world)
+  expect_well_hidden(world)
   play_to_the_end(world)
 }
 
@@ -86,6 +90,7 @@ test "the first village's viewpoints stay where they are" {
 test "a number always gives the same world, and another number gives another" {
   set_time_limit(120s)
   expect World(1).pictures == World(1).pictures
+  expect World(1).keepsakes == World(1).keepsakes
   expect World(1).pictures != World(2).pictures
 }
 

@@ -7,7 +7,7 @@ import ./designs { Kind }
 import ./figure { Figure, Look }
 import ./story { Occasion, occasions }
 import ./structure { Structure }
-import ./valley { Street, last_street, road_y, street_at }
+import ./valley { Street, last_street, road_width, road_y, street_at }
 
 // How far below the middle of its road a street's garden walls and house fronts are.
 pub const garden_line = 4.4
@@ -22,6 +22,11 @@ pub data Village { structures: List<Structure> = [], figures: List<Figure> = [] 
 data Lot { kinds: List<Kind>, occasion: Occasion? = none }
 
 pub fn lane_x(y: F64) -> F64 { 7.0 * (1.0 - (y / 38.0).cos()) - 7.0 }
+
+pub fn is_on_road(spot: Spot, margin: F64 = 0.0) -> Bool {
+  min((spot.y - road_y(street_at(spot))).abs(), (spot.x - lane_x(spot.y)).abs())
+    < road_width / 2.0 + margin
+}
 
 pub fn Village.new(edit rng: Rng) -> Village {
   var village = Village {}
