@@ -10,6 +10,7 @@
   --ink: #3a2c1e;
   --gold: #ffd27a;
   --glass: rgb(32 26 22 / 0.78);
+  --hand-width: 240px;
   --lift: 0 6px 24px rgb(20 12 4 / 0.4);
 }
 
@@ -63,7 +64,7 @@ main {
 .corner .dot { fill: var(--gold) }
 .corner text { fill: currentColor; font-size: 20px; font-style: italic; text-anchor: middle }
 
-.hand { position: absolute; left: 16px; bottom: 16px; width: 240px; display: grid; gap: 12px }
+.hand { position: absolute; left: 16px; bottom: 16px; width: var(--hand-width); display: grid; gap: 12px }
 .hand figure { margin: 0; padding: 9px; color: var(--ink); background: var(--paper); box-shadow: var(--lift); rotate: -1.5deg }
 .hand figcaption { margin: 0; padding: 8px 3px 2px; color: inherit }
 .hand h2 { margin: 0 0 2px; font-size: 1.05rem; font-style: italic; line-height: 1.25 }
@@ -111,23 +112,24 @@ main {
   pointer-events: none;
 }
 
-.memory {
+/* In the past, the buttons take the place of the hand's, and Gran's words take the strip's. */
+.memory .actions { position: absolute; left: 16px; bottom: 16px; width: var(--hand-width) }
+.words {
   position: absolute;
-  inset: auto 12px 24px;
+  inset: auto 172px 16px calc(var(--hand-width) + 32px);
   max-width: 720px;
   margin-inline: auto;
-  padding: 18px 24px;
-  display: flex;
-  gap: 12px 24px;
-  align-items: center;
+  padding: 14px 20px;
   color: var(--ink);
   background: var(--paper);
   box-shadow: var(--lift);
   animation: appear 0.6s;
 }
-.memory h2 { margin: 0 0 4px; font-size: 1.25rem; font-style: italic }
-.memory p { margin: 0; font-size: 1.1rem; line-height: 1.4 }
-.memory button { flex: none; height: 44px; font-size: 1rem }
+.words h2 { margin: 0 90px 4px 0; font-size: 1.25rem; font-style: italic }
+.words p { margin: 0; font-size: 1.1rem; line-height: 1.4 }
+.words button { position: absolute; top: 0; right: 0; height: 44px; border: 0; color: inherit; background: none; box-shadow: none; font-size: 0.9rem; text-decoration: underline }
+.words.aside { width: fit-content; padding: 0 }
+.words.aside button { position: static; text-decoration: none }
 @keyframes appear { from { opacity: 0 } }
 
 .plan { position: absolute; top: 64px; right: 16px; width: min(176px, 14vw); border-radius: var(--radius); background: #e4d5b4; box-shadow: var(--lift); opacity: 0.92; pointer-events: none }
@@ -170,8 +172,8 @@ main:has(.welcome) > :is(.hand, .album, .pad, .plan, .guide, .heading, .held, .e
 
 /* In a small window, the print in the hand shrinks to stay clear of the frame. */
 @media (orientation: landscape) and ((max-width: 1100px) or (max-height: 560px)) {
-  .hand { width: min(240px, 25vw - 32px) }
-  .hand .actions button { padding-inline: 6px; font-size: 0.9rem }
+  :root { --hand-width: min(240px, 25vw - 32px) }
+  :is(.hand, .memory) .actions button { padding-inline: 6px; font-size: 0.9rem }
   .album { left: min(272px, 25vw) }
 }
 
@@ -186,8 +188,8 @@ main:has(.welcome) > :is(.hand, .album, .pad, .plan, .guide, .heading, .held, .e
   .hand h2, .hand p, .guide { font-size: 0.8rem }
   .guide { margin-top: 2px; padding-block: 3px }
   .album { bottom: 6px; padding: 6px }
-  .memory { bottom: 8px; padding: 8px 16px }
-  .memory h2, .memory p { font-size: 0.95rem }
+  .words { padding: 10px 12px }
+  .words h2, .words p { font-size: 0.9rem; line-height: 1.3 }
 }
 
 /* An upright window has its panels below the frame. */
@@ -204,7 +206,10 @@ main:has(.welcome) > :is(.hand, .album, .pad, .plan, .guide, .heading, .held, .e
   .hand h2 { font-size: 0.98rem }
   .hand .actions { display: grid; gap: 4px; width: 150px; pointer-events: auto }
   .thumbnail { max-width: 62px }
-  .memory { flex-direction: column; align-items: stretch }
+  main:not(:has(.album)) .pad { bottom: 10px }
+  .memory .actions { left: 10px; bottom: 10px; display: grid; gap: 4px; width: 150px }
+  .words { inset: auto 10px 110px; padding: 10px 12px }
+  .words h2, .words p { font-size: 1rem; line-height: 1.3 }
   .ending { top: 100px }
 }
 

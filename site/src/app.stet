@@ -36,16 +36,15 @@ view Page() {
       :searching => {
         <Hand/>
         <Album/>
-        <Pad/>
         <Plan/>
         <Guide/>
       }
-      :remembering => if game.past_share == 1.0 { <Memory/> }
+      :remembering => if game.is_in_memory { <Memory/> }
       :at_home => {
-        <Pad/>
-        <button class="primary leave" on.click={game.walk_on()}>"Back to the ruins"</button>
+        <button class="primary leave" on.click={game.return_to_the_ruins()}>"Back to the ruins"</button>
       }
     }
+    if game.can_walk { <Pad/> }
     <div class="tools"><SoundSwitch/><Help/></div>
     <dialog.ConfirmDialog/>
   </main>

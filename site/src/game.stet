@@ -4,7 +4,6 @@ import ./current
 import ./geometry { Spot }
 import ./leaving { Consent }
 import ./paint/scene { Scene }
-import ./rules/walker { Move }
 import ./rules/world { PictureId, World }
 import ./saves { Finds }
 
@@ -42,6 +41,8 @@ pub live standing = @progress.standing(@world, @chosen)
 pub live is_close = @picture.is_close(@pose)
 pub live is_draining = not @progress.has_uncovered(@progress.lowest_street())
 pub live is_over = @progress.is_complete() and not @is_draining
+pub live is_in_memory = @phase == :remembering and @past_share == 1.0
+pub live can_walk = @phase != :remembering or @is_in_memory
 pub live past_scene = Scene(@world.whole, :past)
 pub live present_scene = Scene(@world.ruins, :present)
 
@@ -51,10 +52,21 @@ task start_in_the_open {
 }
 
 task keep_pose {
+  run while @phase != :remembering
   restart on @pose
 
   await sleep(400ms)
   saves.keep_pose(@village_number, @pose)
+}
+
+// A reload in a memory comes back to its viewpoint, wherever another tab has been since.
+task keep_viewpoint {
+  run while @phase == :remembering
+
+  loop {
+    saves.keep_pose(@village_number, @picture.viewpoint)
+    await Window.wait_for(["pagehide"])
+  }
 }
 
 // There may be room by now for a save that failed.
@@ -100,7 +112,10 @@ fn advance(seconds: F64) {
         current.change((edit visit) => visit.ease_toward(@picture.viewpoint, seconds * 6.0))
       }
 
-      if @past_share == 1.0 { look_around(moves, seconds) }
+      if @is_in_memory {
+        @is_raised = false
+        current.change((edit visit) => visit.walk_in_memory(moves, seconds, @world, @chosen))
+      }
     }
     :at_home => {
       @past_share = min(1.0, @past_share + seconds / fade_in_seconds)
@@ -114,11 +129,6 @@ fn drain(seconds: F64) {
   drop = u16(due.to_int_clamped(0, 1000))
   @drop_owed = due - F64(drop)
   current.change((edit visit) => visit.recede(drop))
-}
-
-fn look_around(moves: [Move], seconds: F64) {
-  turns = moves.filter(move => move.turn != 0.0)
-  current.change((edit visit) => visit.walk(turns, seconds, @world.ruins))
 }
 
 fn watch_for_match(seconds: F64) {
@@ -138,6 +148,11 @@ fn watch_for_match(seconds: F64) {
 }
 
 pub fn walk_on() {
+  current.change((edit visit) => visit.leave_memory(@picture))
+  return_to_the_ruins()
+}
+
+pub fn return_to_the_ruins() {
   @phase = :searching
   @is_raised = false
   @wants_advice = false
@@ -160,7 +175,7 @@ fn catch_up(finds: Finds) {
   saves.keep_finds(current.playing)
   if is_elsewhere {
     @past_share = 0.0
-    walk_on()
+    return_to_the_ruins()
   }
 }
 
@@ -179,5 +194,5 @@ pub fn ask_gran() { @wants_advice = not @wants_advice and @standing != :drowned 
 pub fn turn(radians: F64) { current.change((edit visit) => visit.turn(radians)) }
 
 pub fn walk_to(spot: Spot) {
-  if @phase != :remembering { current.change((edit visit) => visit.head_for(spot)) }
+  if @can_walk { current.change((edit visit) => visit.head_for(spot)) }
 }

@@ -1,11 +1,19 @@
-import test_tabs { becomes_true, css, wait }
-import ./helpers { hold_key, save_finds, spot_on_plan, start, text_of }
+import test_tabs { BrowserTab, becomes_true, css, wait }
+import ./helpers { hold_key, open_memory, save_finds, sights, spot_on_plan, start, text_of }
 import ./rules/camera { Pose }
 import ./village/story { occasions }
 
 with test_tabs
 
 fn viewpoint(id: PictureId) -> Pose { World(1).pictures[id].viewpoint }
+
+fn expect_on_the_viewpoint(tab: BrowserTab, id: PictureId) {
+  Pose { spot, heading } = viewpoint(id)
+  marker = tab.attribute(css(".you"), "transform") else panic("no marker")
+  degrees = marker.cut_text("rotate(").1?.replace(")", "").to_float() else panic("no heading")
+  expect (spot_on_plan(tab) - spot).length() < 0.001
+  expect degrees.floor_mod(360.0) == heading.to_degrees().round().floor_mod(360.0)
+}
 
 test "a match fades in the past, and then the water drops and uncovers a street" {
   set_time_limit(120s)
@@ -82,18 +90,71 @@ test "the dots show how far out the view is, and a drag lines them up" {
   expect text_of(tab, "#tally") == "1 of 12 found · water down 0.0 m"
 }
 
-test "a memory holds the player on the spot" {
+test "a memory holds the player on the spot until it has faded in" {
   set_time_limit(120s)
   tab = start(pose: viewpoint(0))
   tab.click("Hold it up")
-  wait(5s)
-  before = tab.stored(:local, "footprints")
-  hold_key(tab, "w", 1s)
+  wait(2s)
+  before = sights(tab, "#present")
+  hold_key(tab, "w", 500ms)
   tab.point_at(css(".stage"), 100, 650)
   tab.pointer_down()
   tab.pointer_up()
-  wait(2s)
-  expect tab.stored(:local, "footprints") == before
+  wait(900ms)
+  expect sights(tab, "#present") == before and tab.count(css(".pad")) == 0
+}
+
+test "the player walks in a memory while the water waits, and walks on from the viewpoint" {
+  set_time_limit(120s)
+  tab = open_memory(0)
+  before = sights(tab, "#past")
+  match each("keys", "pad", "ground") {
+    "keys" => hold_key(tab, "d", 2s)
+    "pad" => {
+      tab.finger_down("Step right", 20, 20)
+      wait(2s)
+      tab.finger_up()
+    }
+    else => {
+      tab.point_at(css(".stage"), 100, 600)
+      tab.pointer_down()
+      tab.pointer_up()
+      wait(2s)
+    }
+  }
+
+  expect sights(tab, "#past") != before
+  hold_key(tab, "q", 1s)
+  expect text_of(tab, "#tally") == "1 of 12 found · water down 0.0 m"
+  tab.click("Walk on")
+  wait(8s)
+  expect_on_the_viewpoint(tab, 0)
+  expect text_of(tab, "#tally") == "1 of 12 found · water down 1.4 m"
+}
+
+test "a reload in a memory returns to the viewpoint, even if another tab has saved its own spot" {
+  set_time_limit(120s)
+  tab = open_memory(3)
+  hold_key(tab, "a", 2s)
+  wait(1s)
+  if each(false, true) {
+    tab.store(:local, "footprints", `{"village":1,"x":0,"y":311,"heading":0}`)
+  }
+
+  tab.reload()
+  expect_on_the_viewpoint(tab, 3)
+  expect tab.count(css("#past")) == 0
+  expect text_of(tab, "#tally") == "4 of 12 found · water down 5.8 m"
+}
+
+test "Gran's words can be put aside, and brought back" {
+  set_time_limit(120s)
+  tab = open_memory(0)
+  words = "“{occasions[0].memory}”"
+  tab.click("Put aside")
+  expect not tab.is_visible(words) and tab.is_visible("Walk on")
+  tab.click("Gran’s words")
+  expect tab.is_visible(words)
 }
 
 test "the guide says which way a picture's street is" {

@@ -1,7 +1,10 @@
-import test_tabs { BrowserTab, css, open_blank_tab, wait }
+import test_tabs { BrowserTab, TestColor, css, open_blank_tab, wait }
 import vectors { vec2 }
 import ./geometry { Spot }
 import ./rules/camera { Pose }
+import ./rules/world { PictureId, World }
+
+pub fn first(count: Size) -> List<Int> { List.filled_by(count, id => id) }
 
 // Opens the page as someone who has been here before, and who left off at `pose`.
 pub fn start(found: [Int] = [], pose: Pose? = none) -> BrowserTab {
@@ -19,6 +22,19 @@ pub fn start(found: [Int] = [], pose: Pose? = none) -> BrowserTab {
   tab.set_frame_rate(10)
   if tab.count(css(".welcome")) > 0 { tab.click("Walk down") }
   tab
+}
+
+// Matches a picture, having found those before it, and waits for its past to fade in.
+pub fn open_memory(id: PictureId) -> BrowserTab {
+  tab = start(found: first(id), pose: World(1).pictures[id].viewpoint)
+  tab.click("Hold it up")
+  wait(4500ms)
+  tab
+}
+
+// A row of a canvas's colors, from just below the horizon.
+pub fn sights(tab: BrowserTab, canvas: Str) -> List<TestColor> {
+  List.filled_by(12, i => tab.color_at(css(canvas), F64(i * 100 + 50), 420.0))
 }
 
 pub fn save_finds(tab: BrowserTab, found: [Int], village: Int = 1) {

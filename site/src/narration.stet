@@ -60,16 +60,24 @@ view News() {
 }
 
 pub view Memory() {
+  var is_put_aside = false
   occasion = occasions[game.chosen]
 
   <section class="memory" aria-label="Memory">
-    <div id="memory-words">
-      <h2>"{occasion.title}, {occasion.year}"</h2>
-      <p>"“{occasion.memory}”"</p>
+    <div class="words" class.aside={@is_put_aside}>
+      <div id="memory-words" hidden={@is_put_aside}>
+        <h2>"{occasion.title}, {occasion.year}"</h2>
+        <p>"“{occasion.memory}”"</p>
+      </div>
+      <button on.click={@is_put_aside = not @is_put_aside}>
+        if @is_put_aside { "Gran’s words" } else { "Put aside" }
+      </button>
     </div>
-    <button class="primary" autofocus aria-describedby="memory-words" on.click={game.walk_on()}>
-      "Walk on"
-    </button>
+    <div class="actions">
+      <button class="primary" autofocus aria-describedby="memory-words" on.click={game.walk_on()}>
+        "Walk on"
+      </button>
+    </div>
   </section>
 }
 

@@ -1,11 +1,9 @@
 import test_tabs { css, wait }
-import ./helpers { hold_key, save_finds, start, text_of }
+import ./helpers { first, hold_key, save_finds, start, text_of }
 import ./rules/camera { Pose }
 import ./rules/world { World }
 
 with test_tabs
-
-fn first(count: Size) -> List<Int> { List.filled_by(count, id => id) }
 
 test "the last match drains the valley, and the player can walk in the past" {
   set_time_limit(120s)

@@ -1,5 +1,5 @@
-import test_tabs { BrowserTab, TestColor, css, wait }
-import ./helpers { hold_key, save_finds, start, text_of }
+import test_tabs { BrowserTab, css, wait }
+import ./helpers { hold_key, save_finds, sights, start, text_of }
 import ./rules/world { World }
 
 with test_tabs
@@ -59,18 +59,14 @@ test "the bridge's arches don't show through its ramp" {
   expect tab.color_at(css("#present"), 630, 424) == tab.color_at(css("#present"), 630, 400)
 }
 
-fn skyline(tab: BrowserTab) -> List<TestColor> {
-  List.filled_by(12, i => tab.color_at(css("#present"), F64(i * 100 + 50), 420.0))
-}
-
 test "a player who hasn't moved sees the new ruins when another tab begins a new village" {
   set_time_limit(120s)
   tab = start()
   wait(3s)
-  before = skyline(tab)
+  before = sights(tab, "#present")
   save_finds(tab, [], village: 2)
   wait(1s)
-  expect skyline(tab) != before
+  expect sights(tab, "#present") != before
 }
 
 type Change = village | water | step | turn | window | screen
@@ -79,7 +75,7 @@ test "whatever changes, the canvas comes to show just what a reload would paint"
   set_time_limit(120s)
   tab = start()
   wait(3s)
-  look = (tab.attribute(css("#present"), "width"), skyline(tab))
+  look = (tab.attribute(css("#present"), "width"), sights(tab, "#present"))
   match each(Change.all) {
     :village => save_finds(tab, [], village: 2)
     :water => save_finds(tab, [0])
@@ -90,9 +86,9 @@ test "whatever changes, the canvas comes to show just what a reload would paint"
   }
 
   wait(9s)
-  changed = (tab.attribute(css("#present"), "width"), skyline(tab))
+  changed = (tab.attribute(css("#present"), "width"), sights(tab, "#present"))
   tab.reload()
   wait(3s)
-  expect changed == (tab.attribute(css("#present"), "width"), skyline(tab))
+  expect changed == (tab.attribute(css("#present"), "width"), sights(tab, "#present"))
   expect changed != look
 }

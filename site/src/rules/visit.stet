@@ -3,6 +3,7 @@ import ../geometry { Spot }
 import ../village/valley { Street, street_at }
 import ../village/village { Village }
 import ./camera { Pose }
+import ./picture { Picture }
 import ./progress { Progress }
 import ./walker { Move, Walker, arrival }
 import ./walking { has_room }
@@ -67,6 +68,29 @@ pub fn Visit.recede(edit self, millimeters: u16) { @progress.recede(millimeters)
 
 pub fn Visit.walk(edit self, moves: [Move], seconds: F64, among: Village) {
   @walker.advance(moves, seconds, among, @progress.level())
+}
+
+// A memory has the village as it was, but the shore is still today's.
+pub fn Visit.walk_in_memory(edit self, moves: [Move], seconds: F64, world: World, id: PictureId) {
+  spec middle = world.pictures[id].viewpoint.spot
+  claim if (old @walker.pose.spot - middle).length() <= 35.0 {
+    (@walker.pose.spot - middle).length() <= 35.0
+  }
+
+  claim if has_room(old @walker.pose.spot, world.whole) { has_room(@walker.pose.spot, world.whole) }
+  claim identical(@progress, old @progress)
+
+  viewpoint = world.pictures[id].viewpoint
+  @walker.advance(moves, seconds, world.whole, @progress.level(), memory: viewpoint.spot)
+}
+
+// A memory opens only once the water has left its street.
+pub fn Visit.leave_memory(edit self, picture: Picture) {
+  claim if old @progress.has_uncovered(picture.street) {
+    identical(@walker, Walker { pose: picture.viewpoint })
+  }
+
+  if @progress.has_uncovered(picture.street) { @walker = Walker { pose: picture.viewpoint } }
 }
 
 pub fn Visit.ease_toward(edit self, pose: Pose, share: F64) {

@@ -4,7 +4,7 @@ import ../geometry { Spot }
 import ../village/valley { Street, last_street, road_y }
 import ../village/village { Village, lane_x }
 import ./camera { Pose }
-import ./walking { has_room, walk }
+import ./walking { has_room, is_in_reach, walk }
 import ./water { is_dry, level_below }
 
 pub table Move | label: Str     | ahead: F64 | aside: F64 | turn: F64 {
@@ -23,9 +23,10 @@ const top_turn = 1.7
 // `goal` is a spot that the player has clicked. The two paces run from 0 to 1.
 pub data Walker { pose: Pose, goal: Spot? = none, pace: F64 = 0.0, turning_pace: F64 = 0.0 }
 
-pub fn Walker.advance(edit self, moves: [Move], seconds: F64, village: Village, level: Int) {
+pub fn Walker.advance(edit self, moves: [Move], seconds: F64, village: Village, level: Int, memory: Spot? = none) {
   claim if is_dry(old @pose.spot, level) { is_dry(@pose.spot, level) }
   claim if has_room(old @pose.spot, village) { has_room(@pose.spot, village) }
+  claim if is_in_reach(old @pose.spot, memory) { is_in_reach(@pose.spot, memory) }
 
   if not moves.is_empty() { @goal = none }
   turn = moves.sum(move => move.turn).sign()
@@ -41,7 +42,8 @@ pub fn Walker.advance(edit self, moves: [Move], seconds: F64, village: Village, 
 
   stride = top_speed * @pace * seconds
   from = @pose.spot
-  @pose.spot = walk(from, way.normalize_or_zero() * min(stride, way.length()), village, level)
+  step = way.normalize_or_zero() * min(stride, way.length())
+  @pose.spot = walk(from, step, village, level, memory: memory)
 
   // A short step means that the goal has been reached, or that something is in the way.
   if (@pose.spot - from).length() < stride / 2.0 { @goal = none }

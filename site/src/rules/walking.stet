@@ -13,18 +13,28 @@ const body_radius = 0.28
 const waist_height = 0.88
 const ducked_height = 1.5
 
+// A memory reaches this far from its viewpoint.
+pub const memory_reach = 35.0
+
+// `memory` is the viewpoint of the memory that the player is in, if they're in one.
+pub fn is_in_reach(spot: Spot, memory: Spot?) -> Bool {
+  viewpoint = memory else return true
+  (spot - viewpoint).length() <= memory_reach
+}
+
 // Takes a step, which has to be shorter than a wall is thick. If the way is blocked, it slides
 // along whatever is blocking it.
-pub fn walk(from: Spot, step: Spot, village: Village, level: Int) -> Spot {
+pub fn walk(from: Spot, step: Spot, village: Village, level: Int, memory: Spot? = none) -> Spot {
   claim if is_dry(from, level) { is_dry(result, level) }
   claim if has_room(from, village) { has_room(result, village) }
-  claim if is_dry(from + step, level) and has_room(from + step, village) {
+  claim if is_in_reach(from, memory) { is_in_reach(result, memory) }
+  claim if is_dry(from + step, level) and has_room(from + step, village) and is_in_reach(from + step, memory) {
     identical(result, from + step)
   }
 
   for way in [step, vec2(step.x, 0.0), vec2(0.0, step.y)] {
     to = from + way
-    if is_dry(to, level) and has_room(to, village) { return to }
+    if is_dry(to, level) and has_room(to, village) and is_in_reach(to, memory) { return to }
   }
 
   from
