@@ -30,6 +30,9 @@ pub var wants_advice = false
 pub var phase = Phase.searching
 var seconds_lined_up = 0.0
 
+// The memory that the player is in, or has last walked on from.
+pub var recalled: PictureId? = none
+
 // The water falls by whole millimeters, and this part of one is left for the next frame.
 var drop_owed = 0.0
 
@@ -142,6 +145,7 @@ fn watch_for_match(seconds: F64) {
   current.change((edit visit) => is_new = visit.try_match(@world, @chosen))
   if is_new { saves.keep_finds(current.playing) }
   @phase = :remembering
+  @recalled = @chosen
   @past_share = 0.0
   current.change((edit visit) => visit.stand_still())
   controls.release_all()
@@ -163,6 +167,7 @@ pub fn go_home() {
   // Someone who's standing in a ruin would be shut in when its doors came back.
   current.change((edit visit) => visit.step_clear(@world.whole))
   @phase = :at_home
+  @recalled = none
 }
 
 pub fn begin_another_village(consent: Consent) { catch_up(Finds { village: consent.village + 1 }) }
@@ -175,6 +180,7 @@ fn catch_up(finds: Finds) {
   saves.keep_finds(current.playing)
   if is_elsewhere {
     @past_share = 0.0
+    @recalled = none
     return_to_the_ruins()
   }
 }

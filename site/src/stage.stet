@@ -5,6 +5,7 @@ import extra/gestures
 import ./game
 import ./paint/color { Era }
 import ./paint/lens { Layout, Lens }
+import ./paint/mist { Mist }
 import ./rules/camera { Pose }
 import ./rules/water { meters, river_level }
 
@@ -28,14 +29,29 @@ task follow_window {
 }
 
 // All that a painting depends on. The canvas is left alone until some of it changes.
-data Shot { village: u32, era: Era, pose: Pose, layout: Layout, pixel_ratio: F64, level: Int }
+data Shot {
+  village: u32,
+  era: Era,
+  pose: Pose,
+  layout: Layout,
+  pixel_ratio: F64,
+  level: Int,
+  mist: Mist? = none,
+}
+
+fn shot_of(era: Era) -> Shot {
+  (village, pixel_ratio, level) =
+    (game.village_number, window.device_pixel_ratio, game.progress.level())
+  shot = Shot { village, era, pose: game.pose, layout: @layout, pixel_ratio, level }
+  if era == :present { return shot }
+  mist = game.recalled.map(id => Mist { viewpoint: game.world.pictures[id].viewpoint.spot, level })
+  Shot { ..shot, level: river_level, mist }
+}
 
 fn keep_painted(canvas: HTMLCanvasElement, era: Era) {
   var painted: Shot? = none, frames_still = 0
   loop {
-    level = if era == :past { river_level } else { game.progress.level() }
-    (village, pixel_ratio) = (game.village_number, window.device_pixel_ratio)
-    shot = Shot { village, era, pose: game.pose, layout: @layout, pixel_ratio, level }
+    shot = shot_of(era)
     is_covered = era == :present and game.past_share == 1.0
     frames_still += 1
     if painted != shot and not is_covered {
@@ -62,7 +78,7 @@ fn paint(canvas: HTMLCanvasElement, shot: Shot, most_pixels: F64) {
   pen.set_transform(sharpness, 0, 0, sharpness, 0, 0)
   (lens, water) = (Lens(shot.pose, shot.layout), meters(shot.level))
   match shot.era {
-    :past => game.past_scene.paint(pen, lens, water)
+    :past => game.past_scene.paint(pen, lens, water, mist: shot.mist)
     :present => game.present_scene.paint(pen, lens, water)
   }
 }

@@ -1,5 +1,5 @@
-import test_tabs { BrowserTab, css, wait }
-import ./helpers { hold_key, save_finds, sights, start, text_of }
+import test_tabs { BrowserTab, TestColor, css, wait }
+import ./helpers { hold_key, open_memory, save_finds, sights, start, text_of }
 import ./rules/world { World }
 
 with test_tabs
@@ -91,4 +91,20 @@ test "whatever changes, the canvas comes to show just what a reload would paint"
   wait(3s)
   expect changed == (tab.attribute(css("#present"), "width"), sights(tab, "#present"))
   expect changed != look
+}
+
+fn is_misty(color: TestColor) -> Bool { min(color.r, min(color.g, color.b)) > 200 }
+
+test "someone who walks downhill in the first memory is stopped by mist, and the water waits" {
+  set_time_limit(120s)
+  tab = open_memory(0)
+  expect not is_misty(tab.color_at(css("#past"), 640, 480))
+
+  // This goes along to the lane, which is between the buildings.
+  hold_key(tab, "a", 3s)
+  hold_key(tab, "w", 7s)
+  expect is_misty(tab.color_at(css("#past"), 640, 480))
+  hold_key(tab, "w", 3s)
+  expect is_misty(tab.color_at(css("#past"), 640, 480))
+  expect text_of(tab, "#tally") == "1 of 12 found · water down 0.0 m"
 }

@@ -11,6 +11,7 @@ import ./figures { paint_figure }
 import ./ground { paint_meadow, paint_mud }
 import ./land { Land, paint_water }
 import ./lens { Lens, Pen }
+import ./mist { Mist }
 import ./model { Model }
 import ./sky { paint_sky }
 
@@ -65,7 +66,7 @@ fn row_at(spot: Spot) -> Span {
   [open, gardens, houses].first_where(row => row.has(spot.y)) else Span.around(spot.y, 0.0)
 }
 
-pub fn Scene.paint(self, pen: Pen, lens: Lens, water: F64) {
+pub fn Scene.paint(self, pen: Pen, lens: Lens, water: F64, mist: Mist? = none) {
   palette = @era.palette()
   shown = @far_to_near(lens, water)
   paint_sky(pen, lens, palette)
@@ -93,9 +94,18 @@ pub fn Scene.paint(self, pen: Pen, lens: Lens, water: F64) {
     }
   })
 
+  bank = mist else return @paint_props(pen, lens, water, shown)
+  beyond = shown.filter(i => bank.swallows(@props[i].foot.xy(), @props[i].frontage.length() / 2.0))
+  @paint_props(pen, lens, water, beyond)
+  bank.paint(pen, lens)
+  @paint_props(pen, lens, water, shown.filter(i => not beyond.has(i)))
+}
+
+fn Scene.paint_props(self, pen: Pen, lens: Lens, water: F64, shown: [Int]) {
+  haze = @era.palette().haze
   for i in shown {
     distance = (@props[i].foot - lens.eye).length()
-    air = Air { distance, haze: palette.haze, haziness: distance / (distance + 380.0), water }
+    air = Air { distance, haze, haziness: distance / (distance + 380.0), water }
     @props[i].body.paint(pen, lens, air)
   }
 }

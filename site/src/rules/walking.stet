@@ -40,10 +40,10 @@ pub fn walk(from: Spot, step: Spot, village: Village, level: Int, memory: Spot? 
   from
 }
 
+pub fn is_in_bounds(spot: Spot) -> Bool { breadth.has(spot.x) and extent.has(spot.y) }
+
 pub fn has_room(spot: Spot, village: Village) -> Bool {
-  breadth.has(spot.x)
-    and extent.has(spot.y)
-    and not village.structures.any(structure => structure_blocks(structure, spot))
+  is_in_bounds(spot) and not village.structures.any(structure => structure_blocks(structure, spot))
 }
 
 fn structure_blocks(structure: Structure, spot: Spot) -> Bool {
