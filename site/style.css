@@ -112,6 +112,9 @@ main {
   pointer-events: none;
 }
 
+/* In the past, the guide goes between the heading and the tools. */
+main:not(:has(.album)) .guide { top: 16px; inset-inline: 270px clamp(110px, 100vw - 700px, 270px); max-width: none; margin-top: 0 }
+
 /* In the past, the buttons take the place of the hand's, and Gran's words take the strip's. */
 .memory .actions { position: absolute; left: 16px; bottom: 16px; width: var(--hand-width) }
 .words {
@@ -131,6 +134,13 @@ main {
 .words.aside { width: fit-content; padding: 0 }
 .words.aside button { position: static; text-decoration: none }
 @keyframes appear { from { opacity: 0 } }
+
+.stroked { fill: none; stroke-linecap: round; stroke-linejoin: round }
+.glint { position: absolute; inset: 0; width: 100%; height: 100%; pointer-events: none }
+.halo { fill: #ffb400; opacity: 0.55; filter: blur(2px) }
+.spark { fill: #fffbe0; stroke: #a86400; stroke-width: 0.7; animation: twinkle 0.9s ease-in-out infinite alternate }
+.glint g:nth-child(even) > .spark { animation-direction: alternate-reverse }
+@keyframes twinkle { to { scale: 0.5; rotate: 30deg } }
 
 .plan { position: absolute; top: 64px; right: 16px; width: min(176px, 14vw); border-radius: var(--radius); background: #e4d5b4; box-shadow: var(--lift); opacity: 0.92; pointer-events: none }
 .plan .road { fill: none; stroke: #fbf5e6; stroke-width: 4; stroke-linecap: round }
@@ -220,7 +230,7 @@ main:has(.welcome) > :is(.hand, .album, .pad, .plan, .guide, .heading, .held, .e
 }
 
 @media (prefers-reduced-motion: reduce) {
-  .held { animation: none }
+  .held, .spark { animation: none }
 }
 
 @media (max-width: 900px) {

@@ -52,13 +52,17 @@ pub view Hand() {
       <button class="primary" disabled={game.standing == :drowned} on.click={game.raise_or_lower()}>
         if game.is_raised { "Lower it" } else { "Hold it up" }
       </button>
-      <button
-        aria-pressed={game.wants_advice}
-        disabled={game.standing == :drowned}
-        on.click={game.ask_gran()}
-      >
-        "Ask Gran"
-      </button>
+      <AskGran/>
     </div>
   </section>
+}
+
+pub view AskGran() {
+  <button
+    aria-pressed={game.wants_advice}
+    disabled={game.standing == :drowned}
+    on.click={game.ask_gran()}
+  >
+    "Ask Gran"
+  </button>
 }

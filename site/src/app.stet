@@ -5,6 +5,7 @@ import ./controls { Pad }
 import ./game
 import ./held { HeldPrint }
 import ./help { Help, run_shortcut }
+import ./keepsakes { Glint }
 import ./narration { Guide, Memory }
 import ./plan { Plan }
 import ./rules/water { level_below, meters }
@@ -24,6 +25,7 @@ view Page() {
     on.keyup={controls.release_key(event)}
   >
     <Stage/>
+    if game.is_in_memory { <Glint id={game.chosen}/> }
     if game.is_raised { <HeldPrint/> }
     <header class="heading">
       <h1>"The Village Comes Back"</h1>
@@ -41,7 +43,9 @@ view Page() {
       }
       :remembering => if game.is_in_memory { <Memory/> }
       :at_home => {
-        <button class="primary leave" on.click={game.return_to_the_ruins()}>"Back to the ruins"</button>
+        <button class="primary leave" on.click={game.return_to_the_ruins()}>
+          "Back to the ruins"
+        </button>
       }
     }
     if game.can_walk { <Pad/> }

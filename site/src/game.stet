@@ -146,6 +146,7 @@ fn watch_for_match(seconds: F64) {
   if is_new { saves.keep_finds(current.playing) }
   @phase = :remembering
   @recalled = @chosen
+  @wants_advice = false
   @past_share = 0.0
   current.change((edit visit) => visit.stand_still())
   controls.release_all()

@@ -19,9 +19,15 @@ const commands: List<Command<Shortcut>> = [
 var listener = shortcuts.Listener()
 var is_open = game.progress.found_count() == 0
 
+fn works_now(shortcut: Shortcut) -> Bool {
+  match shortcut {
+    :raise | :next_picture => game.phase == :searching
+    :ask_gran => game.phase == :searching or game.is_in_memory
+  }
+}
+
 pub fn run_shortcut(event: KeyEvent) {
-  if game.phase != :searching { return }
-  shortcut = @listener.press(event, commands) else return
+  shortcut = @listener.press(event, commands.filter(it => works_now(it.id))) else return
   if event.repeat { return }
   match shortcut {
     :raise => game.raise_or_lower()

@@ -1,8 +1,9 @@
 // What the page says about what's happening.
+import ./album { AskGran }
 import ./controls
 import ./game
 import ./leaving { Leavable, ask_to_leave }
-import ./rules/advice { advise }
+import ./rules/advice { advise, point_the_way }
 import ./rules/camera { frame_height }
 import ./stage
 import ./village/story { occasions }
@@ -10,6 +11,8 @@ import ./village/valley { street_names }
 
 live news = if game.wants_advice {
   "Gran: “{gran_says()}”"
+} else if game.is_in_memory {
+  "Something glints nearby. Remember where, and dig there in the ruins."
 } else if game.is_raised {
   alignment()
 } else if game.is_draining {
@@ -19,11 +22,18 @@ live news = if game.wants_advice {
 }
 
 fn gran_says() -> Text {
+  if game.is_in_memory { return way_to_the_keepsake() }
   if game.picture.is_matched(game.pose) {
     return "That’s the very spot. Hold it up, and keep still."
   }
 
   advise(game.pose, game.picture.viewpoint).words()
+}
+
+fn way_to_the_keepsake() -> Text {
+  spot = game.world.keepsakes[game.chosen]
+  if (spot - game.pose.spot).length() < 0.6 { return "It’s at your feet. Remember the stones." }
+  point_the_way(game.pose, spot).words()
 }
 
 fn alignment() -> Text {
@@ -77,8 +87,10 @@ pub view Memory() {
       <button class="primary" autofocus aria-describedby="memory-words" on.click={game.walk_on()}>
         "Walk on"
       </button>
+      <AskGran/>
     </div>
   </section>
+  <News/>
 }
 
 view Ending() {

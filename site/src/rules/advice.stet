@@ -1,4 +1,5 @@
-// What Gran would tell someone who's looking for a viewpoint.
+// What Gran would tell someone who's looking for a viewpoint or a keepsake.
+import ../geometry { Spot }
 import ./camera { Pose }
 import ./walker { Move }
 
@@ -10,15 +11,21 @@ pub data Advice { move: Move, size: Int }
 // From a distance she points the way. Nearby, she has the player face the view and shuffle.
 pub fn advise(pose: Pose, viewpoint: Pose) -> Advice {
   offset = viewpoint.spot - pose.spot
-  if offset.length() > 7.0 {
-    bearing = pose.turn_to(Pose.facing(pose.spot, viewpoint.spot))
-    return if bearing.abs() > 0.35 { turn(bearing) } else { step(offset.length(), :forward, :back) }
-  }
-
+  if offset.length() > 7.0 { return point_the_way(pose, viewpoint.spot, leeway: 0.35) }
   angle = pose.turn_to(viewpoint)
   (ahead, aside) = (offset.dot(pose.forward()), offset.dot(pose.right()))
   if angle.abs() > 0.008 + 0.15 * min(1.0, offset.length()) { return turn(angle) }
   if ahead.abs() > aside.abs() { step(ahead, :forward, :back) } else { step(aside, :right, :left) }
+}
+
+// `leeway` is how far off she lets the player face. The way to a keepsake may be a narrow gap.
+pub fn point_the_way(pose: Pose, goal: Spot, leeway: F64 = 0.1) -> Advice {
+  bearing = pose.turn_to(Pose.facing(pose.spot, goal))
+  if bearing.abs() > leeway {
+    turn(bearing)
+  } else {
+    step((goal - pose.spot).length(), :forward, :back)
+  }
 }
 
 fn turn(angle: F64) -> Advice {

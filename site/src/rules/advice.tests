@@ -4,6 +4,7 @@ import ../village/valley { road_y }
 import ../village/village { lane_x }
 import ./progress { Progress }
 import ./walker { Walker }
+import ./water { level_below }
 import ./world { World }
 
 // The viewpoint is at the origin and faces along x, so positive y is to its left.
@@ -52,4 +53,27 @@ pub fn play_to_the_end(world: World) {
   }
 
   expect progress.is_complete() and progress.level() == 330
+}
+
+test "someone who does as Gran says in a memory comes to its keepsake" {
+  set_time_limit(120s)
+  world = World(u32(each(1..=3)))
+  for id, spot in world.keepsakes {
+    picture = world.pictures[id]
+    var walker = Walker { pose: picture.viewpoint }
+    for _ in 0..3000 {
+      if (walker.pose.spot - spot).length() < 0.6 { break }
+      walker = Walker { pose: walker.pose }  // Each move is a separate tap.
+      move = point_the_way(walker.pose, spot).move
+      walker.advance(
+        [move],
+        0.1,
+        world.whole,
+        level_below(picture.street),
+        memory: picture.viewpoint.spot,
+      )
+    }
+
+    expect (walker.pose.spot - spot).length() < 0.6
+  }
 }

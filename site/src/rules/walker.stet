@@ -23,7 +23,14 @@ const top_turn = 1.7
 // `goal` is a spot that the player has clicked. The two paces run from 0 to 1.
 pub data Walker { pose: Pose, goal: Spot? = none, pace: F64 = 0.0, turning_pace: F64 = 0.0 }
 
-pub fn Walker.advance(edit self, moves: [Move], seconds: F64, village: Village, level: Int, memory: Spot? = none) {
+pub fn Walker.advance(
+  edit self,
+  moves: [Move],
+  seconds: F64,
+  village: Village,
+  level: Int,
+  memory: Spot? = none,
+) {
   claim if is_dry(old @pose.spot, level) { is_dry(@pose.spot, level) }
   claim if has_room(old @pose.spot, village) { has_room(@pose.spot, village) }
   claim if is_in_reach(old @pose.spot, memory) { is_in_reach(@pose.spot, memory) }

@@ -28,7 +28,9 @@ pub fn walk(from: Spot, step: Spot, village: Village, level: Int, memory: Spot? 
   claim if is_dry(from, level) { is_dry(result, level) }
   claim if has_room(from, village) { has_room(result, village) }
   claim if is_in_reach(from, memory) { is_in_reach(result, memory) }
-  claim if is_dry(from + step, level) and has_room(from + step, village) and is_in_reach(from + step, memory) {
+  claim if is_dry(from + step, level)
+      and has_room(from + step, village)
+      and is_in_reach(from + step, memory) {
     identical(result, from + step)
   }
 

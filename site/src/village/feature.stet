@@ -86,23 +86,35 @@ pub fn Feature.is_seen_from(self, eye: Point, village: Village) -> Bool {
 
 // Anything within `clearance` of the target is taken to be part of it.
 pub fn is_in_sight(target: Point, eye: Point, village: Village, clearance: F64) -> Bool {
-  length = (eye - target).xy().length()
-  line = SightLine { start: target, way: (eye - target) / length, stretch: Span(clearance, length) }
-  is_walled_off = village.structures.any(
-    structure => line.meets(
-      structure.axes.origin,
-      structure.radius(),
-      point => structure.contains(point),
-    )
-  )
-  not is_walled_off
+  line = SightLine(target, eye, clearance)
+  not line.meets_stone(village)
     and not village.figures.any(
       figure => line.meets(figure.spot, figure.look.width, point => figure.contains(point))
     )
 }
 
+// This leaves out the figures, which the player can walk through.
+pub fn is_walled_off(target: Point, eye: Point, village: Village) -> Bool {
+  SightLine(target, eye, 0.0).meets_stone(village)
+}
+
 // `way` goes one meter across the ground.
 data SightLine { start: Point, way: Point, stretch: Span }
+
+fn SightLine.new(target: Point, eye: Point, clearance: F64) -> SightLine {
+  length = (eye - target).xy().length()
+  SightLine { start: target, way: (eye - target) / length, stretch: Span(clearance, length) }
+}
+
+fn SightLine.meets_stone(self, village: Village) -> Bool {
+  village.structures.any(
+    structure => @meets(
+      structure.axes.origin,
+      structure.radius(),
+      point => structure.contains(point),
+    )
+  )
+}
 
 // Tries points a hand's width apart, on the part of the line that passes a circle.
 fn SightLine.meets(self, middle: Spot, radius: F64, is_solid: fn(Point) -> Bool) -> Bool {

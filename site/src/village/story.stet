@@ -1,6 +1,7 @@
 // Edie's twelve photographs, in the order that she lived them, which is also downhill.
 import ./designs { Kind }
 import ./figure { Look }
+import ./keepsake { Keepsake }
 import ./valley { Street }
 
 // `note` is what she wrote on the back, and `memory` is what comes back at the spot.
@@ -12,6 +13,7 @@ pub data Occasion {
   sitters: List<Look>,
   note: Text,
   memory: Text,
+  keepsake: Keepsake,
 }
 
 pub const occasions: List<Occasion> = [
@@ -23,6 +25,7 @@ pub const occasions: List<Occasion> = [
     sitters: [:woman, :girl, :dog],
     note: "At our gate on Fell Road, the highest street.",
     memory: "Mam scrubbed that step every Friday, and then wouldn’t let anyone stand on it. That’s why we’re out in the road.",
+    keepsake: :brush,
   },
   Occasion {
     title: "Haytime",
@@ -32,6 +35,7 @@ pub const occasions: List<Occasion> = [
     sitters: [:haycock, :man, :horse, :boy],
     note: "Uncle Seth’s barn with the big arch, on Fell Road.",
     memory: "I rode home on top of the last load, and had to lie flat to get under the arch. I can smell it yet.",
+    keepsake: :sickle,
   },
   Occasion {
     title: "Fetching water",
@@ -41,6 +45,7 @@ pub const occasions: List<Occasion> = [
     sitters: [:girl, :sheep],
     note: "The little well house, in Well Lane.",
     memory: "Two buckets, twice a day, uphill. I used to wish the water would come to us. Be careful what you wish for.",
+    keepsake: :bucket,
   },
   Occasion {
     title: "Miss Ward’s class",
@@ -50,6 +55,7 @@ pub const occasions: List<Occasion> = [
     sitters: [:boy, :girl, :woman, :girl, :boy],
     note: "School Lane. Four tall windows, too high to see out of.",
     memory: "Tom Raine dipped my plait in the inkwell that morning. I told him I’d never speak to him as long as I lived.",
+    keepsake: :inkwell,
   },
   Occasion {
     title: "New shoes for Bonny",
@@ -59,6 +65,7 @@ pub const occasions: List<Occasion> = [
     sitters: [:horse, :man, :boy],
     note: "Raine’s forge, with the wide door, in Smithy Fold.",
     memory: "It was the one warm place all winter. Tom worked the bellows. I only went to see the horse.",
+    keepsake: :horseshoe,
   },
   Occasion {
     title: "Our Peggy’s wedding",
@@ -68,6 +75,7 @@ pub const occasions: List<Occasion> = [
     sitters: [:girl, :bride, :man, :woman],
     note: "Church Walk. You can’t miss the tower.",
     memory: "Her dress was a parachute, and the cake was cardboard with a bun underneath. Nobody ever looked lovelier.",
+    keepsake: :buckle,
   },
   Occasion {
     title: "Victory tea",
@@ -77,6 +85,7 @@ pub const occasions: List<Occasion> = [
     sitters: [:woman, :boy, :dog, :girl, :man],
     note: "Round the old cross, in Market Place.",
     memory: "We carried out every table in the village. Dad came up the lane with his kitbag in the middle of it, and Mam dropped the trifle.",
+    keepsake: :spoon,
   },
   Occasion {
     title: "My first wages",
@@ -86,6 +95,7 @@ pub const occasions: List<Occasion> = [
     sitters: [:woman, :bicycle],
     note: "The big shop window, in Post Office Row.",
     memory: "I knew every door by its letter box. It was me that took round the Water Board’s envelopes, one to each house.",
+    keepsake: :bell,
   },
   Occasion {
     title: "Outside the Fleece",
@@ -95,6 +105,7 @@ pub const occasions: List<Occasion> = [
     sitters: [:man, :man, :dog, :woman],
     note: "The long inn, in Fleece Yard.",
     memory: "They met here to fight the dam, and lost. Tom walked me home afterward, the long way. So I did speak to him.",
+    keepsake: :tankard,
   },
   Occasion {
     title: "Tom and me",
@@ -104,6 +115,7 @@ pub const occasions: List<Occasion> = [
     sitters: [:bride, :man],
     note: "The chapel, gable to the road, in Chapel Street.",
     memory: "Ours was the last wedding. You could hear them blasting down the valley, so we sang louder.",
+    keepsake: :locket,
   },
   Occasion {
     title: "The last shift",
@@ -113,6 +125,7 @@ pub const occasions: List<Occasion> = [
     sitters: [:woman, :man, :woman, :man],
     note: "Mill Lane, under the big chimney.",
     memory: "When the looms stopped we could hear the river. Some of them had worked beside it forty years and never had.",
+    keepsake: :shuttle,
   },
   Occasion {
     title: "Locking up",
@@ -122,5 +135,6 @@ pub const occasions: List<Occasion> = [
     sitters: [:woman, :pram, :man],
     note: "Our own house, on Waterside.",
     memory: "I swept the floor and locked the door, and Tom never asked me why. The key’s in the tin, love. I always thought someone might go back.",
+    keepsake: :rattle,
   },
 ]

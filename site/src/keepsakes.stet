@@ -1,0 +1,61 @@
+// How a keepsake is shown.
+import vectors { vec3 }
+import ./game
+import ./geometry { Point }
+import ./paint/lens { Lens }
+import ./paint/trinkets { pieces_of }
+import ./rules/world { PictureId }
+import ./stage
+import ./village/feature { is_walled_off }
+import ./village/story { occasions }
+import ./village/valley { on_ground }
+
+view Pieces(id: PictureId) {
+  for i, piece in pieces_of(occasions[id].keepsake) key i {
+    if piece.line_width is some(width) {
+      <path class="stroked" d={piece.path} stroke={piece.stuff.color} stroke-width={width}/>
+    } else {
+      <path d={piece.path} fill={piece.stuff.color}/>
+    }
+  }
+}
+
+// This lies over the canvas, so that it can twinkle without a repaint, and no print can show it.
+// It's drawn in centimeters from the ground. The eye is level, and can't see the ground at the
+// player's feet, so the sparks rise above it.
+pub view Glint(id: PictureId) {
+  lens = Lens(game.pose, stage.layout)
+  foot = on_ground(game.world.keepsakes[id])
+
+  if lens.depth(foot) < 0.3 or not lens.may_show(foot, 0.3) { return }
+
+  (place, centimeter) = (lens.project(foot), lens.focal / lens.depth(foot) / 100.0)
+  sparks = [45.0, 85.0, 125.0].filter(height => is_in_view(foot, height))
+
+  if sparks.is_empty() { return }
+
+  <svg class="glint" role="img" aria-label="Something glints">
+    <g transform="translate({place.x} {place.y})">
+      if is_in_view(foot, 15.0) {
+        <g transform="scale({centimeter * 0.45}) translate(-50 -90)"><Pieces id={id}/></g>
+      }
+      for i, height in sparks key i {
+        // A far spark is still large enough to see.
+        scale = max(1.5, 1.8 * centimeter) * (1.0 - height / 200.0)
+
+        <g transform="translate(0 {-height * centimeter}) scale({scale})">
+          <circle class="halo" r="9"/>
+          <path class="spark" d="M0 -10Q1 -1 10 0Q1 1 0 10Q-1 1 -10 0Q-1 -1 0 -10Z"/>
+        </g>
+      }
+    </g>
+  </svg>
+}
+
+fn is_in_view(foot: Point, centimeters_up: F64) -> Bool {
+  not is_walled_off(
+    foot + vec3(0.0, 0.0, centimeters_up / 100.0),
+    game.pose.eye(),
+    game.world.whole,
+  )
+}
