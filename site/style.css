@@ -42,6 +42,7 @@ main {
 .heading h1 { margin: 0; font-size: 0.75rem; font-weight: 400; letter-spacing: 0.18em; text-transform: uppercase }
 .heading p { margin: 0 }
 #street { font-size: 1.9rem; line-height: 1.2 }
+#tally span { display: block }
 
 .pad { position: absolute; right: 16px; bottom: 16px; display: grid; grid-template-columns: repeat(3, 44px); gap: 4px }
 .pad button { height: 44px; padding: 0; border: 0; color: inherit; background: var(--glass); touch-action: none }

@@ -31,7 +31,10 @@ view Page() {
       <h1>"The Village Comes Back"</h1>
       <p id="street">{street_names[game.street]}</p>
       <p id="tally">
-        "{game.progress.found_count()} of {picture_count} found · water down {@drop.to_fixed(1)} m"
+        <span id="finds">
+          "{game.progress.found_count()} of {picture_count} found · water down {@drop.to_fixed(1)} m"
+        </span>
+        <span id="keepsakes">"{game.progress.dug_count()} of {picture_count} keepsakes"</span>
       </p>
     </header>
     match game.phase {

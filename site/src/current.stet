@@ -3,8 +3,12 @@
 import ./rules/visit { Visit }
 import ./saves
 
-pub var playing =
-  Visit(saves.finds.village, saves.finds.found, saves.last_pose(saves.finds.village))
+pub var playing = Visit(
+  saves.finds.village,
+  saves.finds.found,
+  saves.last_pose(saves.finds.village),
+  dug: saves.finds.dug,
+)
 
 pub fn change(step: fn(edit Visit)) {
   var next = copy @playing

@@ -175,7 +175,7 @@ pub fn begin_another_village(consent: Consent) { catch_up(Finds { village: conse
 
 fn catch_up(finds: Finds) {
   is_elsewhere = finds.village > @village_number
-  current.change((edit visit) => visit.catch_up(finds.village, finds.found))
+  current.change((edit visit) => visit.catch_up(finds.village, finds.found, dug: finds.dug))
 
   // Another tab may have saved over this one's finds, and a reload would then raise the water.
   saves.keep_finds(current.playing)

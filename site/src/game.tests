@@ -19,11 +19,11 @@ test "a match fades in the past, and then the water drops and uncovers a street"
   set_time_limit(120s)
   tab = start(pose: viewpoint(0))
   wait(1s)
-  expect text_of(tab, "#tally") == "0 of 12 found · water down 0.0 m"
+  expect text_of(tab, "#finds") == "0 of 12 found · water down 0.0 m"
   tab.click("Hold it up")
   wait(5s)
   expect text_of(tab, ".memory h2") == "Mam and me, 1935"
-  expect text_of(tab, "#tally") == "1 of 12 found · water down 0.0 m"
+  expect text_of(tab, "#finds") == "1 of 12 found · water down 0.0 m"
   expect tab.color_at(css("#past"), 640, 5).b > tab.color_at(css("#present"), 640, 5).b
 
   tab.click("Walk on")
@@ -31,10 +31,10 @@ test "a match fades in the past, and then the water drops and uncovers a street"
   expect text_of(tab, ".guide") == "The water is falling. Well Lane is coming back."
   wait(6s)
   expect tab.count(css("#past")) == 0
-  expect text_of(tab, "#tally") == "1 of 12 found · water down 1.4 m"
+  expect text_of(tab, "#finds") == "1 of 12 found · water down 1.4 m"
   expect text_of(tab, ".hand h2") == "Haytime, 1937"
   tab.reload()
-  expect text_of(tab, "#tally") == "1 of 12 found · water down 1.4 m"
+  expect text_of(tab, "#finds") == "1 of 12 found · water down 1.4 m"
   expect tab.is_visible("Mam and me, found") and tab.is_visible("Fetching water, to find")
 }
 
@@ -48,7 +48,7 @@ test "the wrong picture doesn't match, and the right one doesn't count twice" {
   wait(5s)
   tab.click("Walk on")
   wait(3s)
-  expect text_of(tab, "#tally") == "1 of 12 found · water down 1.4 m"
+  expect text_of(tab, "#finds") == "1 of 12 found · water down 1.4 m"
 }
 
 // This viewpoint is high in its street, so it's dry while the street itself is still under water.
@@ -61,7 +61,7 @@ test "a picture that's lined up early counts once the water has left its street"
   wait(3s)
   expect text_of(tab, ".guide") == "Hold still…" and tab.count(css(".thumbnail.found")) == 7
   wait(4s)
-  expect text_of(tab, "#tally") == "8 of 12 found · water down 10.1 m"
+  expect text_of(tab, "#finds") == "8 of 12 found · water down 10.1 m"
 }
 
 test "the dots show how far out the view is, and a drag lines them up" {
@@ -87,7 +87,7 @@ test "the dots show how far out the view is, and a drag lines them up" {
   tab.point_at(css(".stage"), 636, 300)
   tab.pointer_up()
   wait(1s)
-  expect text_of(tab, "#tally") == "1 of 12 found · water down 0.0 m"
+  expect text_of(tab, "#finds") == "1 of 12 found · water down 0.0 m"
 }
 
 test "a memory holds the player on the spot until it has faded in" {
@@ -125,11 +125,11 @@ test "the player walks in a memory while the water waits, and walks on from the 
 
   expect sights(tab, "#past") != before
   hold_key(tab, "q", 1s)
-  expect text_of(tab, "#tally") == "1 of 12 found · water down 0.0 m"
+  expect text_of(tab, "#finds") == "1 of 12 found · water down 0.0 m"
   tab.click("Walk on")
   wait(8s)
   expect_on_the_viewpoint(tab, 0)
-  expect text_of(tab, "#tally") == "1 of 12 found · water down 1.4 m"
+  expect text_of(tab, "#finds") == "1 of 12 found · water down 1.4 m"
 }
 
 test "a reload in a memory returns to the viewpoint, even if another tab has saved its own spot" {
@@ -144,7 +144,7 @@ test "a reload in a memory returns to the viewpoint, even if another tab has sav
   tab.reload()
   expect_on_the_viewpoint(tab, 3)
   expect tab.count(css("#past")) == 0
-  expect text_of(tab, "#tally") == "4 of 12 found · water down 5.8 m"
+  expect text_of(tab, "#finds") == "4 of 12 found · water down 5.8 m"
 }
 
 test "Gran's words can be put aside, and brought back" {

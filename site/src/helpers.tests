@@ -7,9 +7,9 @@ import ./rules/world { PictureId, World }
 pub fn first(count: Size) -> List<Int> { List.filled_by(count, id => id) }
 
 // Opens the page as someone who has been here before, and who left off at `pose`.
-pub fn start(found: [Int] = [], pose: Pose? = none) -> BrowserTab {
+pub fn start(found: [Int] = [], pose: Pose? = none, dug: [Int] = []) -> BrowserTab {
   tab = open_blank_tab()
-  save_finds(tab, found)
+  save_finds(tab, found, dug: dug)
   if pose is some(Pose { spot, heading }) {
     tab.store(
       :local,
@@ -37,10 +37,13 @@ pub fn sights(tab: BrowserTab, canvas: Str) -> List<TestColor> {
   List.filled_by(12, i => tab.color_at(css(canvas), F64(i * 100 + 50), 420.0))
 }
 
-pub fn save_finds(tab: BrowserTab, found: [Int], village: Int = 1) {
-  ids = found.map(id => "{id}").join(",")
-  tab.store(:local, "finds", "\{\"village\":{village},\"found\":[{ids}]}")
+// With no keepsakes, this writes a save as the game did before there were any.
+pub fn save_finds(tab: BrowserTab, found: [Int], village: Int = 1, dug: [Int] = []) {
+  keepsakes = if dug.is_empty() { "" } else { ",\"dug\":[{listed(dug)}]" }
+  tab.store(:local, "finds", "\{\"village\":{village},\"found\":[{listed(found)}]{keepsakes}}")
 }
+
+fn listed(ids: [Int]) -> Text { ids.map(id => "{id}").join(",") }
 
 pub fn text_of(tab: BrowserTab, selector: Str) -> Text { tab.texts(css(selector)).join("|") }
 

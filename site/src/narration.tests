@@ -14,7 +14,7 @@ test "the last match drains the valley, and the player can walk in the past" {
   expect not tab.is_visible("Netherfold has come back")
   wait(8s)
   expect tab.is_visible("Netherfold has come back")
-  expect text_of(tab, "#tally") == "12 of 12 found · water down 17.3 m"
+  expect text_of(tab, "#finds") == "12 of 12 found · water down 17.3 m"
   tab.click("Walk it as it was")
   wait(1s)
   expect tab.count(css("#past")) == 1
@@ -51,7 +51,7 @@ test "another village is begun only if the player agrees, and it has its own pic
   after = [30.0, 110.0, 190.0].map(x => tab.color_at(css(".hand .print"), x, 90))
   expect after != before and after.all(color => color.a == 255)
   tab.reload()
-  expect text_of(tab, "#tally") == "0 of 12 found · water down 0.0 m"
+  expect text_of(tab, "#finds") == "0 of 12 found · water down 0.0 m"
 }
 
 test "a tab follows another to a new village, even in the middle of a memory" {

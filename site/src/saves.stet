@@ -8,7 +8,8 @@ import ./rules/visit { Visit }
 import ./rules/world { PictureId, picture_count }
 
 // Villages are numbered in the order that they're played, so a higher number is a later game.
-pub data Finds { village: u32 = 1, found: List<PictureId> = [] }
+// `dug` has the pictures whose keepsakes have been dug up.
+pub data Finds { village: u32 = 1, found: List<PictureId> = [], dug: List<PictureId> = [] }
 Finds is Json
 
 data Footprints { village: u32 = 0, x: F64 = 0.0, y: F64 = 0.0, heading: F64 = 0.0 }
@@ -20,7 +21,7 @@ live footprints_slot = storage.slot("footprints", Footprints {}, shows_notice: f
 pub live finds = @finds_slot.value
 
 pub fn Finds.of(visit: Visit) -> Finds {
-  Finds { village: visit.village, found: visit.progress.found_ids() }
+  Finds { village: visit.village, found: visit.progress.found_ids(), dug: visit.progress.dug_ids() }
 }
 
 // Another tab may have saved too, so this only ever adds.
@@ -32,11 +33,21 @@ fn Finds.add(edit self, more: Finds) {
         or (@village == more.village and more.found.has(id)))
   }
 
-  if @village < more.village { self = Finds { village: more.village } }
-  if @village == more.village { @found += more.found.filter(id => not @found.has(id)) }
+  claim every id in 0..picture_count {
+    @dug.has(id)
+      == ((@village == old @village and (old @dug).has(id))
+        or (@village == more.village and more.dug.has(id)))
+  }
+
+  if @village < more.village { self = Finds { village: more.village, found: [], dug: [] } }
+  if @village == more.village {
+    @found += more.found.filter(id => not @found.has(id))
+    @dug += more.dug.filter(id => not @dug.has(id))
+  }
 }
 
-// Whatever was in the save before, saving a game and reloading it floods nothing.
+// Whatever was in the save before, saving a game and reloading it floods nothing, and loses no
+// keepsake.
 pub proof fn saving_loses_nothing(visit: Visit, before: Finds, pose: Pose?) {
   claim reloaded(before, Finds.of(visit), pose).carries_on_from(visit)
 }
@@ -44,7 +55,7 @@ pub proof fn saving_loses_nothing(visit: Visit, before: Finds, pose: Pose?) {
 fn reloaded(before: Finds, more: Finds, pose: Pose?) -> Visit {
   var saved = before
   saved.add(more)
-  Visit(saved.village, saved.found, pose)
+  Visit(saved.village, saved.found, pose, dug: saved.dug)
 }
 
 // Writes only if the save lacks something, or two tabs would answer each other for ever.

@@ -61,7 +61,7 @@ test "the game goes on when there's no room to save it" {
   tab.set_storage_full(true)
   tab.click("Hold it up")
   wait(1s)
-  expect text_of(tab, "#tally") == "1 of 12 found · water down 0.0 m"
+  expect text_of(tab, "#finds") == "1 of 12 found · water down 0.0 m"
 }
 
 test "a find that there was no room to save isn't lost if there's room by the time of a reload" {
@@ -72,7 +72,7 @@ test "a find that there was no room to save isn't lost if there's room by the ti
   wait(1s)
   tab.set_storage_full(false)
   tab.reload()
-  expect text_of(tab, "#tally") == "1 of 12 found · water down 1.4 m"
+  expect text_of(tab, "#finds") == "1 of 12 found · water down 1.4 m"
 }
 
 type Unsaved = find | new_village | overwritten_find
@@ -85,15 +85,15 @@ test "whatever couldn't be saved at the time is saved when the player goes, howe
   wanted = match each(Unsaved.all) {
     :find => {
       tab.click("Hold it up")
-      `{"village":1,"found":[1,0]}`
+      `{"village":1,"found":[1,0],"dug":[]}`
     }
     :new_village => {
       for button in ["How to play", "Another village", "Start again"] { tab.click(button) }
-      `{"village":2,"found":[]}`
+      `{"village":2,"found":[],"dug":[]}`
     }
     :overwritten_find => {
       save_finds(tab, [0])
-      `{"village":1,"found":[0,1]}`
+      `{"village":1,"found":[0,1],"dug":[]}`
     }
   }
 
@@ -116,7 +116,7 @@ test "a find that another tab saves over is put back, so a reload doesn't raise 
   // A browser has no lock on its storage, so this is what's left if both save at the same moment.
   save_finds(tab, [1])
   tab.reload()
-  expect text_of(tab, "#tally") == "2 of 12 found · water down 2.9 m"
+  expect text_of(tab, "#finds") == "2 of 12 found · water down 2.9 m"
 }
 
 test "two tabs that each find a picture at the same time both keep both" {
@@ -127,9 +127,9 @@ test "two tabs that each find a picture at the same time both keep both" {
   first.click("Hold it up")
   second.click("Hold it up")
   wait(1s)
-  expect text_of(first, "#tally") == "2 of 12 found · water down 0.0 m"
+  expect text_of(first, "#finds") == "2 of 12 found · water down 0.0 m"
   second.reload()
-  expect text_of(second, "#tally") == "2 of 12 found · water down 2.9 m"
+  expect text_of(second, "#finds") == "2 of 12 found · water down 2.9 m"
 }
 
 test "the bells stay off once they've been turned off" {
@@ -139,4 +139,15 @@ test "the bells stay off once they've been turned off" {
   tab.click("Bells")
   tab.reload()
   expect tab.attribute("Bells", "aria-pressed") == "false"
+}
+
+test "a keepsake that another tab saves over is put back, and a later village has none" {
+  set_time_limit(120s)
+  tab = start(found: [0, 1], dug: [0])
+  expect text_of(tab, "#keepsakes") == "1 of 12 keepsakes"
+  save_finds(tab, [0, 1], dug: [1])
+  tab.reload()
+  expect text_of(tab, "#tally") == "2 of 12 found · water down 2.9 m 2 of 12 keepsakes"
+  save_finds(tab, [0], village: 2)
+  expect text_of(tab, "#keepsakes") == "0 of 12 keepsakes"
 }

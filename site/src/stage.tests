@@ -106,5 +106,5 @@ test "someone who walks downhill in the first memory is stopped by mist, and the
   expect is_misty(tab.color_at(css("#past"), 640, 480))
   hold_key(tab, "w", 3s)
   expect is_misty(tab.color_at(css("#past"), 640, 480))
-  expect text_of(tab, "#tally") == "1 of 12 found · water down 0.0 m"
+  expect text_of(tab, "#finds") == "1 of 12 found · water down 0.0 m"
 }

@@ -2,6 +2,7 @@ import math { tau }
 import vectors { vec3 }
 import ../village/valley { ground_height, last_street, road_y }
 import ../village/village { lane_x }
+import ./progress { Progress }
 import ./walker { Walker }
 import ./world { World }
 
@@ -37,6 +38,8 @@ pub fn expect_well_hidden(world: World) {
     for street in 0..=last_street { expect (spot.y - road_y(street)).abs() > 2.5 }
     expect has_a_wall_near(spot, world.ruins)
     expect ground_height(spot) * 1000.0 > F64(level_below(picture.street))
+    var progress = Progress(List.filled_by(12, it => it))
+    expect progress.dig(world, spot) == :keepsake(id)
     for seconds in [0.1, 1.0 / 60.0] {
       expect walks_there(picture, spot, world.whole, seconds)
       expect walks_there(picture, spot, world.ruins, seconds)

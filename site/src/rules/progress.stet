@@ -1,55 +1,64 @@
-// Which pictures have been found, and how far the water has gone down for them.
+// Which pictures have been found, how far the water has gone down for them, and which of their
+// keepsakes have been dug up.
 import ../geometry { Spot }
 import ../village/valley { Street }
 import ./camera { Pose }
 import ./water { Water, is_dry, level_below }
 import ./world { PictureId, World, picture_count }
 
-pub type Progress { found: List<Bool>, water: Water }
-  claim @found.size == picture_count
+pub type Progress { found: List<Bool>, dug: List<Bool>, water: Water }
+  claim @found.size == picture_count and @dug.size == picture_count
   // The water doesn't run ahead of the player.
   claim level_below(@found.count(it => it)) <= @water.level <= level_below(0)
   claim every method { @carries_on_from(old self) }
 
-// The water is no higher, every spot that was dry still is, and no find has been forgotten.
+// The water is no higher, every spot that was dry still is, and no find or keepsake is forgotten.
 pub spec fn Progress.carries_on_from(self, earlier: Progress) -> Bool {
   @level() <= earlier.level()
     and (every spot: Spot {
       if is_dry(spot, earlier.level()) { is_dry(spot, @level()) }
     })
     and every id in 0..picture_count {
-      if earlier.has_found(id) { @has_found(id) }
+      (if earlier.has_found(id) { @has_found(id) }) and (if earlier.has_dug(id) { @has_dug(id) })
     }
 }
 
-pub fn Progress.new(found_ids: [PictureId]) -> Progress {
+pub fn Progress.new(found_ids: [PictureId], dug_ids: [PictureId] = []) -> Progress {
   claim every id in 0..picture_count { result.has_found(id) == found_ids.has(id) }
+  claim every id in 0..picture_count { result.has_dug(id) == dug_ids.has(id) }
   claim result.level() == level_below(result.found_count())
 
   found = List.filled_by(picture_count, id => found_ids.any(it => it == id))
-  Progress { found, water: Water(found.count(it => it)) }
+  dug = List.filled_by(picture_count, id => dug_ids.any(it => it == id))
+  Progress { found, dug, water: Water(found.count(it => it)) }
 }
 
 pub fn Progress.has_found(self, id: PictureId) -> Bool { @found[id] }
 pub fn Progress.found_count(self) -> Int { @found.count(it => it) }
 pub fn Progress.is_complete(self) -> Bool { @found_count() == picture_count }
 pub fn Progress.level(self) -> Int { @water.level }
+pub fn Progress.has_dug(self, id: PictureId) -> Bool { @dug[id] }
+pub fn Progress.dug_count(self) -> Int { @dug.count(it => it) }
+pub fn Progress.found_ids(self) -> List<PictureId> { ids_of(@found) }
+pub fn Progress.dug_ids(self) -> List<PictureId> { ids_of(@dug) }
 
-pub fn Progress.found_ids(self) -> List<PictureId> {
-  claim every id in 0..picture_count { result.has(id) == @has_found(id) }
+fn ids_of(flags: [Bool]) -> List<PictureId> {
+  proved require flags.size == picture_count
+  claim every id in 0..picture_count { result.has(id) == flags[id] }
 
   var ids = List<PictureId>()
   for id in 0..picture_count {
-    if @has_found(id) { ids.push(id) }
+    if flags[id] { ids.push(id) }
   }
 
   ids
 }
 
 // A save that has all of a game's finds, and perhaps another tab's too, never floods anything.
-pub proof fn reloading_loses_nothing(progress: Progress, saved: [PictureId]) {
-  claim if progress.found_ids().all(id => saved.has(id)) {
-    Progress(saved).carries_on_from(progress)
+pub proof fn reloading_loses_nothing(progress: Progress, found: [PictureId], dug: [PictureId]) {
+  claim if progress.found_ids().all(id => found.has(id))
+      and progress.dug_ids().all(id => dug.has(id)) {
+    Progress(found, dug_ids: dug).carries_on_from(progress)
   }
 }
 
@@ -87,7 +96,7 @@ pub fn Progress.try_match(edit self, world: World, id: PictureId, pose: Pose) ->
 
   claim if result { @lowest_street() == old @lowest_street() + 1 }
   claim if not result { identical(self, old self) }
-  claim @level() == old @level()
+  claim @level() == old @level() and @dug == old @dug
 
   // Nobody finds a picture that the album shows as drowned, or whose spot is under water.
   claim if result {
@@ -109,9 +118,62 @@ pub fn Progress.record(edit self, id: PictureId) {
     @has_found(other) == (other == id or (old self).has_found(other))
   }
 
-  claim @level() == old @level()
+  claim @level() == old @level() and @dug == old @dug
 
   @found[id] = true
+}
+
+// A keepsake can't be dug up before its picture is found, or a second time.
+pub fn Progress.is_buried(self, id: PictureId) -> Bool { @has_found(id) and not @has_dug(id) }
+
+pub type Dig = keepsake(PictureId) | close | silt
+
+pub fn Progress.dig(edit self, world: World, spot: Spot) -> Dig {
+  claim (result is :keepsake(_)) == (old self).has_one_within(1.0, world, spot)
+  claim (result is :silt) == not (old self).has_one_within(3.0, world, spot)
+  claim if result is :keepsake(id) {
+    (old self).has_found(id)
+      and not (old self).has_dug(id)
+      and (world.keepsakes[id] - spot).length() <= 1.0
+  }
+
+  claim every id in 0..picture_count {
+    @has_dug(id) == ((old self).has_dug(id) or result == :keepsake(id))
+  }
+
+  // Digging never moves the water, now or later.
+  claim @level() == old @level() and @found == old @found
+
+  var answer = Dig.silt
+  for id in 0..picture_count {
+    if not @is_buried(id) { continue }
+    distance = (world.keepsakes[id] - spot).length()
+    if distance <= 1.0 {
+      @record_keepsake(id)
+      return :keepsake(id)
+    }
+
+    if distance <= 3.0 { answer = :close }
+  }
+
+  answer
+}
+
+spec fn Progress.has_one_within(self, reach: F64, world: World, spot: Spot) -> Bool {
+  any id in 0..picture_count {
+    @found[id] and not @dug[id] and (world.keepsakes[id] - spot).length() <= reach
+  }
+}
+
+// Also takes in what was dug up in another tab.
+pub fn Progress.record_keepsake(edit self, id: PictureId) {
+  claim every other in 0..picture_count {
+    @has_dug(other) == (other == id or (old self).has_dug(other))
+  }
+
+  claim @level() == old @level() and @found == old @found
+
+  @dug[id] = true
 }
 
 pub fn Progress.recede(edit self, millimeters: u16) {
@@ -120,7 +182,7 @@ pub fn Progress.recede(edit self, millimeters: u16) {
     if is_dry(spot, old @level()) { is_dry(spot, @level()) }
   }
 
-  claim @found == old @found
+  claim @found == old @found and @dug == old @dug
 
   street = @lowest_street()
   @water.fall(street, millimeters)

@@ -29,3 +29,33 @@ test "saved progress may list a picture twice" {
   progress = Progress([1, 0, 1])
   expect progress.found_count() == 2 and progress.level() == 14_730
 }
+
+// A spot that's this far from the school's keepsake, on the way to its viewpoint.
+fn short_of_the_inkwell(world: World, distance: F64) -> Spot {
+  spot = world.keepsakes[3]
+  spot + (world.pictures[3].viewpoint.spot - spot).normalize_or_zero() * distance
+}
+
+test "a dig is close within 3 m, and brings a keepsake up within 1 m, just once" {
+  world = World(1)
+  var progress = Progress([0, 1, 2, 3])
+  for (distance, wanted) in [
+    (3.1, Dig.silt),
+    (2.9, :close),
+    (1.1, :close),
+    (0.9, :keepsake(3)),
+    (0.9, :silt),
+  ] {
+    expect progress.dig(world, short_of_the_inkwell(world, distance)) == wanted
+  }
+
+  progress.recede(60_000)
+  expect progress.dug_ids() == [3] and progress.level() == 11_850
+}
+
+test "there's only silt over the keepsake of a picture that isn't found" {
+  world = World(1)
+  var progress = Progress([0, 1, 2])
+  expect progress.dig(world, short_of_the_inkwell(world, each(0.0, 2.0))) == :silt
+  expect progress == Progress([0, 1, 2])
+}

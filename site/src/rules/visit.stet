@@ -4,7 +4,7 @@ import ../village/valley { Street, street_at }
 import ../village/village { Village }
 import ./camera { Pose }
 import ./picture { Picture }
-import ./progress { Progress }
+import ./progress { Dig, Progress }
 import ./walker { Move, Walker, arrival }
 import ./walking { has_room }
 import ./water { is_dry }
@@ -25,13 +25,18 @@ pub spec fn Visit.carries_on_from(self, earlier: Visit) -> Bool {
 }
 
 // `last_pose` is where the player left off, and is used only if it's dry.
-pub fn Visit.new(village: u32, found: [PictureId], last_pose: Pose? = none) -> Visit {
-  claim result.village == village and result.progress == Progress(found)
+pub fn Visit.new(
+  village: u32,
+  found: [PictureId],
+  last_pose: Pose? = none,
+  dug: [PictureId] = [],
+) -> Visit {
+  claim result.village == village and result.progress == Progress(found, dug_ids: dug)
   claim if last_pose is some(pose) and is_dry(pose.spot, result.progress.level()) {
     identical(result.walker.pose, pose)
   }
 
-  progress = Progress(found)
+  progress = Progress(found, dug_ids: dug)
   pose = if last_pose is some(last) and is_dry(last.spot, progress.level()) {
     last
   } else {
@@ -45,7 +50,7 @@ pub fn Visit.new(village: u32, found: [PictureId], last_pose: Pose? = none) -> V
 pub fn Visit.street(self) -> Street { min(street_at(@walker.pose.spot), @progress.lowest_street()) }
 
 // Takes in what another tab has saved. That tab may be in an earlier village, or a later one.
-pub fn Visit.catch_up(edit self, village: u32, found: [PictureId]) {
+pub fn Visit.catch_up(edit self, village: u32, found: [PictureId], dug: [PictureId] = []) {
   claim @carries_on_from(old self)
   claim @village == max(old @village, village)
   claim every id in 0..picture_count {
@@ -54,15 +59,24 @@ pub fn Visit.catch_up(edit self, village: u32, found: [PictureId]) {
         or (@village == old @village and (old @progress).has_found(id)))
   }
 
+  claim every id in 0..picture_count {
+    @progress.has_dug(id)
+      == ((@village == village and dug.has(id))
+        or (@village == old @village and (old @progress).has_dug(id)))
+  }
+
   if village > @village { self = Visit(village, []) }
   if village == @village {
     for id in found { @progress.record(id) }
+    for id in dug { @progress.record_keepsake(id) }
   }
 }
 
 pub fn Visit.try_match(edit self, world: World, id: PictureId) -> Bool {
   @progress.try_match(world, id, @walker.pose)
 }
+
+pub fn Visit.dig(edit self, world: World) -> Dig { @progress.dig(world, @walker.pose.spot) }
 
 pub fn Visit.recede(edit self, millimeters: u16) { @progress.recede(millimeters) }
 
