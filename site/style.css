@@ -48,6 +48,11 @@ main {
 .pad button { height: 44px; padding: 0; border: 0; color: inherit; background: var(--glass); touch-action: none }
 .pad button:active { color: var(--ink); background: var(--gold) }
 
+.kit { position: absolute; right: 16px; bottom: 116px; display: flex; gap: 4px; width: 140px }
+.kit button { flex: 1; height: 44px; padding: 0; border: 0; color: inherit; background: var(--glass); font-size: 1rem }
+.kit .idle { opacity: 0.6 }
+.kit .digging { color: var(--ink); background: var(--gold) }
+
 .print { display: block; width: 100%; height: auto; background: #cdb994 }
 
 .held { position: absolute; pointer-events: none; animation: raise 0.35s ease-out }
@@ -158,6 +163,14 @@ main:not(:has(.album)) .guide { top: 16px; inset-inline: 270px clamp(110px, 100v
 .ending p { margin: 4px 0 12px; line-height: 1.3 }
 .leave { position: absolute; left: 16px; bottom: 16px; height: 44px; font-size: 1rem }
 
+.unearthed { width: min(440px, 100vw - 24px); max-width: none; text-align: center; color: var(--ink); background: var(--paper); border-radius: 4px }
+.keepsake { border-radius: 50%; background: radial-gradient(#e9d9b6, #c9b189) }
+.unearthed .keepsake { display: block; width: min(280px, 42vh); height: auto; margin: 0 auto 14px; padding: 26px; animation: surface 0.7s ease-out }
+.unearthed h2 { margin: 0 0 6px; font-size: 1.6rem; font-weight: 400 }
+.unearthed p { margin: 0 0 14px; color: inherit; font-size: 1.1rem; line-height: 1.4 }
+.unearthed button { height: 44px; font-size: 1rem }
+@keyframes surface { from { scale: 0.4; opacity: 0 } }
+
 .tools { position: absolute; top: 14px; right: 16px; display: flex; gap: 4px }
 .tools > button { width: 40px; height: 40px; border: 0; color: inherit; background: var(--glass) }
 
@@ -174,7 +187,7 @@ main:not(:has(.album)) .guide { top: 16px; inset-inline: 270px clamp(110px, 100v
 .welcome kbd { color: inherit; border-color: #b8a888 }
 .keys { display: grid; grid-template-columns: 1fr 1fr; gap: 28px; margin: 14px 0 18px }
 .touch-help { display: none }
-main:has(.welcome) > :is(.hand, .album, .pad, .plan, .guide, .heading, .held, .ending) { opacity: 0 }
+main:has(.welcome) > :is(.hand, .album, .pad, .kit, .plan, .guide, .heading, .held, .ending) { opacity: 0 }
 
 @media (pointer: coarse) {
   .keys { display: none }
@@ -231,7 +244,7 @@ main:has(.welcome) > :is(.hand, .album, .pad, .plan, .guide, .heading, .held, .e
 }
 
 @media (prefers-reduced-motion: reduce) {
-  .held, .spark { animation: none }
+  .held, .spark, .unearthed .keepsake { animation: none }
 }
 
 @media (max-width: 900px) {

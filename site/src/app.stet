@@ -5,7 +5,7 @@ import ./controls { Pad }
 import ./game
 import ./held { HeldPrint }
 import ./help { Help, run_shortcut }
-import ./keepsakes { Glint }
+import ./keepsakes { Glint, Unearthed }
 import ./narration { Guide, Memory }
 import ./plan { Plan }
 import ./rules/water { level_below, meters }
@@ -51,8 +51,19 @@ view Page() {
         </button>
       }
     }
-    if game.can_walk { <Pad/> }
+    if game.can_walk { <Kit/><Pad/> }
+    if game.unearthed is some(id) { <Unearthed id={id}/> }
     <div class="tools"><SoundSwitch/><Help/></div>
     <dialog.ConfirmDialog/>
   </main>
+}
+
+view Kit() {
+  <div class="kit">
+    if game.phase != :at_home {
+      <button class.digging={game.dig.running} class.idle={game.is_in_memory} on.click={game.dig()}>
+        "Dig"
+      </button>
+    }
+  </div>
 }

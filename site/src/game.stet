@@ -4,6 +4,7 @@ import ./current
 import ./geometry { Spot }
 import ./leaving { Consent }
 import ./paint/scene { Scene }
+import ./rules/progress { Dig }
 import ./rules/world { PictureId, World }
 import ./saves { Finds }
 
@@ -12,11 +13,21 @@ const steady_seconds = 0.35
 const fade_in_seconds = 3.5
 const fade_out_seconds = 1.5
 
+const dig_time = 1s
+const remark_time = 5s
+const most_holes = 20
+
 // In millimeters a second.
 const drain_rate = 260.0
 
 // Once every picture is found, the player can go home and walk about in the past.
 pub type Phase = searching | remembering | at_home
+
+pub table Remark | words: Str {
+  close          | "Close, love."
+  silt           | "Only silt."
+  not_here       | "Not here, love. Dig for it in the ruins."
+}
 
 pub live village_number = current.playing.village
 pub live world = World(@village_number)
@@ -32,6 +43,13 @@ var seconds_lined_up = 0.0
 
 // The memory that the player is in, or has last walked on from.
 pub var recalled: PictureId? = none
+
+// The oldest hole is first.
+pub var holes: List<Spot> = []
+
+// What Gran has just said about a dig, and the keepsake that's just come up.
+pub var remark: Remark? = none
+pub var unearthed: PictureId? = none
 
 // The water falls by whole millimeters, and this part of one is left for the next frame.
 var drop_owed = 0.0
@@ -103,8 +121,10 @@ fn advance(seconds: F64) {
   match @phase {
     :searching => {
       @past_share = max(0.0, @past_share - seconds / fade_out_seconds)
-      current.change((edit visit) => visit.walk(moves, seconds, @world.ruins))
-      watch_for_match(seconds)
+      if not dig.running {
+        current.change((edit visit) => visit.walk(moves, seconds, @world.ruins))
+        watch_for_match(seconds)
+      }
 
       // The water waits until the player can see it go.
       if @is_draining and @past_share == 0.0 { drain(seconds) }
@@ -144,30 +164,68 @@ fn watch_for_match(seconds: F64) {
   var is_new = false
   current.change((edit visit) => is_new = visit.try_match(@world, @chosen))
   if is_new { saves.keep_finds(current.playing) }
-  @phase = :remembering
+  enter(:remembering)
   @recalled = @chosen
-  @wants_advice = false
   @past_share = 0.0
   current.change((edit visit) => visit.stand_still())
   controls.release_all()
 }
+
+pub action dig() {
+  skip if running
+
+  if @phase != :searching { return say(:not_here) }
+  current.change((edit visit) => visit.stand_still())
+  await sleep(dig_time)
+
+  var answer = Dig.silt
+  current.change((edit visit) => answer = visit.dig(@world))
+  @holes.push(@pose.spot)
+  if @holes.size > most_holes { _ = @holes.remove(0) }
+  match answer {
+    :keepsake(id) => {
+      saves.keep_finds(current.playing)
+      controls.release_all()
+      (@unearthed, @remark) = (id, none)
+    }
+    :close => say(:close)
+    :silt => say(:silt)
+  }
+}
+
+action say(words: Remark) {
+  restart if running
+
+  @remark = words
+  await sleep(remark_time)
+  @remark = none
+}
+
+pub fn put_in_the_tin() { @unearthed = none }
 
 pub fn walk_on() {
   current.change((edit visit) => visit.leave_memory(@picture))
   return_to_the_ruins()
 }
 
-pub fn return_to_the_ruins() {
-  @phase = :searching
-  @is_raised = false
+// Whatever the player was doing or being told is left behind.
+fn enter(next: Phase) {
+  dig.stop()
+  @phase = next
+  @remark = none
   @wants_advice = false
+}
+
+pub fn return_to_the_ruins() {
+  enter(:searching)
+  @is_raised = false
   @chosen = @progress.next_picture(@world) else @chosen
 }
 
 pub fn go_home() {
   // Someone who's standing in a ruin would be shut in when its doors came back.
   current.change((edit visit) => visit.step_clear(@world.whole))
-  @phase = :at_home
+  enter(:at_home)
   @recalled = none
 }
 
@@ -182,21 +240,30 @@ fn catch_up(finds: Finds) {
   if is_elsewhere {
     @past_share = 0.0
     @recalled = none
+    @unearthed = none
+    @holes = []
     return_to_the_ruins()
   }
 }
 
 pub fn choose(id: PictureId) {
   @chosen = id
+  @remark = none
   if @standing == :drowned {
     @is_raised = false
     @wants_advice = false
   }
 }
 
-pub fn raise_or_lower() { @is_raised = not @is_raised and @standing != :drowned }
+pub fn raise_or_lower() {
+  @is_raised = not @is_raised and @standing != :drowned
+  @remark = none
+}
 
-pub fn ask_gran() { @wants_advice = not @wants_advice and @standing != :drowned }
+pub fn ask_gran() {
+  @wants_advice = not @wants_advice and @standing != :drowned
+  @remark = none
+}
 
 pub fn turn(radians: F64) { current.change((edit visit) => visit.turn(radians)) }
 

@@ -8,12 +8,13 @@ import ./narration { AnotherVillage }
 import ./prints { Print }
 import ./rules/world { picture_count }
 
-type Shortcut = raise | next_picture | ask_gran
+type Shortcut = raise | next_picture | ask_gran | dig
 
 const commands: List<Command<Shortcut>> = [
   Command { id: Shortcut.raise, label: "Hold up the picture", keys: "space" },
   Command { id: Shortcut.next_picture, label: "Next picture", keys: "n" },
   Command { id: Shortcut.ask_gran, label: "Ask Gran the way", keys: "g" },
+  Command { id: Shortcut.dig, label: "Dig", keys: "f" },
 ]
 
 var listener = shortcuts.Listener()
@@ -21,7 +22,7 @@ var is_open = game.progress.found_count() == 0
 
 fn works_now(shortcut: Shortcut) -> Bool {
   match shortcut {
-    :raise | :next_picture => game.phase == :searching
+    :raise | :next_picture | :dig => game.phase == :searching
     :ask_gran => game.phase == :searching or game.is_in_memory
   }
 }
@@ -33,6 +34,7 @@ pub fn run_shortcut(event: KeyEvent) {
     :raise => game.raise_or_lower()
     :next_picture => game.choose((game.chosen + 1) % picture_count)
     :ask_gran => game.ask_gran()
+    :dig => game.dig()
   }
 }
 

@@ -1,5 +1,6 @@
-// How a keepsake is shown.
+// How a keepsake is shown: glinting in its memory, and large when it comes up.
 import vectors { vec3 }
+import widgets/dialog
 import ./game
 import ./geometry { Point }
 import ./paint/lens { Lens }
@@ -18,6 +19,30 @@ view Pieces(id: PictureId) {
       <path d={piece.path} fill={piece.stuff.color}/>
     }
   }
+}
+
+pub view Drawing(id: PictureId) {
+  <svg class="keepsake" viewBox="0 0 100 100" aria-hidden="true"><Pieces id={id}/></svg>
+}
+
+pub view Unearthed(id: PictureId) {
+  keepsake = occasions[id].keepsake
+
+  <dialog.Dialog class="unearthed light" aria-label="A keepsake" on.close={game.put_in_the_tin()}>
+    <Drawing id={id}/>
+    <div>
+      <h2>"The {keepsake.label}"</h2>
+      <p id="keepsake-line">"“{keepsake.line}”"</p>
+      <button
+        class="primary"
+        autofocus
+        aria-describedby="keepsake-line"
+        on.click={game.put_in_the_tin()}
+      >
+        "Put it in the tin"
+      </button>
+    </div>
+  </dialog.Dialog>
 }
 
 // This lies over the canvas, so that it can twinkle without a repaint, and no print can show it.

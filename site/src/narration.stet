@@ -9,7 +9,13 @@ import ./stage
 import ./village/story { occasions }
 import ./village/valley { street_names }
 
-live news = if game.wants_advice {
+live is_busy = game.dig.running or game.remark is not none or game.wants_advice or game.is_raised
+
+live news = if game.dig.running {
+  "Digging…"
+} else if game.remark is some(remark) {
+  "Gran: “{remark.words}”"
+} else if game.wants_advice {
   "Gran: “{gran_says()}”"
 } else if game.is_in_memory {
   "Something glints nearby. Remember where, and dig there in the ruins."
@@ -60,7 +66,7 @@ fn directions() -> Text {
 }
 
 pub view Guide() {
-  if game.is_over and not game.is_raised and not game.wants_advice { <Ending/> } else { <News/> }
+  if game.is_over and not @is_busy { <Ending/> } else { <News/> }
 }
 
 view News() {

@@ -3,6 +3,7 @@ import browser
 import vectors { vec2 }
 import extra/gestures
 import ./game
+import ./geometry { Spot }
 import ./paint/color { Era }
 import ./paint/lens { Layout, Lens }
 import ./paint/mist { Mist }
@@ -37,13 +38,14 @@ data Shot {
   pixel_ratio: F64,
   level: Int,
   mist: Mist? = none,
+  holes: List<Spot> = [],
 }
 
 fn shot_of(era: Era) -> Shot {
   (village, pixel_ratio, level) =
     (game.village_number, window.device_pixel_ratio, game.progress.level())
   shot = Shot { village, era, pose: game.pose, layout: @layout, pixel_ratio, level }
-  if era == :present { return shot }
+  if era == :present { return Shot { ..shot, holes: game.holes } }
   mist = game.recalled.map(id => Mist { viewpoint: game.world.pictures[id].viewpoint.spot, level })
   Shot { ..shot, level: river_level, mist }
 }
@@ -79,7 +81,7 @@ fn paint(canvas: HTMLCanvasElement, shot: Shot, most_pixels: F64) {
   (lens, water) = (Lens(shot.pose, shot.layout), meters(shot.level))
   match shot.era {
     :past => game.past_scene.paint(pen, lens, water, mist: shot.mist)
-    :present => game.present_scene.paint(pen, lens, water)
+    :present => game.present_scene.paint(pen, lens, water, holes: shot.holes)
   }
 }
 
@@ -103,7 +105,13 @@ pub view Stage() {
     <canvas
       id="present"
       role="img"
-      aria-label="The ruins"
+      aria-label={
+        if game.holes.is_empty() {
+          "The ruins"
+        } else {
+          "The ruins, with {game.holes.size.with_noun("hole", "holes")}"
+        }
+      }
       on.mount={await keep_painted(element, :present)}
     ></canvas>
     if game.past_share > 0.0 {

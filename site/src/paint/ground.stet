@@ -38,6 +38,17 @@ pub fn paint_mud(pen: Pen, lens: Lens) {
   pen.global_alpha = 1
 }
 
+// A hole has a ring of wet spoil, and is darkest at the bottom.
+pub fn paint_hole(pen: Pen, lens: Lens, spot: Spot) {
+  pattern = (spot.x * 100.0 + spot.y * 10.0).to_int_clamped(-99_999, 99_999)
+  for (radius, color) in [(0.5, "#8b7252"), (0.34, "#4d3a28"), (0.22, "#2a1f16")] {
+    pen.fill_style = color
+    lens.fill(pen, List.filled_by(14, i => {
+      on_ground(Axes(spot, F64(i) * 0.45).spot(radius * (0.85 + 0.3 * scatter(i, pattern)), 0.0))
+    }))
+  }
+}
+
 // The plates are laid like bricks, with their six corners nudged so that no two are alike.
 fn plate_at(column: Int, row: Int) -> Polygon {
   left = column * 2 + row.floor_mod(2) - 1

@@ -8,7 +8,7 @@ import ../village/village { Village, garden_line }
 import ./color { Era, rgb }
 import ./face { Air }
 import ./figures { paint_figure }
-import ./ground { paint_meadow, paint_mud }
+import ./ground { paint_hole, paint_meadow, paint_mud }
 import ./land { Land, paint_water }
 import ./lens { Lens, Pen }
 import ./mist { Mist }
@@ -66,7 +66,7 @@ fn row_at(spot: Spot) -> Span {
   [open, gardens, houses].first_where(row => row.has(spot.y)) else Span.around(spot.y, 0.0)
 }
 
-pub fn Scene.paint(self, pen: Pen, lens: Lens, water: F64, mist: Mist? = none) {
+pub fn Scene.paint(self, pen: Pen, lens: Lens, water: F64, mist: Mist? = none, holes: [Spot] = []) {
   palette = @era.palette()
   shown = @far_to_near(lens, water)
   paint_sky(pen, lens, palette)
@@ -76,6 +76,7 @@ pub fn Scene.paint(self, pen: Pen, lens: Lens, water: F64, mist: Mist? = none) {
     :present => paint_mud(pen, lens)
   }
 
+  for hole in holes { paint_hole(pen, lens, hole) }
   @paint_shadows(pen, lens, water)
   paint_water(pen, lens, @era, water, () => {
     for i in shown {
