@@ -118,6 +118,8 @@ main {
   pointer-events: none;
 }
 
+.reminder { display: block; color: var(--gold) }
+
 /* In the past, the guide goes between the heading and the tools. */
 main:not(:has(.album)) .guide { top: 16px; inset-inline: 270px clamp(110px, 100vw - 700px, 270px); max-width: none; margin-top: 0 }
 

@@ -28,8 +28,11 @@ test "a match fades in the past, and then the water drops and uncovers a street"
 
   tab.click("Walk on")
   wait(3s)
-  expect text_of(tab, ".guide") == "The water is falling. Well Lane is coming back."
+  reminder = "The scrubbing brush is still buried. Next is “Haytime”."
+  expect text_of(tab, ".guide") == "{reminder} The water is falling. Well Lane is coming back."
   wait(6s)
+  expect text_of(tab, ".guide")
+    == "{reminder} It was taken in this street. Find the ruin, and hold the picture up."
   expect tab.count(css("#past")) == 0
   expect text_of(tab, "#finds") == "1 of 12 found · water down 1.4 m"
   expect text_of(tab, ".hand h2") == "Haytime, 1937"

@@ -18,7 +18,7 @@ live news = if game.dig.running {
 } else if game.wants_advice {
   "Gran: “{gran_says()}”"
 } else if game.is_in_memory {
-  "Something glints nearby. Remember where, and dig there in the ruins."
+  about_the_glint()
 } else if game.is_raised {
   alignment()
 } else if game.is_draining {
@@ -34,6 +34,20 @@ fn gran_says() -> Text {
   }
 
   advise(game.pose, game.picture.viewpoint).words()
+}
+
+fn about_the_glint() -> Text {
+  if game.progress.has_dug(game.chosen) { return "You have this memory’s keepsake in the tin." }
+  "Something glints nearby. Remember where, and dig there in the ruins."
+}
+
+// After walking on from a memory, the player can dig or look for another picture.
+fn reminder() -> Text? {
+  if game.phase != :searching or @is_busy { return none }
+  id = try game.progress.next_keepsake(try game.recalled)
+  buried = "The {occasions[id].keepsake.label} is still buried."
+  if game.standing != :waiting { return buried }
+  "{buried} Next is “{occasions[game.chosen].title}”."
 }
 
 fn way_to_the_keepsake() -> Text {
@@ -72,7 +86,10 @@ pub view Guide() {
 view News() {
   below_frame = stage.layout.top + F64(frame_height) * stage.layout.scale
 
-  <p class="guide" role="status" style.--below-frame="{below_frame}px">{@news}</p>
+  <p class="guide" role="status" style.--below-frame="{below_frame}px">
+    if reminder() is some(words) { <span class="reminder">"{words} "</span> }
+    {@news}
+  </p>
 }
 
 pub view Memory() {
@@ -103,6 +120,7 @@ view Ending() {
   <section class="ending" aria-label="The end">
     <h2>"Netherfold has come back"</h2>
     <p>"That was the last picture. The river runs under the bridge again, and you have her key."</p>
+    if reminder() is some(words) { <p class="reminder">{words}</p> }
     <div class="actions">
       <button class="primary" on.click={game.go_home()}>"Walk it as it was"</button>
       <AnotherVillage/>

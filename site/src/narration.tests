@@ -1,5 +1,5 @@
 import test_tabs { css, wait }
-import ./helpers { first, hold_key, save_finds, start, text_of }
+import ./helpers { first, hold_key, open_memory, save_finds, start, text_of }
 import ./rules/camera { Pose }
 import ./rules/world { World }
 
@@ -14,6 +14,7 @@ test "the last match drains the valley, and the player can walk in the past" {
   expect not tab.is_visible("Netherfold has come back")
   wait(8s)
   expect tab.is_visible("Netherfold has come back")
+  expect text_of(tab, ".ending .reminder") == "The rattle is still buried."
   expect text_of(tab, "#finds") == "12 of 12 found · water down 17.3 m"
   tab.click("Walk it as it was")
   wait(1s)
@@ -97,4 +98,18 @@ test "another village is offered as long as there's a number left for it" {
   save_finds(tab, [0], village: 4_294_967_295)
   expect tab.count(css(".thumbnail.found")) == 1 and tab.is_visible("Walk down")
   expect not tab.is_visible("Another village")
+}
+
+test "after walking on, the guide mentions a keepsake only while one is still buried" {
+  set_time_limit(120s)
+  tab = open_memory(3)
+  tab.click("Walk on")
+  for (dug, wanted) in [(List<Int>(), "inkwell"), ([3, 0], "sickle")] {
+    save_finds(tab, first(4), dug: dug)
+    expect text_of(tab, ".reminder")
+      == "The {wanted} is still buried. Next is “New shoes for Bonny”."
+  }
+
+  save_finds(tab, first(4), dug: first(4))
+  expect text_of(tab, ".guide") == "The water is falling. Church Walk is coming back."
 }

@@ -126,6 +126,19 @@ pub fn Progress.record(edit self, id: PictureId) {
 // A keepsake can't be dug up before its picture is found, or a second time.
 pub fn Progress.is_buried(self, id: PictureId) -> Bool { @has_found(id) and not @has_dug(id) }
 
+// The keepsake to remind the player of, after this picture's memory.
+pub fn Progress.next_keepsake(self, after: PictureId) -> PictureId? {
+  claim (result is none) == every id in 0..picture_count { not @is_buried(id) }
+  claim if result is some(id) { @is_buried(id) }
+
+  if @is_buried(after) { return after }
+  for id in 0..picture_count {
+    if @is_buried(id) { return id }
+  }
+
+  none
+}
+
 pub type Dig = keepsake(PictureId) | close | silt
 
 pub fn Progress.dig(edit self, world: World, spot: Spot) -> Dig {
