@@ -173,6 +173,22 @@ main:not(:has(.album)) .guide { top: 16px; inset-inline: 270px clamp(110px, 100v
 .unearthed button { height: 44px; font-size: 1rem }
 @keyframes surface { from { scale: 0.4; opacity: 0 } }
 
+.tin { width: min(1080px, 100vw - 16px); max-width: none; height: calc(100dvh - 24px); max-height: none; padding: 0; display: flex; flex-direction: column; overflow: clip; color: var(--ink); background: var(--paper); border-radius: 4px }
+.tin header { display: flex; gap: 14px; align-items: center; margin: 0; padding: 6px 8px 6px 18px; color: var(--paper); background: #6e2a26 }
+.tin h2 { margin: 0; font-size: 1.4rem; font-weight: 400 }
+.tin p { margin: 0; color: inherit; line-height: 1.35 }
+.tin header button { width: 44px; height: 44px; margin-left: auto; border: 0; color: inherit; background: none }
+.tin ol { display: grid; grid-template-columns: repeat(auto-fill, minmax(min(100%, 360px), 1fr)); align-content: start; gap: 0 28px; margin: 0; padding: 0 18px; overflow-y: auto; list-style: none; outline-offset: -2px }
+.tin li { display: grid; gap: 8px; align-content: start; margin: 0; padding: 16px 0; border-bottom: 1px solid #d6c7a5 }
+.tin li:not(.found) { gap: 2px; color: #6b5a45 }
+.tin h3 { margin: 0; font-size: 1.1rem; font-style: italic }
+.pair { display: grid; grid-template-columns: 1fr 1fr; gap: 14px; padding: 4px }
+.pair canvas { width: 100%; min-width: 0; height: auto; background: #cdb994; box-shadow: 0 0 0 4px #fffaf0, 0 1px 4px 4px #0005 }
+.kept { display: grid; grid-template-columns: 72px 1fr; gap: 12px; align-items: center }
+.kept .keepsake { width: 72px; height: 72px; padding: 8px }
+.kept b { display: block }
+.tin .buried { font-style: italic; color: #6b5a45 }
+
 .tools { position: absolute; top: 14px; right: 16px; display: flex; gap: 4px }
 .tools > button { width: 40px; height: 40px; border: 0; color: inherit; background: var(--glass) }
 

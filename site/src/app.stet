@@ -11,6 +11,7 @@ import ./plan { Plan }
 import ./rules/water { level_below, meters }
 import ./rules/world { picture_count }
 import ./stage { Stage }
+import ./tin { Tin }
 import ./village/valley { street_names }
 
 view Page() {
@@ -54,6 +55,7 @@ view Page() {
     if game.can_walk { <Kit/><Pad/> }
     if game.unearthed is some(id) { <Unearthed id={id}/> }
     <div class="tools"><SoundSwitch/><Help/></div>
+    <Tin/>
     <dialog.ConfirmDialog/>
   </main>
 }
@@ -65,5 +67,6 @@ view Kit() {
         "Dig"
       </button>
     }
+    <button on.click={tin.open()}>"The tin"</button>
   </div>
 }

@@ -7,14 +7,16 @@ import ./game
 import ./narration { AnotherVillage }
 import ./prints { Print }
 import ./rules/world { picture_count }
+import ./tin
 
-type Shortcut = raise | next_picture | ask_gran | dig
+type Shortcut = raise | next_picture | ask_gran | dig | open_tin
 
 const commands: List<Command<Shortcut>> = [
   Command { id: Shortcut.raise, label: "Hold up the picture", keys: "space" },
   Command { id: Shortcut.next_picture, label: "Next picture", keys: "n" },
   Command { id: Shortcut.ask_gran, label: "Ask Gran the way", keys: "g" },
   Command { id: Shortcut.dig, label: "Dig", keys: "f" },
+  Command { id: Shortcut.open_tin, label: "The tin", keys: "t" },
 ]
 
 var listener = shortcuts.Listener()
@@ -24,6 +26,7 @@ fn works_now(shortcut: Shortcut) -> Bool {
   match shortcut {
     :raise | :next_picture | :dig => game.phase == :searching
     :ask_gran => game.phase == :searching or game.is_in_memory
+    :open_tin => game.can_walk
   }
 }
 
@@ -35,6 +38,7 @@ pub fn run_shortcut(event: KeyEvent) {
     :next_picture => game.choose((game.chosen + 1) % picture_count)
     :ask_gran => game.ask_gran()
     :dig => game.dig()
+    :open_tin => tin.open()
   }
 }
 

@@ -10,14 +10,7 @@ pub fn first(count: Size) -> List<Int> { List.filled_by(count, id => id) }
 pub fn start(found: [Int] = [], pose: Pose? = none, dug: [Int] = []) -> BrowserTab {
   tab = open_blank_tab()
   save_finds(tab, found, dug: dug)
-  if pose is some(Pose { spot, heading }) {
-    tab.store(
-      :local,
-      "footprints",
-      `{"village":1,` + "\"x\":{spot.x},\"y\":{spot.y},\"heading\":{heading}}",
-    )
-  }
-
+  if pose is some(last) { save_pose(tab, last, 1) }
   tab.visit("/")
   tab.set_frame_rate(10)
   if tab.count(css(".welcome")) > 0 { tab.click("Walk down") }
@@ -30,6 +23,31 @@ pub fn open_memory(id: PictureId) -> BrowserTab {
   tab.click("Hold it up")
   wait(4500ms)
   tab
+}
+
+// Turns a player who is on the viewpoint. In this window, a drag of 640 pixels turns the player by
+// a radian.
+pub fn face_the_keepsake(tab: BrowserTab, world: World, id: PictureId) {
+  from = world.pictures[id].viewpoint
+  pixels = 640.0 * from.turn_to(Pose.facing(from.spot, world.keepsakes[id]))
+  for _ in 0..4 {
+    tab.point_at(css(".stage"), 640, 300)
+    tab.pointer_down()
+    tab.point_at(css(".stage"), 640.0 + pixels / 4.0, 300)
+    tab.pointer_up()
+  }
+}
+
+// Reloads the page with the player somewhere else.
+pub fn move_to(tab: BrowserTab, pose: Pose, village: Int = 1) {
+  save_pose(tab, pose, village)
+  tab.reload()
+  tab.set_frame_rate(10)
+}
+
+fn save_pose(tab: BrowserTab, pose: Pose, village: Int) {
+  place = "\"x\":{pose.spot.x},\"y\":{pose.spot.y},\"heading\":{pose.heading}"
+  tab.store(:local, "footprints", "\{\"village\":{village},{place}}")
 }
 
 // A row of a canvas's colors, from just below the horizon.

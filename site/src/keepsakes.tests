@@ -1,5 +1,5 @@
 import test_tabs { BrowserTab, becomes_true, css, wait }
-import ./helpers { first, hold_key, open_memory, spot_on_plan, start, text_of }
+import ./helpers { face_the_keepsake, first, hold_key, open_memory, spot_on_plan, start, text_of }
 import ./rules/camera { Pose }
 import ./rules/world { World }
 
@@ -19,26 +19,13 @@ fn dig(tab: BrowserTab) {
   wait(1100ms)
 }
 
-// In this window, a drag of 640 pixels turns the player by a radian.
-fn face_the_keepsake(tab: BrowserTab, id: PictureId) {
-  world = World(1)
-  from = world.pictures[id].viewpoint
-  pixels = 640.0 * from.turn_to(Pose.facing(from.spot, world.keepsakes[id]))
-  for _ in 0..4 {
-    tab.point_at(css(".stage"), 640, 300)
-    tab.pointer_down()
-    tab.point_at(css(".stage"), 640.0 + pixels / 4.0, 300)
-    tab.pointer_up()
-  }
-}
-
 test "a keepsake glints in its memory, where Gran points the way to it, but it can't be taken" {
   set_time_limit(120s)
   tab = open_memory(3)
   expect text_of(tab, ".guide").starts_with("Something glints") and tab.count(css(".glint")) == 0
   tab.press("g")
   expect text_of(tab, ".guide") == "Gran: “Turn to your right, love.”"
-  face_the_keepsake(tab, 3)
+  face_the_keepsake(tab, World(1), 3)
 
   // It's 18.3 m along the street from the viewpoint, and 14.4 m down.
   expect text_of(tab, ".guide") == "Gran: “Forward, about 31 paces.”"
