@@ -124,7 +124,7 @@ main {
 main:not(:has(.album)) .guide { top: 16px; inset-inline: 270px clamp(110px, 100vw - 700px, 270px); max-width: none; margin-top: 0 }
 
 /* In the past, the buttons take the place of the hand's, and Gran's words take the strip's. */
-.memory .actions { position: absolute; left: 16px; bottom: 16px; width: var(--hand-width) }
+.memory .actions { position: absolute; left: 16px; bottom: 16px; flex-wrap: wrap; width: var(--hand-width) }
 .words {
   position: absolute;
   inset: auto 172px 16px calc(var(--hand-width) + 32px);
@@ -163,7 +163,6 @@ main:not(:has(.album)) .guide { top: 16px; inset-inline: 270px clamp(110px, 100v
 .ending { position: absolute; inset: 16px 12px auto; max-width: 400px; margin-inline: auto; padding: 14px 18px; text-align: center; border-radius: var(--radius); background: var(--glass); animation: appear 1s }
 .ending h2 { margin: 0; font-size: 1.5rem; font-weight: 400 }
 .ending p { margin: 4px 0 12px; line-height: 1.3 }
-.leave { position: absolute; left: 16px; bottom: 16px; height: 44px; font-size: 1rem }
 
 .unearthed { width: min(440px, 100vw - 24px); max-width: none; text-align: center; color: var(--ink); background: var(--paper); border-radius: 4px }
 .keepsake { border-radius: 50%; background: radial-gradient(#e9d9b6, #c9b189) }

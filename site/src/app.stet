@@ -2,6 +2,7 @@ import widgets/dialog
 import ./album { Album, Hand }
 import ./bells { SoundSwitch }
 import ./controls { Pad }
+import ./door { AtHome }
 import ./game
 import ./held { HeldPrint }
 import ./help { Help, run_shortcut }
@@ -46,11 +47,7 @@ view Page() {
         <Guide/>
       }
       :remembering => if game.is_in_memory { <Memory/> }
-      :at_home => {
-        <button class="primary leave" on.click={game.return_to_the_ruins()}>
-          "Back to the ruins"
-        </button>
-      }
+      :at_home => <AtHome/>
     }
     if game.can_walk { <Kit/><Pad/> }
     if game.unearthed is some(id) { <Unearthed id={id}/> }

@@ -4,6 +4,8 @@ import ./current
 import ./geometry { Spot }
 import ./leaving { Consent }
 import ./paint/scene { Scene }
+import ./rules/camera { Pose }
+import ./rules/door { doorstep }
 import ./rules/progress { Dig }
 import ./rules/world { PictureId, World }
 import ./saves { Finds }
@@ -39,6 +41,7 @@ pub var chosen: PictureId = @progress.next_picture(@world) else 0
 pub var is_raised = false
 pub var wants_advice = false
 pub var phase = Phase.searching
+pub var is_door_open = false
 var seconds_lined_up = 0.0
 
 // The memory that the player is in, or has last walked on from.
@@ -64,6 +67,8 @@ pub live is_draining = not @progress.has_uncovered(@progress.lowest_street())
 pub live is_over = @progress.is_complete() and not @is_draining
 pub live is_in_memory = @phase == :remembering and @past_share == 1.0
 pub live can_walk = @phase != :remembering or @is_in_memory
+pub live at_her_door = doorstep(@progress, @world.whole.front_door(), @pose.spot)
+pub live is_key_offered = @phase == :at_home and @at_her_door == :ready and not @is_door_open
 pub live past_scene = Scene(@world.whole, :past)
 pub live present_scene = Scene(@world.ruins, :present)
 
@@ -212,6 +217,7 @@ pub fn walk_on() {
 fn enter(next: Phase) {
   dig.stop()
   @phase = next
+  @is_door_open = false
   @remark = none
   @wants_advice = false
 }
@@ -227,6 +233,12 @@ pub fn go_home() {
   current.change((edit visit) => visit.step_clear(@world.whole))
   enter(:at_home)
   @recalled = none
+}
+
+pub fn use_key() {
+  if not @is_key_offered { return }
+  turn(@pose.turn_to(Pose.facing(@pose.spot, @world.whole.front_door())))
+  @is_door_open = true
 }
 
 pub fn begin_another_village(consent: Consent) { catch_up(Finds { village: consent.village + 1 }) }

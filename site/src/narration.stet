@@ -19,6 +19,8 @@ live news = if game.dig.running {
   "Gran: “{gran_says()}”"
 } else if game.is_in_memory {
   about_the_glint()
+} else if game.phase == :at_home {
+  about_her_door()
 } else if game.is_raised {
   alignment()
 } else if game.is_draining {
@@ -39,6 +41,15 @@ fn gran_says() -> Text {
 fn about_the_glint() -> Text {
   if game.progress.has_dug(game.chosen) { return "You have this memory’s keepsake in the tin." }
   "Something glints nearby. Remember where, and dig there in the ruins."
+}
+
+fn about_her_door() -> Text {
+  match game.at_her_door {
+    :away => "Her house is on Waterside, with the pram outside."
+    :locked(1) => "Her key won’t turn yet: one keepsake is missing."
+    :locked(missing) => "Her key won’t turn yet: {missing} keepsakes are missing."
+    :ready => "This is her door, and you have all twelve keepsakes."
+  }
 }
 
 // After walking on from a memory, the player can dig or look for another picture.
@@ -83,7 +94,7 @@ pub view Guide() {
   if game.is_over and not @is_busy { <Ending/> } else { <News/> }
 }
 
-view News() {
+pub view News() {
   below_frame = stage.layout.top + F64(frame_height) * stage.layout.scale
 
   <p class="guide" role="status" style.--below-frame="{below_frame}px">
@@ -119,7 +130,10 @@ pub view Memory() {
 view Ending() {
   <section class="ending" aria-label="The end">
     <h2>"Netherfold has come back"</h2>
-    <p>"That was the last picture. The river runs under the bridge again, and you have her key."</p>
+    <p>
+      "That was the last picture, and the river runs under the bridge again. With all twelve "
+      "keepsakes, her key opens her door on Waterside, in the village as it was."
+    </p>
     if reminder() is some(words) { <p class="reminder">{words}</p> }
     <div class="actions">
       <button class="primary" on.click={game.go_home()}>"Walk it as it was"</button>

@@ -3,10 +3,10 @@ import browser
 import vectors { vec2 }
 import extra/gestures
 import ./game
-import ./geometry { Spot }
 import ./paint/color { Era }
 import ./paint/lens { Layout, Lens }
 import ./paint/mist { Mist }
+import ./paint/scene { Touches }
 import ./rules/camera { Pose }
 import ./rules/water { meters, river_level }
 
@@ -37,23 +37,23 @@ data Shot {
   layout: Layout,
   pixel_ratio: F64,
   level: Int,
-  mist: Mist? = none,
-  holes: List<Spot> = [],
+  touches: Touches,
 }
 
-fn shot_of(era: Era) -> Shot {
-  (village, pixel_ratio, level) =
-    (game.village_number, window.device_pixel_ratio, game.progress.level())
-  shot = Shot { village, era, pose: game.pose, layout: @layout, pixel_ratio, level }
-  if era == :present { return Shot { ..shot, holes: game.holes } }
+fn touches_in(era: Era) -> Touches {
+  if era == :present { return Touches { holes: game.holes } }
+  level = game.progress.level()
   mist = game.recalled.map(id => Mist { viewpoint: game.world.pictures[id].viewpoint.spot, level })
-  Shot { ..shot, level: river_level, mist }
+  Touches { mist, is_door_open: game.is_door_open }
 }
 
 fn keep_painted(canvas: HTMLCanvasElement, era: Era) {
   var painted: Shot? = none, frames_still = 0
   loop {
-    shot = shot_of(era)
+    level = if era == :past { river_level } else { game.progress.level() }
+    (village, pixel_ratio) = (game.village_number, window.device_pixel_ratio)
+    touches = touches_in(era)
+    shot = Shot { village, era, pose: game.pose, layout: @layout, pixel_ratio, level, touches }
     is_covered = era == :present and game.past_share == 1.0
     frames_still += 1
     if painted != shot and not is_covered {
@@ -80,8 +80,8 @@ fn paint(canvas: HTMLCanvasElement, shot: Shot, most_pixels: F64) {
   pen.set_transform(sharpness, 0, 0, sharpness, 0, 0)
   (lens, water) = (Lens(shot.pose, shot.layout), meters(shot.level))
   match shot.era {
-    :past => game.past_scene.paint(pen, lens, water, mist: shot.mist)
-    :present => game.present_scene.paint(pen, lens, water, holes: shot.holes)
+    :past => game.past_scene.paint(pen, lens, water, touches: shot.touches)
+    :present => game.present_scene.paint(pen, lens, water, touches: shot.touches)
   }
 }
 

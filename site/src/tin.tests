@@ -53,6 +53,9 @@ test "the tin opens in a memory too, and stops a walk" {
   wait(1s)
   expect sights(tab, "#past") == before
   expect text_of(tab, ".tin .buried") == "Still in the silt"
+  save_finds(tab, [0], dug: [0])
+  expect text_of(tab, ".tin .kept b") == "The scrubbing brush"
+  expect text_of(tab, ".guide") == "You have this memory’s keepsake in the tin."
 }
 
 test "a save from before keepsakes has all its finds, and can earn them" {

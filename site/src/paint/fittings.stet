@@ -46,6 +46,26 @@ fn outline(wall: Wall, opening: Opening) -> Polygon {
   on_side(wall, :outer, corners.map(((x, height)) => (x, wall.floor + height)))
 }
 
+// These are laid over a shut door. They show a lit room, with the door swung back into it.
+pub fn open_door_faces(house: Structure) -> List<Face> {
+  wall = house.front()
+  door = wall.openings.first_where(it => it.filling == :door) else panic("a house has no door")
+  shapes: List<(Color, List<(F64, F64)>)> = [
+    (rgb(0xc8ac7c), [(0.0, 0.0), (1.0, 0.0), (1.0, 1.0), (0.0, 1.0)]),
+    (rgb(0x8a6648), [(0.0, 0.0), (1.0, 0.0), (1.0, 0.4), (0.0, 0.4)]),
+    (rgb(0x5a4030), [(0.48, 0.4), (0.92, 0.4), (0.92, 0.64), (0.48, 0.64)]),
+    (rgb(0x201c1c), [(0.56, 0.4), (0.84, 0.4), (0.84, 0.58), (0.56, 0.58)]),
+    (rgb(0xf08a2c), [(0.6, 0.41), (0.8, 0.41), (0.75, 0.5), (0.71, 0.46), (0.67, 0.53)]),
+    (rgb(0x8a3430), [(0.38, 0.26), (0.98, 0.26), (0.9, 0.37), (0.5, 0.37)]),
+    (woodwork(house.variety) * 0.7, [(0.0, 0.0), (0.24, 0.2), (0.24, 0.92), (0.0, 1.0)]),
+  ]
+
+  shapes.map(((color, corners)) => {
+    placed = corners.map(((x, z)) => (door.span.at(x), wall.floor + door.head * z))
+    on_wall(wall, color, [on_side(wall, :outer, placed)])
+  })
+}
+
 // A frame, and bars that divide it into panes or planks of about this size.
 fn bars(wall: Wall, opening: Opening, pane_width: F64, pane_height: F64, color: Color) -> Face {
   height = Span(wall.floor + opening.sill, wall.floor + opening.head)
@@ -85,7 +105,7 @@ const sign_height = 0.5
 pub fn sign_of(structure: Structure) -> Sign? {
   words = structure.kind.sign
   if words.is_empty() or structure.is_ruined { return none }
-  front = structure.walls[2]
+  front = structure.front()
   (width, z) = (Span.around(0.0, 0.5 + 0.26 * F64(words.size)), front.floor + 2.85)
   board = panel(front, :outer, width, Span.around(z, sign_height))
   Sign {

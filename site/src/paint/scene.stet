@@ -6,8 +6,9 @@ import ../village/structure { Structure }
 import ../village/valley { on_ground, road_y, street_at, street_spacing }
 import ../village/village { Village, garden_line }
 import ./color { Era, rgb }
-import ./face { Air }
+import ./face { Air, Face }
 import ./figures { paint_figure }
+import ./fittings { open_door_faces }
 import ./ground { paint_hole, paint_meadow, paint_mud }
 import ./land { Land, paint_water }
 import ./lens { Lens, Pen }
@@ -25,12 +26,28 @@ fn Body.paint(self, pen: Pen, lens: Lens, air: Air) {
 }
 
 // Something that stands on the ground. `row` and `frontage` are the y and x that it takes up.
-data Prop { body: Body, foot: Point, top: F64, radius: F64, row: Span, frontage: Span }
+data Prop {
+  body: Body,
+  foot: Point,
+  top: F64,
+  radius: F64,
+  row: Span,
+  frontage: Span,
+  open_door: List<Face> = [],
+}
+
+// What the player has brought to a view. A print has none of it.
+pub data Touches { mist: Mist? = none, holes: List<Spot> = [], is_door_open: Bool = false }
 
 pub type Scene { era: Era, land: Land, props: List<Prop> }
 
 pub fn Scene.new(village: Village, era: Era) -> Scene {
-  props = village.structures.map(structure_prop) + village.figures.map(figure_prop)
+  var props = village.structures.map(structure_prop) + village.figures.map(figure_prop)
+  home = village.home()
+  for edit prop in props {
+    if prop.foot.xy() == home.axes.origin { prop.open_door = open_door_faces(home) }
+  }
+
   Scene { era, land: Land(), props }
 }
 
@@ -66,7 +83,7 @@ fn row_at(spot: Spot) -> Span {
   [open, gardens, houses].first_where(row => row.has(spot.y)) else Span.around(spot.y, 0.0)
 }
 
-pub fn Scene.paint(self, pen: Pen, lens: Lens, water: F64, mist: Mist? = none, holes: [Spot] = []) {
+pub fn Scene.paint(self, pen: Pen, lens: Lens, water: F64, touches: Touches = Touches {}) {
   palette = @era.palette()
   shown = @far_to_near(lens, water)
   paint_sky(pen, lens, palette)
@@ -76,7 +93,7 @@ pub fn Scene.paint(self, pen: Pen, lens: Lens, water: F64, mist: Mist? = none, h
     :present => paint_mud(pen, lens)
   }
 
-  for hole in holes { paint_hole(pen, lens, hole) }
+  for hole in touches.holes { paint_hole(pen, lens, hole) }
   @paint_shadows(pen, lens, water)
   paint_water(pen, lens, @era, water, () => {
     for i in shown {
@@ -95,19 +112,22 @@ pub fn Scene.paint(self, pen: Pen, lens: Lens, water: F64, mist: Mist? = none, h
     }
   })
 
-  bank = mist else return @paint_props(pen, lens, water, shown)
+  bank = touches.mist else return @paint_props(pen, lens, water, shown, touches)
   beyond = shown.filter(i => bank.swallows(@props[i].foot.xy(), @props[i].frontage.length() / 2.0))
-  @paint_props(pen, lens, water, beyond)
+  @paint_props(pen, lens, water, beyond, touches)
   bank.paint(pen, lens)
-  @paint_props(pen, lens, water, shown.filter(i => not beyond.has(i)))
+  @paint_props(pen, lens, water, shown.filter(i => not beyond.has(i)), touches)
 }
 
-fn Scene.paint_props(self, pen: Pen, lens: Lens, water: F64, shown: [Int]) {
+fn Scene.paint_props(self, pen: Pen, lens: Lens, water: F64, shown: [Int], touches: Touches) {
   haze = @era.palette().haze
   for i in shown {
     distance = (@props[i].foot - lens.eye).length()
     air = Air { distance, haze, haziness: distance / (distance + 380.0), water }
     @props[i].body.paint(pen, lens, air)
+    if touches.is_door_open {
+      for face in @props[i].open_door { face.paint(pen, lens, air) }
+    }
   }
 }
 

@@ -138,3 +138,6 @@ pub const occasions: List<Occasion> = [
     keepsake: :rattle,
   },
 ]
+
+// What she says when her door is opened.
+pub const last_word = "There. Just as I left it, and the floor still swept. You’ve brought it all home, love. No need to lock up after you."

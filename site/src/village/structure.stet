@@ -60,6 +60,9 @@ fn side_wall(kind: Kind, facing: Axes, floor: F64, is_end: Bool) -> Wall {
 // No wall is farther than this from the middle.
 pub fn Structure.radius(self) -> F64 { @kind.length.hypot(@kind.depth) / 2.0 }
 
+// The wall of a building that faces its road.
+pub fn Structure.front(self) -> read Wall { @walls[2] }
+
 pub fn Structure.has_roof(self) -> Bool { not @is_ruined and @kind.form is :gabled | :spired }
 
 // Doors last as long as the roof does, and a tower or a chimney has no doorway at all.

@@ -42,6 +42,12 @@ pub fn Village.subject_of(self, occasion: Occasion) -> read Structure {
   ) else panic("every occasion's subject is built")
 }
 
+// Gran's own house is in the last picture.
+pub fn Village.home(self) -> read Structure { @subject_of(occasions[occasions.size - 1]) }
+
+// A house's door is in the middle of its front.
+pub fn Village.front_door(self) -> Spot { @home().front().on_face(0.0, 0.0).xy() }
+
 pub fn Village.sitters_in(self, occasion: Occasion) -> List<Figure> {
   @figures.filter(figure => figure.posed_in == occasion.year)
 }

@@ -1,0 +1,24 @@
+// Walking the village as it was, up to Gran's own door.
+import ./game
+import ./narration { News }
+import ./village/story { last_word }
+
+pub view AtHome() {
+  <section class="memory" aria-label="The village as it was">
+    if game.is_door_open {
+      <div class="words" role="status">
+        <h2>"The door opens"</h2>
+        <p>"“{last_word}”"</p>
+      </div>
+    }
+    <div class="actions">
+      if game.is_key_offered {
+        <button class="primary" autofocus on.click={game.use_key()}>"Use her key"</button>
+      }
+      <button class.primary={not game.is_key_offered} on.click={game.return_to_the_ruins()}>
+        "Back to the ruins"
+      </button>
+    </div>
+  </section>
+  if not game.is_door_open { <News/> }
+}

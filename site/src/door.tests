@@ -1,0 +1,61 @@
+import test_tabs { BrowserTab, css, wait }
+import ./helpers { first, save_finds, start, text_of }
+import ./rules/camera { Pose }
+import ./rules/world { World }
+import ./village/story { occasions }
+import ./village/valley { street_at }
+
+with test_tabs
+
+// Her house's front is 2.8 m from its middle.
+fn before_her_door(distance: F64) -> Pose {
+  house = World(1).whole.subject_of(occasions[11]).axes
+  Pose.facing(house.spot(0.0, 2.8 + distance), house.origin)
+}
+
+fn at_home(keepsakes: Size, pose: Pose) -> BrowserTab {
+  tab = start(found: first(12), pose: pose, dug: first(keepsakes))
+  expect not tab.is_visible("Use her key")
+  tab.click("Walk it as it was")
+  tab
+}
+
+test "at her door, a player is told how many keepsakes are missing, and the ending points there" {
+  set_time_limit(120s)
+  tab = at_home(0, before_her_door(1.9))
+  expect text_of(tab, ".guide") == "Her key won’t turn yet: 12 keepsakes are missing."
+  save_finds(tab, first(12), dug: first(11))
+  expect text_of(tab, ".guide") == "Her key won’t turn yet: one keepsake is missing."
+  expect not tab.is_visible("Use her key")
+  tab.click("Back to the ruins")
+  expect tab.has_text(
+    css(".ending"),
+    "With all twelve keepsakes, her key opens her door on Waterside",
+  )
+}
+
+test "with all twelve, her key opens her door, and Gran has a last word" {
+  set_time_limit(120s)
+  tab = at_home(12, Pose { ..before_her_door(1.9), heading: each(-1.57, 1.57) })
+  wait(4s)
+  expect tab.color_at(css("#past"), 680, 400).r < 200
+  tab.click("Use her key")
+  wait(200ms)
+  lamplight = tab.color_at(css("#past"), 680, 400)
+  expect lamplight.r > 240 and lamplight.b < 180
+  expect text_of(tab, ".words p") == "“{last_word}”" and not tab.is_visible("Use her key")
+  tab.click("Back to the ruins")
+  tab.click("Walk it as it was")
+  expect tab.is_visible("Use her key") and tab.count(css(".words")) == 0
+}
+
+test "her key isn't offered at 2.1 m, at her back door or at a neighbor's" {
+  set_time_limit(120s)
+  neighbor = World(1).whole.structures
+      .first_where(it => it.kind == :cottage and street_at(it.axes.origin) == 11)
+    else panic("she has no neighbor")
+  next_door = Pose.facing(neighbor.axes.spot(0.0, 3.5), neighbor.axes.origin)
+  tab = at_home(12, each(before_her_door(2.1), before_her_door(-6.2), next_door))
+  expect not tab.is_visible("Use her key")
+  expect text_of(tab, ".guide") == "Her house is on Waterside, with the pram outside."
+}
