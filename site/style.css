@@ -38,11 +38,13 @@ main {
     radial-gradient(ellipse at 50% 42%, transparent 55%, rgb(40 22 8 / 0.36));
 }
 
-.heading { position: absolute; top: 14px; left: 20px; pointer-events: none; text-shadow: 0 1px 6px #0008 }
+.heading { position: absolute; top: 14px; left: 20px; pointer-events: none; text-shadow: 0 0 2px #000c, 0 1px 6px #000a }
 .heading h1 { margin: 0; font-size: 0.75rem; font-weight: 400; letter-spacing: 0.18em; text-transform: uppercase }
 .heading p { margin: 0 }
-#street { font-size: 1.9rem; line-height: 1.2 }
-#tally span { display: block }
+#street { width: fit-content; font-size: 1.9rem; line-height: 1.2 }
+#tally > span { display: block }
+#tally .drop { white-space: nowrap }
+#tally .separator { display: none }
 
 .pad { position: absolute; right: 16px; bottom: 16px; display: grid; grid-template-columns: repeat(3, 44px); gap: 4px }
 .pad button { height: 44px; padding: 0; border: 0; color: inherit; background: var(--glass); touch-action: none }
@@ -70,7 +72,7 @@ main {
 .corner .dot { fill: var(--gold) }
 .corner text { fill: currentColor; font-size: 20px; font-style: italic; text-anchor: middle }
 
-.hand { position: absolute; left: 16px; bottom: 16px; width: var(--hand-width); display: grid; gap: 12px }
+.hand { position: absolute; left: 16px; bottom: 16px; width: var(--hand-width); display: grid; grid-template-columns: 100%; gap: 12px }
 .hand figure { margin: 0; padding: 9px; color: var(--ink); background: var(--paper); box-shadow: var(--lift); rotate: -1.5deg }
 .hand figcaption { margin: 0; padding: 8px 3px 2px; color: inherit }
 .hand h2 { margin: 0 0 2px; font-size: 1.05rem; font-style: italic; line-height: 1.25 }
@@ -120,9 +122,6 @@ main {
 
 .reminder { display: block; color: var(--gold) }
 
-/* In the past, the guide goes between the heading and the tools. */
-main:not(:has(.album)) .guide { top: 16px; inset-inline: 270px clamp(110px, 100vw - 700px, 270px); max-width: none; margin-top: 0 }
-
 /* In the past, the buttons take the place of the hand's, and Gran's words take the strip's. */
 .memory .actions { position: absolute; left: 16px; bottom: 16px; flex-wrap: wrap; width: var(--hand-width) }
 .words {
@@ -150,7 +149,7 @@ main:not(:has(.album)) .guide { top: 16px; inset-inline: 270px clamp(110px, 100v
 .glint g:nth-child(even) > .spark { animation-direction: alternate-reverse }
 @keyframes twinkle { to { scale: 0.5; rotate: 30deg } }
 
-.plan { position: absolute; top: 64px; right: 16px; width: min(176px, 14vw); border-radius: var(--radius); background: #e4d5b4; box-shadow: var(--lift); opacity: 0.92; pointer-events: none }
+.plan { position: absolute; top: 64px; right: 16px; width: min(176px, 14vw, 49vh - 114px); border-radius: var(--radius); background: #e4d5b4; box-shadow: var(--lift); opacity: 0.92; pointer-events: none }
 .plan .road { fill: none; stroke: #fbf5e6; stroke-width: 4; stroke-linecap: round }
 .plan polygon { fill: #6b5742 }
 .plan .water { fill: #24505c; opacity: 0.86 }
@@ -162,7 +161,11 @@ main:not(:has(.album)) .guide { top: 16px; inset-inline: 270px clamp(110px, 100v
 
 .ending { position: absolute; inset: 16px 12px auto; max-width: 400px; margin-inline: auto; padding: 14px 18px; text-align: center; border-radius: var(--radius); background: var(--glass); animation: appear 1s }
 .ending h2 { margin: 0; font-size: 1.5rem; font-weight: 400 }
-.ending p { margin: 4px 0 12px; line-height: 1.3 }
+.ending p { margin: 4px 0 8px; line-height: 1.3 }
+.ending .actions { flex-wrap: wrap }
+.ending .actions button { flex: auto; padding-inline: 6px }
+main .ending.aside { display: flex; gap: 10px; align-items: center; width: fit-content; padding: 0 }
+main .ending.aside p { margin: 0 0 0 12px }
 
 .unearthed { width: min(440px, 100vw - 24px); max-width: none; text-align: center; color: var(--ink); background: var(--paper); border-radius: 4px }
 .keepsake { border-radius: 50%; background: radial-gradient(#e9d9b6, #c9b189) }
@@ -211,53 +214,97 @@ main:has(.welcome) > :is(.hand, .album, .pad, .kit, .plan, .guide, .heading, .he
   .touch-help { display: block }
 }
 
+/* The tally wraps before it reaches the frame. */
+@media (orientation: landscape) {
+  #tally { max-width: calc(max(min(25vw, 280px), 50vw - 45vh) - 32px); width: fit-content }
+}
+
 /* In a small window, the print in the hand shrinks to stay clear of the frame. */
 @media (orientation: landscape) and ((max-width: 1100px) or (max-height: 560px)) {
   :root { --hand-width: min(240px, 25vw - 32px) }
-  :is(.hand, .memory) .actions button { padding-inline: 6px; font-size: 0.9rem }
+  :is(.hand, .memory) .actions button { padding-inline: 4px; font-size: min(0.9rem, 2vw) }
   .album { left: min(272px, 25vw) }
+}
+
+@media (orientation: landscape) and (min-height: 561px) {
+  /* The ending goes between the heading and the plan, and so does the guide in the past. */
+  .ending, main:not(:has(.album)) .guide { top: 16px; inset-inline: 280px clamp(120px, 100vw - 680px, 280px); margin-top: 0 }
+
+  /* A longer guide grows upward from the strip. */
+  .guide:has(.reminder) { top: auto; bottom: 96px; max-width: max(50vw - 16px, 100vw - 560px) }
 }
 
 @media (orientation: landscape) and (max-width: 1100px) and (min-height: 561px) {
   .guide { max-width: 50vw }
 }
 
+/* A short one has no room between the frame and the strip, so the guide goes along the top. */
 @media (orientation: landscape) and (max-height: 560px) {
   .heading h1, .plan, .fan { display: none }
-  .heading { top: 6px; font-size: 0.8rem }
+  .heading { top: 4px; left: 16px; font-size: 0.8rem; line-height: 1.25 }
   #street { font-size: 1.3rem }
-  .hand h2, .hand p, .guide { font-size: 0.8rem }
-  .guide { margin-top: 2px; padding-block: 3px }
+  .tools { top: 4px }
+  .hand h2, .hand p, .guide, .ending p { font-size: 0.8rem }
+  .hand { gap: 8px }
+  .hand figure { display: flex; flex-direction: column; max-height: calc(100dvh - 150px); padding: 6px }
+  .hand .print { min-height: 0; object-fit: contain; background: none }
+  .hand figcaption { padding: 4px 0 0 }
+  .guide { top: 4px; inset-inline: 216px 106px; margin-top: 0; max-width: none; padding: 3px 10px; border-radius: 12px }
   .album { bottom: 6px; padding: 6px }
   .words { padding: 10px 12px }
   .words h2, .words p { font-size: 0.9rem; line-height: 1.3 }
+  .ending { inset: 4px 164px auto 216px; padding: 8px 10px }
+  .ending h2 { font-size: 1.1rem }
+  .ending .actions button { padding-inline: 2px; font-size: 0.8rem }
+  .unearthed { width: min(560px, 100vw - 24px); display: flex; gap: 20px; align-items: center; text-align: left }
+  .unearthed .keepsake { flex: none; width: min(220px, 62vh); margin: 0 }
 }
 
-/* An upright window has its panels below the frame. */
+/* A very short one has room for the picture beside its note, but not above it. */
+@media (max-height: 360px) and (min-aspect-ratio: 5 / 2) {
+  :root { --card-width: min(300px, 50vw - 45vh - 36px) }
+  .hand figure { display: grid; grid-template-columns: 42% 1fr; gap: 8px; align-items: center; width: var(--card-width); rotate: none }
+  .hand figcaption { padding: 0 }
+  .ending { left: calc(var(--card-width) + 24px) }
+}
+
+/* An upright window has its panels below the frame, and two columns of buttons beside the pad. */
 @media (orientation: portrait) {
-  .heading { left: 14px; font-size: 0.9rem }
-  #street { font-size: 1.5rem }
+  :root { --hand-width: min(150px, 50vw - 85px) }
+  .heading { top: 4px; left: 14px; font-size: min(0.9rem, 3.6vw); line-height: 1.25 }
+  .heading h1 { margin-bottom: -6px; font-size: min(0.75rem, 3.2vw) }
+  #street { font-size: 1.5rem; line-height: 40px }
+  #tally > :is(span, .separator) { display: inline }
+  .tools { top: 4px; right: 10px }
   .plan { display: none }
   .guide { margin-top: 16px; font-size: 0.9rem }
   .album { inset: auto 0 0; border-radius: 0 }
   .pad { right: 10px; bottom: 66px }
+  .kit { left: calc(var(--hand-width) + 14px); bottom: 66px; display: grid; width: var(--hand-width) }
   .hand { left: 10px; bottom: 66px; width: min(100% - 20px, 420px); gap: 8px; pointer-events: none }
   .hand figure { display: grid; grid-template-columns: 38% 1fr; gap: 8px; align-items: center; padding: 6px; rotate: none }
   .hand figcaption { padding: 0 }
   .hand h2 { font-size: 0.98rem }
-  .hand .actions { display: grid; gap: 4px; width: 150px; pointer-events: auto }
+  :is(.hand, .memory) .actions { display: grid; gap: 4px; width: var(--hand-width); pointer-events: auto }
+  :is(.hand, .memory) .actions button, .kit button { min-width: 0; padding-inline: 2px; font-size: min(1rem, 4.4vw); line-height: 1.1; white-space: normal }
   .thumbnail { max-width: 62px }
-  main:not(:has(.album)) .pad { bottom: 10px }
-  .memory .actions { left: 10px; bottom: 10px; display: grid; gap: 4px; width: 150px }
+  .memory .actions { left: 10px; bottom: 10px }
+  main:not(:has(.album)) :is(.pad, .kit) { bottom: 10px }
   .words { inset: auto 10px 110px; padding: 10px 12px }
   .words h2, .words p { font-size: 1rem; line-height: 1.3 }
-  .ending { top: 100px }
+
+  /* These go under the heading, where there's room for more lines. */
+  .ending, .guide:has(.reminder), main:not(:has(.album)) .guide { top: 84px; margin-top: 0 }
 }
 
 /* A short one has room below the frame for the guide or the hand, but not for both. */
 @media (orientation: portrait) and (max-height: 740px) {
   .heading h1, main:has(.held) .hand figure { display: none }
-  main:not(:has(.held)) .guide { top: 56px }
+  .ending, main:not(:has(.held)) .guide { top: 68px; margin-top: 0 }
+  .ending { padding: 8px 10px }
+  .ending h2 { font-size: 1.2rem }
+  .ending p { font-size: 0.85rem }
+  .ending .actions button { padding-inline: 2px; font-size: 0.85rem }
 }
 
 @media (prefers-reduced-motion: reduce) {

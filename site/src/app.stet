@@ -34,8 +34,10 @@ view Page() {
       <p id="street">{street_names[game.street]}</p>
       <p id="tally">
         <span id="finds">
-          "{game.progress.found_count()} of {picture_count} found · water down {@drop.to_fixed(1)} m"
+          "{game.progress.found_count()} of {picture_count} found · "
+          <span class="drop">"water down {@drop.to_fixed(1)} m"</span>
         </span>
+        <span class="separator">" · "</span>
         <span id="keepsakes">"{game.progress.dug_count()} of {picture_count} keepsakes"</span>
       </p>
     </header>

@@ -1,5 +1,8 @@
-import test_tabs { BrowserTab, css, wait }
-import ./helpers { start }
+import test_tabs { BoundingBox, BrowserTab, css, wait }
+import vectors { vec2 }
+import ./helpers { first, open_memory, start }
+import ./rules/camera { Pose }
+import ./rules/world { World }
 
 with test_tabs
 
@@ -31,22 +34,36 @@ test "the prints are sepia, and the one in the hand changes with the choice" {
   tab = start()
   wait(2s)
   print = css(".hand .print")
-  first = [20.0, 80.0, 130.0].map(y => tab.color_at(print, 150, y))
-  expect first.all(color => color.r > color.g > color.b)
+  colors = [20.0, 80.0, 130.0].map(y => tab.color_at(print, 150, y))
+  expect colors.all(color => color.r > color.g > color.b)
   tab.click("Haytime, to find")
-  expect [20.0, 80.0, 130.0].map(y => tab.color_at(print, 150, y)) != first
+  expect [20.0, 80.0, 130.0].map(y => tab.color_at(print, 150, y)) != colors
 }
 
-fn expect_panels_apart(tab: BrowserTab, width: Int, height: Int) {
+const panels = [
+  "#street", "#tally", ".held", ".guide", ".ending", ".hand figure", ".hand .actions", ".album",
+  ".words", ".memory .actions", ".kit", ".pad", ".plan", ".tools",
+]
+
+fn layout_faults(tab: BrowserTab, width: Int, height: Int) -> List<Text> {
   tab.resize(width, height)
-  boxes = tab.bounding_boxes(
-    css(".held, .guide, .hand figure, .hand .actions, .album, .pad, .plan, .tools")
-  )
-  for i, box in boxes {
-    expect box.x >= 0.0 and box.x + box.width <= F64(width)
-    expect box.y >= 0.0 and box.y + box.height <= F64(height)
-    expect not boxes[..i].any(other => other.overlaps(box))
+  var boxes = List<(Text, BoundingBox)>(), faults = List<Text>()
+  for panel in panels.filter(it => tab.is_visible(css(it))) {
+    for box in tab.bounding_boxes(css(panel)) {
+      fits = box.x >= 0.0
+        and box.x + box.width <= F64(width)
+        and box.y >= 0.0
+        and box.y + box.height <= F64(height)
+      if not fits { faults.push("{panel} is cut off") }
+      for (name, other) in boxes {
+        if other.overlaps(box) { faults.push("{panel} covers {name}") }
+      }
+
+      boxes.push((panel, box))
+    }
   }
+
+  faults.map(fault => "{fault} at {width} by {height}")
 }
 
 test "the panels keep clear of the held print, on a laptop, a tablet and a phone either way up" {
@@ -55,23 +72,65 @@ test "the panels keep clear of the held print, on a laptop, a tablet and a phone
   tab.set_reduced_motion(true)
   tab.click("Hold it up")
   for (width, height) in [(1366, 650), (1024, 768), (768, 1024), (375, 667), (844, 390)] {
-    expect_panels_apart(tab, width, height)
+    expect layout_faults(tab, width, height) == []
   }
 }
 
-test "the panels keep apart in small windows, whether the print is held up or not" {
-  set_time_limit(240s)
+type Screen = print_down | print_up | memory | walked_on | ending | her_door
 
-  // The picture that's next has the longest note.
-  tab = start(found: [0, 1, 2])
+// Each is shown with the longest note, memory or guide that it can have.
+fn open_screen(screen: Screen) -> BrowserTab {
+  tab = match screen {
+    :print_down | :print_up => start(found: first(3))
+    :memory => open_memory(11)
+    :walked_on => open_memory(5)
+    :ending => open_memory(11)
+    :her_door => {
+      door = World(1).whole.front_door()
+      start(found: first(12), pose: Pose.facing(door + vec2(0.0, 1.0), door), dug: first(12))
+    }
+  }
+
   tab.set_reduced_motion(true)
-  if each(false, true) { tab.click("Hold it up") }
+  match screen {
+    :print_up => tab.click("Hold it up")
+    :walked_on | :ending => {
+      tab.click("Walk on")
+      wait(8s)
+    }
+    :her_door => for button in ["Walk it as it was", "Use her key"] { tab.click(button) }
+    else => {}
+  }
+
+  tab
+}
+
+test "the panels keep apart in small windows, on every screen" {
+  set_time_limit(240s)
+  tab = open_screen(each(Screen.all))
+  var sizes: List<(Int, Int)> = [(800, 280), (375, 553), (1280, 800), (1366, 570)]
   for width in [320, 360, 390, 430, 540] {
-    for height in [550, 620, 680, 740, 750, 900] { expect_panels_apart(tab, width, height) }
+    for height in [550, 620, 680, 740, 750, 900] { sizes.push((width, height)) }
   }
 
   for width in [640, 740, 932] {
-    for height in [320, 420, 560, 570, 630] { expect_panels_apart(tab, width, height) }
+    for height in [320, 420, 560, 570, 630] { sizes.push((width, height)) }
+  }
+
+  expect sizes.flat_map(((width, height)) => layout_faults(tab, width, height)) == []
+}
+
+test "Dig and The tin can be tapped in a strip of a window, on a phone and on a laptop" {
+  set_time_limit(240s)
+  screen = each(Screen.print_down, Screen.print_up, Screen.memory)
+  tab = open_screen(screen)
+  for (width, height) in [(800, 280), (375, 553), (1280, 800)] {
+    tab.resize(width, height)
+    tab.tap("Dig")
+    expect tab.has_text(css(".guide"), if screen == :memory { "Not here" } else { "Digging…" })
+    wait(1100ms)
+    tab.tap("The tin")
+    tab.tap("Close the tin")
   }
 }
 

@@ -127,17 +127,29 @@ pub view Memory() {
   <News/>
 }
 
+// On a phone the ending fills the view, and there may still be keepsakes to look for.
+var ending_put_aside_in: u32? = none
+
 view Ending() {
-  <section class="ending" aria-label="The end">
-    <h2>"Netherfold has come back"</h2>
-    <p>
-      "That was the last picture, and the river runs under the bridge again. With all twelve "
-      "keepsakes, her key opens her door on Waterside, in the village as it was."
-    </p>
+  is_put_aside = @ending_put_aside_in == game.village_number
+
+  <section class="ending" class.aside={is_put_aside} aria-label="The end">
+    if not is_put_aside {
+      <h2>"Netherfold has come back"</h2>
+      <p>
+        "That was the last picture, and the river runs under the bridge again. With all twelve "
+        "keepsakes, her key opens her door on Waterside, in the village as it was."
+      </p>
+    }
     if reminder() is some(words) { <p class="reminder">{words}</p> }
     <div class="actions">
-      <button class="primary" on.click={game.go_home()}>"Walk it as it was"</button>
-      <AnotherVillage/>
+      if is_put_aside {
+        <button on.click={@ending_put_aside_in = none}>"The ending"</button>
+      } else {
+        <button class="primary" on.click={game.go_home()}>"Walk it as it was"</button>
+        <AnotherVillage/>
+        <button on.click={@ending_put_aside_in = game.village_number}>"Put aside"</button>
+      }
     </div>
   </section>
 }

@@ -113,3 +113,16 @@ test "after walking on, the guide mentions a keepsake only while one is still bu
   save_finds(tab, first(4), dug: first(4))
   expect text_of(tab, ".guide") == "The water is falling. Church Walk is coming back."
 }
+
+test "the ending can be put aside while the player digs, and brought back" {
+  set_time_limit(120s)
+  tab = start(found: first(12))
+  tab.click("Put aside")
+  tab.click("Dig")
+  wait(1100ms)
+  expect text_of(tab, ".guide") == "Gran: “Only silt.”"
+  wait(5s)
+  expect not tab.is_visible("Netherfold has come back")
+  tab.click("The ending")
+  expect tab.is_visible("Netherfold has come back") and tab.is_visible("Walk it as it was")
+}
