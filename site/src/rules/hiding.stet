@@ -34,10 +34,16 @@ pub fn hide_keepsakes(
 
   var places = List<Spot>()
   for picture in pictures {
-    place = try spots_by_walls(picture.viewpoint.spot, ruins, edit rng).first_where(
-      spot => places.all(other => are_apart(other, spot))
-        and is_hiding_place(spot, picture, whole, ruins)
+    (from, level) = (picture.viewpoint.spot, level_below(picture.street))
+    spots = spots_by_walls(from, ruins, edit rng)
+      .filter(spot => places.all(other => are_apart(other, spot)))
+
+    // It's best if Gran can point straight at it, but a few viewpoints are hemmed in.
+    best = spots.first_where(
+      spot => is_hiding_place(spot, picture, whole, ruins)
+        and has_clear_way(from, spot, whole, level)
     )
+    place = best else try spots.first_where(spot => is_hiding_place(spot, picture, whole, ruins))
     places.push(place)
   }
 
@@ -74,8 +80,8 @@ pub fn is_hiding_place(spot: Spot, picture: Picture, whole: Village, ruins: Vill
     and is_in_the_open(spot, whole)
     and is_in_the_open(spot, ruins)
     and ruins.structures.any(structure => is_by_a_high_wall(spot, structure))
-    and has_clear_way(from, spot, whole, level)
-    and has_clear_way(from, spot, ruins, level)
+    and can_walk_to(from, spot, whole, level)
+    and can_walk_to(from, spot, ruins, level)
 }
 
 fn is_in_the_open(spot: Spot, village: Village) -> Bool {
@@ -104,7 +110,15 @@ fn height_of(slab: Slab, wall: Wall) -> F64 {
   if slab.bottom.lowest() > ground + 0.1 { 0.0 } else { slab.top.lowest() - ground }
 }
 
-// Whether someone could walk straight there with room to spare, as they will if Gran points.
+// The way is either straight, or along the street and then up or down the hill. Neither strays
+// farther from the viewpoint than the keepsake is, so both are inside its memory.
+fn can_walk_to(from: Spot, to: Spot, village: Village, level: Int) -> Bool {
+  corner = Spot { x: to.x, y: from.y }
+  has_clear_way(from, to, village, level)
+    or (has_clear_way(corner, to, village, level) and has_clear_way(from, corner, village, level))
+}
+
+// Whether someone could walk straight there, with room to spare.
 fn has_clear_way(from: Spot, to: Spot, village: Village, level: Int) -> Bool {
   way = Axes { origin: from, along: (to - from).normalize_or_zero() }
   steps = ((to - from).length() / 0.2).ceil().to_int_clamped(0, 1000)

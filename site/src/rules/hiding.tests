@@ -1,5 +1,6 @@
 import math { tau }
-import vectors { vec3 }
+import random
+import vectors { vec2, vec3 }
 import ../village/valley { ground_height, last_street, road_y }
 import ../village/village { lane_x }
 import ./progress { Progress }
@@ -18,13 +19,20 @@ fn has_a_wall_near(spot: Spot, ruins: Village) -> Bool {
   false
 }
 
+// Clicks on the spot, or else first on the street above or below it, and keeps inside the memory.
 fn walks_there(picture: Picture, spot: Spot, village: Village, seconds: F64) -> Bool {
-  var walker = Walker { pose: picture.viewpoint, goal: spot }
-  while walker.goal is not none {
-    walker.advance([], seconds, village, level_below(picture.street))
-  }
+  from = picture.viewpoint.spot
+  [from, vec2(spot.x, from.y)].any(corner => {
+    var walker = Walker { pose: picture.viewpoint }
+    for goal in [corner, spot] {
+      walker.goal = goal
+      while walker.goal is not none {
+        walker.advance([], seconds, village, level_below(picture.street), memory: from)
+      }
+    }
 
-  (walker.pose.spot - spot).length() < 0.01
+    (walker.pose.spot - spot).length() < 0.01
+  })
 }
 
 // This goes by the ticket's words, and shares none of the checks that chose the places.
@@ -50,6 +58,21 @@ pub fn expect_well_hidden(world: World) {
 test "each keepsake is by a wall, off the roads, and can be walked to both then and now" {
   set_time_limit(120s)
   expect_well_hidden(World(u32(each(1..=8))))
+}
+
+// From this viewpoint only a handful of places can be walked to in a straight line.
+test "a viewpoint that's hemmed in still has plenty of places, and each can be walked to" {
+  set_time_limit(120s)
+  world = World(837)
+  picture = world.pictures[0]
+  var rng = random.new(1)
+  places = spots_by_walls(picture.viewpoint.spot, world.ruins, edit rng)
+    .filter(spot => is_hiding_place(spot, picture, world.whole, world.ruins))
+  expect places.size > 20
+  for spot in places {
+    expect walks_there(picture, spot, world.whole, 0.1)
+      and walks_there(picture, spot, world.ruins, 0.1)
+  }
 }
 
 // A save holds only the village's number, so a change here moves what people are looking for.
