@@ -70,7 +70,8 @@ main {
 .corner.lined-up .ring { stroke-width: 6 }
 .corner line { stroke: var(--gold); stroke-width: 2 }
 .corner .dot { fill: var(--gold) }
-.corner text { fill: currentColor; font-size: 20px; font-style: italic; text-anchor: middle }
+.held rect { fill: #201a16; opacity: 0.85 }
+.held text { fill: #fff; font-style: italic; text-anchor: middle }
 
 .hand { position: absolute; left: 16px; bottom: 16px; width: var(--hand-width); display: grid; grid-template-columns: 100%; gap: 12px }
 .hand figure { margin: 0; padding: 9px; color: var(--ink); background: var(--paper); box-shadow: var(--lift); rotate: -1.5deg }
@@ -166,6 +167,7 @@ main {
 .ending .actions button { flex: auto; padding-inline: 6px }
 main .ending.aside { display: flex; gap: 10px; align-items: center; width: fit-content; padding: 0 }
 main .ending.aside p { margin: 0 0 0 12px }
+main .ending.aside button { padding-inline: 12px }
 
 .unearthed { width: min(440px, 100vw - 24px); max-width: none; text-align: center; color: var(--ink); background: var(--paper); border-radius: 4px }
 .keepsake { border-radius: 50%; background: radial-gradient(#e9d9b6, #c9b189) }
@@ -180,7 +182,7 @@ main .ending.aside p { margin: 0 0 0 12px }
 .tin h2 { margin: 0; font-size: 1.4rem; font-weight: 400 }
 .tin p { margin: 0; color: inherit; line-height: 1.35 }
 .tin header button { width: 44px; height: 44px; margin-left: auto; border: 0; color: inherit; background: none }
-.tin ol { display: grid; grid-template-columns: repeat(auto-fill, minmax(min(100%, 360px), 1fr)); align-content: start; gap: 0 28px; margin: 0; padding: 0 18px; overflow-y: auto; list-style: none; outline-offset: -2px }
+.tin ol { display: grid; grid-template-columns: repeat(auto-fill, minmax(min(100%, 340px), 1fr)); align-content: start; gap: 0 28px; margin: 0; padding: 0 18px; overflow-y: auto; list-style: none; outline-offset: -2px }
 .tin li { display: grid; gap: 8px; align-content: start; margin: 0; padding: 16px 0; border-bottom: 1px solid #d6c7a5 }
 .tin li:not(.found) { gap: 2px; color: #6b5a45 }
 .tin h3 { margin: 0; font-size: 1.1rem; font-style: italic }
@@ -194,7 +196,7 @@ main .ending.aside p { margin: 0 0 0 12px }
 .tools { position: absolute; top: 14px; right: 16px; display: flex; gap: 4px }
 .tools > button { width: 40px; height: 40px; border: 0; color: inherit; background: var(--glass) }
 
-.welcome { width: min(560px, 100vw - 24px); max-width: none; padding: 28px 30px; color: var(--ink); background: var(--paper); border-radius: 4px }
+.welcome { width: min(560px, 100vw - 24px); max-width: none; padding: 28px 30px 0; color: var(--ink); background: var(--paper); border-radius: 4px }
 .welcome::backdrop { background: transparent; backdrop-filter: none }
 @media (min-width: 1200px) { .welcome { margin-right: 32px } }
 .welcome h2 { margin: 22px 0 10px; font-size: clamp(1.6rem, 6vw, 2.2rem); font-weight: 400; text-align: center }
@@ -207,6 +209,7 @@ main .ending.aside p { margin: 0 0 0 12px }
 .welcome kbd { color: inherit; border-color: #b8a888 }
 .keys { display: grid; grid-template-columns: 1fr 1fr; gap: 28px; margin: 14px 0 18px }
 .touch-help { display: none }
+.welcome .actions { position: sticky; bottom: 0; margin: 0 -8px; padding: 8px 8px 20px; background: var(--paper) }
 main:has(.welcome) > :is(.hand, .album, .pad, .kit, .plan, .guide, .heading, .held, .ending) { opacity: 0 }
 
 @media (pointer: coarse) {
@@ -312,6 +315,5 @@ main:has(.welcome) > :is(.hand, .album, .pad, .kit, .plan, .guide, .heading, .he
 }
 
 @media (max-width: 900px) {
-  .corner text { font-size: 30px; translate: 0 8px }
   .corner .ring, .corner line { stroke-width: 5 }
 }

@@ -134,6 +134,20 @@ test "Dig and The tin can be tapped in a strip of a window, on a phone and on a 
   }
 }
 
+test "a ring's label is large enough to read on a phone, and is all on its dark backing" {
+  set_time_limit(120s)
+  tab = open_screen(:print_up)
+  for (width, height) in [(375, 553), (800, 280), (1280, 800)] {
+    tab.resize(width, height)
+    backings = tab.bounding_boxes(css(".held rect"))
+    expect tab.texts(css(".held text")) == ["eaves", "window", "window", "gatepost"]
+    for i, text in tab.bounding_boxes(css(".held text")) {
+      expect text.height >= 14.0 and text.x >= backings[i].x
+      expect text.x + text.width <= backings[i].x + backings[i].width
+    }
+  }
+}
+
 test "the guide doesn't cover the picture's note on a phone whose browser shows its bars" {
   set_time_limit(120s)
   tab = start()

@@ -1,6 +1,7 @@
 // The print that's held up against the view, with a ring on each of its features. Close to the
 // right spot, a dot shows where that feature is in the ruins.
 import ./game
+import ./paint/labels { label_font_size, place_labels }
 import ./prints { Print }
 import ./rules/camera { frame_height, frame_width }
 import ./rules/picture { Mark, tolerance }
@@ -19,9 +20,27 @@ pub view HeldPrint() {
   >
     <Print id={game.chosen} width={frame_width}/>
     <svg viewBox="0 0 {frame_width} {frame_height}" role="img" aria-label="Corners to line up">
+      <Labels marks={game.picture.marks} font_size={label_font_size(layout.scale)}/>
       for i, mark in game.picture.marks key i { <Corner mark={mark}/> }
     </svg>
   </div>
+}
+
+view Labels(marks: List<Mark>, font_size: F64) {
+  for i, label in place_labels(marks, font_size) key i {
+    (across, down) = (label.across, label.down)
+
+    <rect
+      x={across.from}
+      y={down.from}
+      width={across.length()}
+      height={down.length()}
+      rx={font_size * 0.4}
+    />
+    <text x={across.middle()} y={down.from + font_size * 0.93} font-size={font_size}>
+      {marks[i].feature.name}
+    </text>
+  }
 }
 
 view Corner(mark: Mark) {
@@ -29,7 +48,6 @@ view Corner(mark: Mark) {
 
   <g class="corner" class.lined-up={game.is_close and mark.lines_up(game.pose)}>
     <circle class="ring" cx={place.x} cy={place.y} r={tolerance}/>
-    <text x={place.x} y={place.y + 40}>{mark.feature.name}</text>
     if game.is_close and game.pose.place_of(mark.feature.at) is some(seen) {
       <line x1={place.x} y1={place.y} x2={seen.x} y2={seen.y}/>
       <circle class="dot" cx={seen.x} cy={seen.y} r="7"/>

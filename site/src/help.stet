@@ -68,6 +68,12 @@ view Welcome() {
       <b>"Find where each one was taken."</b>
       " Hold it up, and move until the corners that are left line up with its rings."
     </p>
+    <p>
+      <b>"Then step into the memory."</b>
+      " A keepsake glints there, and Ask Gran points the way. Remember the place by the stones, walk "
+      "on, and Dig there in the ruins. The tin holds all that you’ve found. With all twelve "
+      "keepsakes, her key opens her door on Waterside."
+    </p>
     <div class="keys">
       <dl class="shortcuts">
         <div><dt>"Walk"</dt><dd>"WASD, or click"</dd></div>
@@ -77,7 +83,8 @@ view Welcome() {
       <shortcuts.Sheet commands={commands}/>
     </div>
     <p class="touch-help">
-      "Drag to turn, and tap the ground to walk there. The arrows take small steps."
+      "Drag to turn, and tap the ground to walk there. The arrows take small steps, in a memory "
+      "too. Dig and The tin are beside them."
     </p>
     <div class="actions">
       <button class="primary" autofocus on.click={@is_open = false}>"Walk down"</button>

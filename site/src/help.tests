@@ -34,3 +34,21 @@ test "opening the help stops a walk" {
   wait(3s)
   expect text_of(tab, "#street") == "School Lane"
 }
+
+test "the help tells of memories, digging, the tin and the key, and starts at its top on a phone" {
+  set_time_limit(120s)
+  tab = start(found: [0])
+  tab.resize(375, 553)
+  tab.click("How to play")
+  for words in [
+    "step into the memory",
+    "Dig there in the ruins",
+    "The tin holds",
+    "her key opens",
+  ] {
+    expect tab.has_text(css(".welcome"), words)
+  }
+
+  expect text_of(tab, ".keys").ends_with("Dig F The tin T")
+  expect tab.bounding_box(css(".welcome h2")).y > 0.0 and tab.bounding_box("Walk down").y < 509.0
+}
