@@ -3,6 +3,7 @@
 import ../geometry { Spot }
 import ../village/valley { Street }
 import ./camera { Pose }
+import ./walking { has_room }
 import ./water { Water, is_dry, level_below }
 import ./world { PictureId, World, picture_count }
 
@@ -154,6 +155,13 @@ pub fn Progress.dig(edit self, world: World, spot: Spot) -> Dig {
     @has_dug(id) == ((old self).has_dug(id) or result == :keepsake(id))
   }
 
+  // If two were ever in reach, it would be the first.
+  claim every id in 0..picture_count {
+    if (old self).is_buried(id) and (world.keepsakes[id] - spot).length() <= 1.0 {
+      result is :keepsake(first) and first <= id
+    }
+  }
+
   // Digging never moves the water, now or later.
   claim @level() == old @level() and @found == old @found
 
@@ -176,6 +184,24 @@ spec fn Progress.has_one_within(self, reach: F64, world: World, spot: Spot) -> B
   any id in 0..picture_count {
     @found[id] and not @dug[id] and (world.keepsakes[id] - spot).length() <= reach
   }
+}
+
+// Nobody is left looking for a keepsake that's under water or in a wall, or is refused on its spot.
+pub proof fn every_keepsake_can_be_had(progress: Progress, world: World, id: PictureId) {
+  spec spot = world.keepsakes[id]
+  claim if progress.has_uncovered(world.pictures[id].street) { is_dry(spot, progress.level()) }
+  claim has_room(spot, world.whole) and has_room(spot, world.ruins)
+  claim 8.0 <= (spot - world.pictures[id].viewpoint.spot).length() <= 30.0
+  claim every earlier in 0..id { (world.keepsakes[earlier] - spot).length() > 6.0 }
+  claim if progress.is_buried(id) { after_digging(progress, world, spot).has_dug(id) }
+
+  prove (spot - spot).length() <= 1.0
+}
+
+spec fn after_digging(progress: Progress, world: World, spot: Spot) -> Progress {
+  var later = progress
+  _ = later.dig(world, spot)
+  later
 }
 
 // Also takes in what was dug up in another tab.
