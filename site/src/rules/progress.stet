@@ -40,8 +40,18 @@ pub fn Progress.is_complete(self) -> Bool { @found_count() == picture_count }
 pub fn Progress.level(self) -> Int { @water.level }
 pub fn Progress.has_dug(self, id: PictureId) -> Bool { @dug[id] }
 pub fn Progress.dug_count(self) -> Int { @dug.count(it => it) }
-pub fn Progress.found_ids(self) -> List<PictureId> { ids_of(@found) }
-pub fn Progress.dug_ids(self) -> List<PictureId> { ids_of(@dug) }
+
+pub fn Progress.found_ids(self) -> List<PictureId> {
+  claim every id in 0..picture_count { result.has(id) == @has_found(id) }
+
+  ids_of(@found)
+}
+
+pub fn Progress.dug_ids(self) -> List<PictureId> {
+  claim every id in 0..picture_count { result.has(id) == @has_dug(id) }
+
+  ids_of(@dug)
+}
 
 fn ids_of(flags: [Bool]) -> List<PictureId> {
   proved require flags.size == picture_count
