@@ -1,6 +1,6 @@
 # The Village Comes Back
 
-A drought is emptying the reservoir that drowned your grandmother's village. Walk its ruins with her twelve photographs, and find where each one was taken. When the surviving corners line up, the past fades into the view, and then the water falls and gives back another street. After the last picture you can walk the village as it was, or start again in a newly built one.
+A drought is emptying the reservoir that drowned your grandmother's village. Walk its ruins with her twelve photographs, and find where each one was taken. When the surviving corners line up, the past fades into the view, and you can walk in it and see where a keepsake was left. Then the water falls and gives back another street, and you can dig for the keepsake in the ruins. After the last picture you can walk the village as it was, open her door if you have all twelve keepsakes, or start again in a newly built one.
 
 It's a web page that draws on a 2D canvas, and is written in Stet. Stet's pages are experimental, and this one has been tried only in Chromium.
 
@@ -18,9 +18,12 @@ It's a web page that draws on a 2D canvas, and is written in Stet. Stet's pages 
 | Make a fine adjustment | A short tap on a key, or on the pad of arrows |
 | Hold up or lower the picture | Space. Use Enter to press a button |
 | Choose a picture | The strip along the bottom, or N |
-| Get directions | Ask Gran, or G |
+| Get directions, to a viewpoint or in a memory to its keepsake | Ask Gran, or G |
+| Leave a memory | Walk on |
+| Dig where you stand | Dig, or F |
+| See what you've found | The tin, or T |
 
-A held picture has a ring on each of its three or four features. Near the right spot, a dot shows where each of them is in the ruins. Bring every dot into its ring, and keep it there for a moment. Your finds and your position are kept in the browser.
+A held picture has a ring on each of its three or four features. Near the right spot, a dot shows where each of them is in the ruins. Bring every dot into its ring, and keep it there for a moment. Your finds, your keepsakes and your position are kept in the browser.
 
 ## Memories and keepsakes
 
@@ -38,25 +41,32 @@ These are proved, for every village. Each says where its proof stops. They all r
 - **Its viewpoint will be dry** once the water has left its street. Until all twelve are found, in whatever order, there's always one left whose viewpoint is dry, and is accepted as a match, at the level that the player has earned. Every viewpoint passes the check for room to stand in the ruins. That the player can walk there is only tested.
 - **Matches are judged by where those same features fall in the frame.** A view matches exactly when each is within 18 units of its place in the photograph, in a frame that's 900 wide. The true viewpoint always matches. The perspective that places them is only tested.
 - **A match counts exactly when its picture is new and the water has left its street.** It then finds that picture and no other, and earns one more street. Any other try changes nothing. That the page judges the picture in the player's hand, from where they stand, and then lets the water down, is only tested. Finds that come from a save or another tab are taken on trust.
-- **The water never rises over a place that has been uncovered,** and no find is forgotten. While the page is open, the only way to higher water is on to a later village. That covers every handler, action and task, including any that's added: the game's var is in current.stet, whose one function makes each caller prove it. package.stet stops other files from calling a second writer there, but a task or a change to that function, inside that file, wouldn't be covered. Drawing the water at that level is only tested.
+- **The water never rises over a place that has been uncovered,** and no find or keepsake is forgotten. While the page is open, the only way to higher water is on to a later village. That covers every handler, action and task, including any that's added: the game's var is in current.stet, whose one function makes each caller prove it. package.stet stops other files from calling a second writer there, but a task or a change to that function, inside that file, wouldn't be covered. Drawing the water at that level is only tested.
 - **"Another village" needs a yes,** and it's a yes to leaving the village that was asked about. That the page then goes just one village on from there is only tested, and so is following another tab to a later one. Only game.stet and the loading of a save can do either.
-- **Saving a game and loading it floods nothing,** whatever was in the save before. A loaded game has just the saved finds, and the water that they've earned. When the page saves, the line that loads, and the trip through the browser's storage are only tested. A save that fails is tried again when the tab is hidden, reloaded or closed. If there's still no room, or the browser loses the save while no tab is open, a reload goes back to whatever it does have.
-- **The player is never in the water,** whether they walk, arrive, come back from a save, are eased onto a viewpoint or are moved out of a wall.
+- **Saving a game and loading it floods nothing and loses no keepsake,** whatever was in the save before. A loaded game has just the saved finds and keepsakes, and the water that they've earned. When the page saves, the line that loads, and the trip through the browser's storage are only tested. A save that fails is tried again when the tab is hidden, reloaded or closed. If there's still no room, or the browser loses the save while no tab is open, a reload goes back to whatever it does have.
+- **The player is never in the water,** whether they walk, in the ruins or in a memory, arrive, come back from a save or a memory, are eased onto a viewpoint or are moved out of a wall.
+- **Every keepsake can be had.** A village has one place for each, which is dry once the water has left its picture's street, and has room to stand both then and now. If its picture is found, a dig on that spot brings it up. It's 8 to 30 m from its viewpoint and over 6 m from the others. It also passes the checks for being in the open, being by a wall that's a meter high, and having a clear way from the viewpoint, both then and now. The geometry of those checks is only tested, and so are finding such places, and drawing the glint there.
+- **A dig brings up a keepsake exactly when one that counts is within 1 m,** and is "Only silt" exactly when none is within 3 m. It gains that keepsake and no other, finds no picture, and leaves the water alone. That the page digs only in the ruins, after a second, and says those words, is only tested.
+- **A walk in a memory never goes from within 35 m of the viewpoint to beyond it,** or from open ground to inside a wall, and doesn't move the water. Leaving puts the player exactly on the viewpoint, once the water has left its street. That the page opens a memory only then, starts them on the viewpoint, uses that walk and keeps the water waiting is only tested, and so is a reload.
+- **Her key is ready exactly when the player is within 2 m of the door and has all twelve keepsakes.** With fewer, the number missing is right. Which door that is, and that the page asks only in the village as it was, are only tested.
 
 The proof about handlers rests on Stet's model of a page, which is experimental. `stet prove` notes that the rule in current.stet is "empty", but it does refuse a function, an action or a task that floods the village.
 
-These are only tested. The first four are tried on some fixed villages and on 200 generated numbers, and `stet test site/src/rules/world.tests --for 10m` tries more.
+These are only tested. The first five are tried on some fixed villages and on 200 generated numbers, and `stet test site/src/rules/world.tests --for 10m` tries more.
 
 - A village with a dozen usable pictures is found. About two attempts in five succeed, and the page gives up after 1,000.
 - Each marked feature is a true corner, both then and now, according to a separate model of a corner.
 - No picture matches from a grid of spots between 2 m and 10 m from its viewpoint. All that's proved is that each has passed a check of 48 spots 1.5 m away, and it may still match between those.
 - Someone who keeps to the roads and follows Gran's advice finds all twelve pictures.
+- Each village has a place for every keepsake, which is outdoors, off the roads and by a high wall according to a separate model, and can be walked to both then and now. The page gives up after 1,000 tries. In one run over villages 1 to 10,000, every picture had at least nine places to choose from.
+- Six villages have the ruins, photographs and viewpoints that they had before there were keepsakes, and a save from then opens with its finds.
+- Someone who follows Gran's advice in a memory comes to its keepsake, in three villages.
 - Drowning takes every roof, topples some walls and adds silt, in four villages.
 - Walls stop the player, even in a slow frame, and a ruin's doorways don't. There's a way out from the middle of any building that the player can stand in.
-- Two tabs keep each other's finds, even if one saves over the other's.
+- Two tabs keep each other's finds and keepsakes, even if one saves over the other's.
 - The briefest tap on a key or an arrow is a nudge, and the water falls at one speed, however fast the frames come.
 - The canvas comes to show what a reload would paint, after any change.
-- The page's controls, saving, figures, rings and plan, its layout at 50 sizes, the painting of sloping tops, and a few pixels of its canvases. The rest of the painting was checked by eye. Nothing checks how the bells sound.
+- The page's controls, saving, figures, rings, labels, holes, tin and plan, the layout of six screens at 49 sizes, where the mist begins, the painting of sloping tops, and a few pixels of its canvases. The rest of the painting was checked by eye. Nothing checks how the bells sound.
 
 ## Limits
 
@@ -72,13 +82,19 @@ These are only tested. The first four are tried on some fixed villages and on 20
 - A feature survives if the stone's outline bends there, above the silt, both in the photograph and in the ruins. A step under about 4 cm or a bend under about 15° doesn't count, and nor does a joint between two slabs.
 - The camera is always level and at eye height, so a viewpoint is just a spot and a heading.
 - Lining up a picture that's already found brings its memory back, and leaves the water alone.
-- The panels keep apart down to 320 by 550 pixels upright, and 640 by 320 sideways. In a short upright window, the picture's note is hidden while it's held up.
+- "Over 6 m from any other" means any other keepsake, so no dig is close to two. A wall's meter is measured above its silt, and a gatepost counts.
+- A keepsake can be walked to in a straight line from its viewpoint, unless there's no such place. It's then along the street, and up or down the hill.
+- The player steps over a low garden wall in a memory, as they do elsewhere. Mist also stands at the village's bounds, if they're nearer than 35 m. A memory has no plan.
+- "Dig" stays on the screen in a memory, dimmed, where a tap has Gran say to dig in the ruins. F does nothing there. The player can't walk during a dig, and Gran's answer shows for five seconds.
+- The guide's reminder is of the last memory's keepsake, or of the first that's buried if that one's been dug up. It lasts until a reload, or a walk in the village as it was. After the last picture it's in the ending, which can be put aside.
+- Using her key turns the player to the door, and they can look in but not go in. It's shut again when they go back to the ruins.
+- The panels keep apart down to 320 by 550 pixels upright, and 640 by 320 or 800 by 280 sideways. In a short upright window, the picture's note is hidden while it's held up.
 - A wall's edges are painted in a fixed order, so when it's seen end on, the foot of a farther step can show through a level top.
 - Village 4,294,967,295 is the last, and doesn't offer another.
-- A save holds only a village's number. So a change to how villages are generated changes the saved ones too, and `first_seed` in rules/world.stet would need choosing again. A test notices if the first village's viewpoints move.
+- A save holds only a village's number. So a change to how villages are generated changes the saved ones too, and `first_seed` in rules/world.stet would need choosing again. Tests notice if the first village's viewpoints or keepsakes move. A tab that's still running the game from before keepsakes drops them from the save when it finds a picture, unless a newer tab is open to put them back.
 
 ## The code
 
-In site/src, village/ builds the village and drowns it, rules/ takes the pictures and judges the player, and paint/ draws in perspective. None of those has vars or views. current.stet holds the game that's being played, game.stet has the rest of the state and all that changes it, and the files beside them have the views.
+In site/src, village/ builds the village and drowns it, rules/ takes the pictures, hides the keepsakes and judges the player, and paint/ draws in perspective. None of those has vars or views. current.stet holds the game that's being played, game.stet has the rest of the state and all that changes it, and the files beside them have the views.
 
-The page uses Stet's look, icons, dialog, shortcuts and extra/gestures. It leaves out extra/zoomable, since a held print has to stay at the scale of the view, and toasts, since the one line of guidance should last as long as it's true. The walking keys don't go through shortcuts, which doesn't report a key being let go.
+The page uses Stet's look, icons, dialog, shortcuts and extra/gestures. It leaves out extra/zoomable, since a held print has to stay at the scale of the view, toasts, since the one line of guidance should last as long as it's true, and extra/data_table, since the tin is twelve cards of pictures with nothing to sort. The walking keys don't go through shortcuts, which doesn't report a key being let go.
