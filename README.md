@@ -19,9 +19,10 @@ It's a web page that draws on a 2D canvas, and is written in Stet. Stet's pages 
 | Hold up or lower the picture | Space. Use Enter to press a button |
 | Choose a picture | The strip along the bottom, or N |
 | Get directions, to a viewpoint or in a memory to its keepsake | Ask Gran, or G |
-| Leave a memory | Walk on |
+| Leave a memory | Walk on. Space does nothing in one |
 | Dig where you stand | Dig, or F |
 | See what you've found | The tin, or T |
+| Save the walk to a picture | Go back, or Go to its street, in the tin |
 
 A held picture has a ring on each of its three or four features. Near the right spot, a dot shows where each of them is in the ruins. Bring every dot into its ring, and keep it there for a moment. Your finds, your keepsakes and your position are kept in the browser.
 
@@ -31,7 +32,14 @@ A held picture has a ring on each of its three or four features. Near the right 
 - **Each picture has a keepsake,** which is in the same place then and now, and whenever that village is played. It's outdoors, off the roads, 8 to 30 m from its viewpoint, within 3 m of a wall that's still a meter high, and over 6 m from any other keepsake. It glints in its own memory, where Gran points the way, but it can't be taken there. No print shows it, and nothing in the ruins or on the plan marks it.
 - **A dig takes a second,** where the player stands, in the ruins only. A keepsake counts if its picture is found and it isn't yet dug up. Within 1 m it comes up, within 3 m Gran says "Close, love", and otherwise "Only silt". The last twenty holes stay until a reload. Digging never moves the water, and the pictures can be finished without it. After "Walk on", the guide mentions a keepsake that's still buried, and the next picture.
 - **The tin** lists all twelve. A found picture has its print beside the same view in the ruins, its memory, and its keepsake or "Still in the silt". An unfound one gives away nothing new. Keepsakes are kept as finds are, across reloads and tabs. Another village starts with none, and so does a save from before there were any.
-- **Her key** is offered within 2 m of her front door on Waterside, in the village as it was, to a player who has all twelve keepsakes. With fewer, they're told there how many are missing.
+- **Her key** is offered within 2 m of her front door on Waterside, in the village as it was, to a player who has all twelve keepsakes. With fewer, they're told there how many are missing. Gran's last word can be put aside.
+
+## Going there from the tin
+
+- **A found picture has "Go back".** It opens the memory that lining it up gives, with the player on its viewpoint, facing as it does.
+- **A picture that's "to find" has "Go to its street".** It puts the player in the ruins, where the lane crosses that street's road, facing down the lane, with that picture in their hand, lowered. A reload keeps them there. Any other picture has no button.
+- **Both close the tin, and work wherever it opens.** A dig that's under way is dropped and leaves no hole, a walk to a tapped spot ends, and holes that are already dug stay.
+- **The tin never finds a picture or digs up a keepsake,** and going somewhere loses neither. Wherever it takes the player, they have room to stand, and can walk away.
 
 ## The rules
 
@@ -87,6 +95,7 @@ These are only tested. The first five are tried on some fixed villages and on 20
 - The player steps over a low garden wall in a memory, as they do elsewhere. Mist also stands at the village's bounds, if they're nearer than 35 m. A memory has no plan.
 - "Dig" stays on the screen in a memory, dimmed, where a tap has Gran say to dig in the ruins. F does nothing there. The player can't walk during a dig, and Gran's answer shows for five seconds.
 - The guide's reminder is of the last memory's keepsake, or of the first that's buried if that one's been dug up. It lasts until a reload, or a walk in the village as it was. After the last picture it's in the ending, which can be put aside.
+- A picture is "to find" as soon as its street is earned, while its road is still under water, and the player is never in the water. So if the tin takes them to a street that the water hasn't yet left, it falls from that street at once, and no farther. A picture that an edited save calls found, in a street that isn't earned, has no button.
 - Using her key turns the player to the door, and they can look in but not go in. It's shut again when they go back to the ruins.
 - The panels keep apart down to 320 by 550 pixels upright, and 640 by 320 or 800 by 280 sideways. In a short upright window, the picture's note is hidden while it's held up.
 - A wall's edges are painted in a fixed order, so when it's seen end on, the foot of a farther step can show through a level top.
