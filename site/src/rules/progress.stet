@@ -91,6 +91,21 @@ pub fn Progress.standing(self, world: World, id: PictureId) -> Standing {
   if world.pictures[id].street <= @lowest_street() { :waiting } else { :drowned }
 }
 
+pub table Trip | label: Str {
+  back | "Go back"
+  to_its_street | "Go to its street"
+}
+
+// Where the tin offers to take the player. Only an edited save has a find in a street that hasn't
+// been earned, and that viewpoint is under water.
+pub fn Progress.trip_to(self, world: World, id: PictureId) -> Trip? {
+  claim (result == :to_its_street) == (@standing(world, id) == :waiting)
+  claim (result == :back) == (@has_found(id) and world.pictures[id].street <= @found_count())
+
+  if world.pictures[id].street > @lowest_street() { return none }
+  if @has_found(id) { :back } else { :to_its_street }
+}
+
 // A street is earned at once, but the water takes some seconds to leave it.
 pub fn Progress.has_uncovered(self, street: Street) -> Bool { @level() <= level_below(street) }
 
@@ -235,6 +250,15 @@ pub fn Progress.recede(edit self, millimeters: u16) {
 
   street = @lowest_street()
   @water.fall(street, millimeters)
+}
+
+// Takes the water off a street at once, if it hasn't yet left.
+pub fn Progress.uncover(edit self, street: Street) {
+  proved require street <= @lowest_street()
+  claim @level() == min(old @level(), level_below(street))
+  claim @found == old @found and @dug == old @dug
+
+  @water.fall(street, u16.max_value())
 }
 
 // The first picture that's still to find. Its street is always uncovered, so whatever order the

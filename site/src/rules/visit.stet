@@ -4,10 +4,10 @@ import ../village/valley { Street, street_at }
 import ../village/village { Village }
 import ./camera { Pose }
 import ./picture { Picture }
-import ./progress { Dig, Progress }
-import ./walker { Move, Walker, arrival }
+import ./progress { Dig, Progress, Trip }
+import ./walker { Move, Walker, arrival, crossing }
 import ./walking { has_room }
-import ./water { is_dry }
+import ./water { is_dry, level_below }
 import ./world { PictureId, World, picture_count }
 
 pub type Visit {
@@ -105,6 +105,35 @@ pub fn Visit.leave_memory(edit self, picture: Picture) {
   }
 
   if @progress.has_uncovered(picture.street) { @walker = Walker { pose: picture.viewpoint } }
+}
+
+// Takes the trip that the tin offers for a picture, if there is one. Its street may still be
+// draining, or waiting for a memory to end, so the water leaves that first.
+pub fn Visit.travel(edit self, world: World, id: PictureId) -> Trip? {
+  spec wanted = world.pictures[id]
+  claim result == (old @progress).trip_to(world, id)
+  claim if result is none { identical(self, old self) }
+  claim if result == :back { identical(@walker, Walker { pose: wanted.viewpoint }) }
+  claim if result == :to_its_street { identical(@walker, Walker { pose: crossing(wanted.street) }) }
+  claim if result is not none {
+    @progress.level() == min(old @progress.level(), level_below(wanted.street))
+  }
+
+  // Nothing is found or dug up for the player, and nothing is lost.
+  claim @village == old @village
+  claim every other in 0..picture_count {
+    @progress.has_found(other) == (old @progress).has_found(other)
+      and @progress.has_dug(other) == (old @progress).has_dug(other)
+  }
+
+  trip = try @progress.trip_to(world, id)
+  picture = world.pictures[id]
+  @progress.uncover(picture.street)
+  @walker = Walker {
+    pose: if trip == :back { picture.viewpoint } else { crossing(picture.street) },
+  }
+
+  trip
 }
 
 pub fn Visit.ease_toward(edit self, pose: Pose, share: F64) {

@@ -60,3 +60,73 @@ test "in its memory, the school's door stops the player" {
   // The school's front is 2.9 m from its middle.
   expect (school.local(visit.walker.pose.spot) - vec2(0.0, 3.2)).length() < 0.1
 }
+
+test "the tin goes back to a found picture, or to the street of one to find, and nowhere else" {
+  world = World(1)
+  var visit = Visit(1, [0, 1, 2, 3], dug: [2])
+  before = copy visit
+  expect visit.travel(world, 6) is none and visit == before
+
+  visit.head_for(vec2(0.0, 220.0))
+  expect visit.travel(world, 1) == :back
+  expect visit.walker == Walker { pose: world.pictures[1].viewpoint }
+
+  // Smithy Fold's road is at y = 239, where the lane is at its straightest.
+  expect visit.travel(world, 4) == :to_its_street
+  expect (visit.walker.pose.spot - vec2(-7.0, 239.0)).length() < 0.01
+  expect visit.walker.pose.heading.to_degrees().is_near(-90.0, 3.0)
+  expect visit.progress == before.progress
+}
+
+test "the water leaves a street before the tin takes the player there, and falls no farther" {
+  world = World(1)
+  var visit = Visit(1, [])
+  visit.catch_up(1, [0, 1, 2, 3])
+  for (id, level) in [(1, 17_610), (3, 14_730), (4, 13_290), (0, 13_290)] {
+    expect visit.travel(world, PictureId(id)) is not none
+    expect visit.progress.level() == level and is_dry(visit.walker.pose.spot, level)
+  }
+}
+
+test "the tin doesn't go back to a drowned picture that an edited save calls found" {
+  var visit = Visit(1, [11])
+  expect visit.travel(World(1), 11) is none and visit == Visit(1, [11])
+}
+
+// Each trip is taken with the water as high as it can be. The player then walks along the road to
+// the lane or from it, in the ruins, and in the memory too.
+pub fn expect_a_way_from_every_trip(world: World) {
+  for id in 0..picture_count {
+    picture = world.pictures[id]
+    road = road_y(picture.street)
+    (on_the_lane, by_the_viewpoint) =
+      (vec2(lane_x(road), road), vec2(picture.viewpoint.spot.x, road))
+    var visit = Visit(1, [])
+    visit.catch_up(1, List.filled_by(id, it => it))
+    expect visit.travel(world, id) == :to_its_street and visit.street() == picture.street
+    expect_to_walk(
+      visit,
+      [on_the_lane - vec2(0.0, 3.0), on_the_lane, by_the_viewpoint],
+      world.ruins,
+    )
+
+    visit.catch_up(1, [id])
+    expect visit.travel(world, id) == :back and visit.street() == picture.street
+    expect_to_walk(visit, [by_the_viewpoint, on_the_lane], world.ruins)
+    expect_to_walk(visit, [by_the_viewpoint, on_the_lane], world.whole)
+  }
+}
+
+fn expect_to_walk(take visit: Visit, route: [Spot], among: Village) {
+  expect has_room(visit.walker.pose.spot, among)
+  for goal in route {
+    visit.head_for(goal)
+    while visit.walker.goal is not none { visit.walk([], 0.1, among) }
+    expect (visit.walker.pose.spot - goal).length() < 0.01
+  }
+}
+
+test "wherever the tin takes the player, they have room to stand, and can walk away" {
+  set_time_limit(120s)
+  expect_a_way_from_every_trip(World(u32(each(1..=6))))
+}

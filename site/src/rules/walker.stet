@@ -82,12 +82,24 @@ pub fn arrival(above: Street) -> Pose {
   arrivals[above]
 }
 
+// Where the lane crosses a street's road, looking down the lane.
+pub fn crossing(street: Street) -> Pose {
+  claim is_dry(result.spot, level_below(street))
+
+  crossings[street]
+}
+
 type DryInEachStreet = List<Pose>
   where it.size == last_street + 1
     and every street in 0..=last_street { is_dry(it[street].spot, level_below(street)) }
 
 // A proof can't follow the lane's cosine, so the compiler works these out, and checks each one.
-const arrivals: DryInEachStreet = List.filled_by(last_street + 1, street => {
-  y = road_y(street) + 6.0
-  Pose.facing(vec2(lane_x(y), y), vec2(lane_x(y - 20.0), y - 20.0))
-})
+const arrivals: DryInEachStreet = down_the_lane(6.0)
+const crossings: DryInEachStreet = down_the_lane(0.0)
+
+fn down_the_lane(above_road: F64) -> List<Pose> {
+  List.filled_by(last_street + 1, street => {
+    y = road_y(street) + above_road
+    Pose.facing(vec2(lane_x(y), y), vec2(lane_x(y - 20.0), y - 20.0))
+  })
+}

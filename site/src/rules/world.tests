@@ -4,6 +4,7 @@ import ../village/wall { turns_at }
 import ./advice { play_to_the_end }
 import ./camera { Pose }
 import ./hiding { expect_well_hidden }
+import ./visit { expect_a_way_from_every_trip }
 import ./water { level_below, meters }
 
 fn is_corner(feature: Feature, village: Village) -> Bool {
@@ -67,6 +68,7 @@ test "any village can be built, has sound pictures and keepsakes, and can be pla
   expect_sound_marks(world)
   expect_no_distant_match(world)
   expect_well_hidden(world)
+  expect_a_way_from_every_trip(world)
   play_to_the_end(world)
 }
 
