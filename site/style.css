@@ -191,6 +191,7 @@ main .ending.aside button { padding-inline: 12px }
 .kept { display: grid; grid-template-columns: 72px 1fr; gap: 12px; align-items: center }
 .kept .keepsake { width: 72px; height: 72px; padding: 8px }
 .kept b { display: block }
+.tin li button { justify-self: start; height: 44px; margin-top: 4px; font-size: 1rem }
 .tin .buried { font-style: italic; color: #6b5a45 }
 
 .tools { position: absolute; top: 14px; right: 16px; display: flex; gap: 4px }

@@ -15,8 +15,9 @@ live sound = storage.slot("sound", true)
 // A browser allows sound only after a click or a key press, so this is made for the first peal.
 var audio: AudioContext? = none
 
+// The fade starts again when the tin goes from one past to another, and so does the peal.
 task ring_for_the_past {
-  run while game.phase != :searching
+  run while game.phase != :searching and game.past_share > 0.0
 
   for note in peal {
     if @sound.value { ring(note) }

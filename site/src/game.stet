@@ -6,7 +6,7 @@ import ./leaving { Consent }
 import ./paint/scene { Scene }
 import ./rules/camera { Pose }
 import ./rules/door { doorstep }
-import ./rules/progress { Dig }
+import ./rules/progress { Dig, Trip }
 import ./rules/world { PictureId, World }
 import ./saves { Finds }
 
@@ -169,6 +169,10 @@ fn watch_for_match(seconds: F64) {
   var is_new = false
   current.change((edit visit) => is_new = visit.try_match(@world, @chosen))
   if is_new { saves.keep_finds(current.playing) }
+  remember()
+}
+
+fn remember() {
   enter(:remembering)
   @recalled = @chosen
   @past_share = 0.0
@@ -207,6 +211,25 @@ action say(words: Remark) {
 }
 
 pub fn put_in_the_tin() { @unearthed = none }
+
+// Goes where the tin offers to, with that picture in the hand.
+pub fn travel(id: PictureId) {
+  var taken: Trip? = none
+  current.change((edit visit) => taken = visit.travel(@world, id))
+  trip = taken else return
+
+  // A reload may come before the player has rested here.
+  saves.keep_pose(@village_number, @pose)
+  @chosen = id
+  @is_raised = false
+  match trip {
+    :back => remember()
+    :to_its_street => {
+      enter(:searching)
+      @past_share = 0.0
+    }
+  }
+}
 
 pub fn walk_on() {
   current.change((edit visit) => visit.leave_memory(@picture))

@@ -1,19 +1,11 @@
 import test_tabs { BrowserTab, becomes_true, css, wait }
-import ./helpers { hold_key, open_memory, save_finds, sights, spot_on_plan, start, text_of }
+import ./helpers { expect_on_the_viewpoint, hold_key, open_memory, save_finds, sights, spot_on_plan, start, text_of }
 import ./rules/camera { Pose }
 import ./village/story { occasions }
 
 with test_tabs
 
 fn viewpoint(id: PictureId) -> Pose { World(1).pictures[id].viewpoint }
-
-fn expect_on_the_viewpoint(tab: BrowserTab, id: PictureId) {
-  Pose { spot, heading } = viewpoint(id)
-  marker = tab.attribute(css(".you"), "transform") else panic("no marker")
-  degrees = marker.cut_text("rotate(").1?.replace(")", "").to_float() else panic("no heading")
-  expect (spot_on_plan(tab) - spot).length() < 0.001
-  expect degrees.floor_mod(360.0) == heading.to_degrees().round().floor_mod(360.0)
-}
 
 test "a match fades in the past, and then the water drops and uncovers a street" {
   set_time_limit(120s)

@@ -65,6 +65,8 @@ fn listed(ids: [Int]) -> Text { ids.map(id => "{id}").join(",") }
 
 pub fn text_of(tab: BrowserTab, selector: Str) -> Text { tab.texts(css(selector)).join("|") }
 
+pub fn holes_in(tab: BrowserTab) -> Text? { tab.attribute(css("#present"), "aria-label") }
+
 pub fn hold_key(tab: BrowserTab, key: Str, time: Duration) {
   tab.key_down(key)
   wait(time)
@@ -77,4 +79,23 @@ pub fn spot_on_plan(tab: BrowserTab) -> Spot {
   numbers = marker.cut(')').0.replace("translate(", "").split(' ').list()
   [x, y] = numbers.filter_map(it => it.to_float()) else panic("no position")
   vec2(x, y)
+}
+
+pub fn degrees_on_plan(tab: BrowserTab) -> F64 {
+  marker = tab.attribute(css(".you"), "transform") else panic("no marker")
+  degrees = marker.cut_text("rotate(").1?.replace(")", "").to_float() else panic("no heading")
+  degrees.floor_mod(360.0)
+}
+
+pub fn expect_on_the_viewpoint(tab: BrowserTab, id: PictureId) {
+  Pose { spot, heading } = World(1).pictures[id].viewpoint
+  expect (spot_on_plan(tab) - spot).length() < 0.001
+  expect degrees_on_plan(tab) == heading.to_degrees().round().floor_mod(360.0)
+}
+
+// Chooses a picture's "Go back" in the tin, and waits for its past to fade in.
+pub fn go_back(tab: BrowserTab, title: Str) {
+  tab.click("The tin")
+  tab.click("Go back: {title}")
+  wait(3800ms)
 }

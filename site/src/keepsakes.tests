@@ -1,11 +1,9 @@
 import test_tabs { BrowserTab, becomes_true, css, wait }
-import ./helpers { face_the_keepsake, first, hold_key, open_memory, spot_on_plan, start, text_of }
+import ./helpers { face_the_keepsake, first, hold_key, holes_in, open_memory, spot_on_plan, start, text_of }
 import ./rules/camera { Pose }
 import ./rules/world { World }
 
 with test_tabs
-
-fn holes_in(tab: BrowserTab) -> Text? { tab.attribute(css("#present"), "aria-label") }
 
 // This far short of a keepsake, coming from its viewpoint, and facing it.
 fn short_of(id: PictureId, distance: F64) -> Pose {

@@ -20,6 +20,11 @@ pub fn open() {
   @is_open = true
 }
 
+fn travel(id: PictureId) {
+  @is_open = false
+  game.travel(id)
+}
+
 pub view Tin() {
   if not @is_open { return }
 
@@ -59,6 +64,11 @@ view Entry(id: PictureId) {
       }
     } else {
       <p>{standing.label}</p>
+    }
+    if game.progress.trip_to(game.world, id) is some(trip) {
+      <button class="primary" aria-label="{trip.label}: {occasion.title}" on.click={travel(id)}>
+        {trip.label}
+      </button>
     }
   </li>
 }

@@ -1,6 +1,8 @@
-import test_tabs { css, wait }
+import test_tabs { BrowserTab, becomes_true, css, wait }
+import vectors { vec2 }
 import ./helpers {
-  face_the_keepsake, first, move_to, open_memory, save_finds, sights, start, text_of,
+  degrees_on_plan, expect_on_the_viewpoint, face_the_keepsake, first, go_back, hold_key, holes_in,
+  move_to, open_memory, save_finds, sights, spot_on_plan, start, text_of,
 }
 import ./rules/camera { Pose }
 import ./rules/world { World }
@@ -13,11 +15,12 @@ test "the tin lists all twelve, and says nothing new about a picture that isn't 
   tab.press("t")
   entries = tab.texts(css(".tin li"))
   expect entries.size == 12 and tab.count(css(".tin canvas")) == 6
-  expect entries[0] == "Mam and me, 1935 “{occasions[0].memory}” Still in the silt"
+  expect entries[0] == "Mam and me, 1935 “{occasions[0].memory}” Still in the silt Go back"
   expect entries[1].starts_with(
     "Haytime, 1937 “{occasions[1].memory}” The sickle “Uncle Seth hunted"
   )
-  expect entries[3..5] == ["Miss Ward’s class, 1940 to find", "New shoes for Bonny, 1942 to find"]
+  expect entries[3] == "Miss Ward’s class, 1940 to find Go to its street"
+  expect entries[4] == "New shoes for Bonny, 1942 to find Go to its street"
   expect entries[5] == "Our Peggy’s wedding, 1944 under water"
   expect tab.count(css(".tin .keepsake")) == 1
     and text_of(tab, ".tin header p") == "1 of 12 keepsakes"
@@ -82,4 +85,118 @@ test "a save from before keepsakes has all its finds, and can earn them" {
   wait(1100ms)
   expect text_of(tab, ".unearthed h2") == "The sickle"
   expect text_of(tab, "#keepsakes") == "1 of 12 keepsakes"
+}
+
+test "Go back opens a far picture's memory, and the player can then dig up its keepsake" {
+  set_time_limit(120s)
+  world = World(1)
+  tab = start(found: first(11))
+  expect text_of(tab, "#street") == "Waterside"
+  tab.click("The tin")
+  tab.click("Go back: Mam and me")
+  expect tab.count(css(".tin")) == 0 and text_of(tab, "#street") == "Fell Road"
+  wait(3s)
+  expect tab.count(css("#past")) == 1 and not tab.is_visible("Walk on")
+  wait(800ms)
+  tab.click("Ask Gran")
+  face_the_keepsake(tab, world, 0)
+  expect tab.has_text(css(".guide"), "Forward") and tab.count(css(".glint")) == 1
+
+  tab.click("Walk on")
+  expect_on_the_viewpoint(tab, 0)
+  expect text_of(tab, "#tally") == "11 of 12 found · water down 15.8 m 0 of 12 keepsakes"
+  face_the_keepsake(tab, world, 0)
+  tab.key_down("w")
+  expect becomes_true(10s, () => (spot_on_plan(tab) - world.keepsakes[0]).length() < 0.8)
+  tab.key_up("w")
+  tab.click("Dig")
+  wait(1100ms)
+  expect text_of(tab, ".unearthed h2") == "The scrubbing brush"
+}
+
+test "Go back shows the same past as lining the picture up does" {
+  set_time_limit(120s)
+  tab = open_memory(0)
+  wait(3s)
+  lined_up = sights(tab, "#past")
+  hold_key(tab, "q", 1s)
+  expect sights(tab, "#past") != lined_up
+  go_back(tab, "Mam and me")
+  expect sights(tab, "#past") == lined_up
+    and text_of(tab, "#finds") == "1 of 12 found · water down 0.0 m"
+}
+
+// What a screen reader calls each picture's button.
+fn trips_in(tab: BrowserTab) -> List<Text> {
+  List
+    .filled_by(12, id => css(".tin li:nth-child({id + 1}) button"))
+    .filter(button => tab.count(button) > 0)
+    .map(button => tab.name_of(button))
+}
+
+// Smithy Fold's road is at y = 239, and the lane runs almost straight down the plan there.
+fn expect_on_the_lane_in_smithy_fold(tab: BrowserTab) {
+  expect text_of(tab, "#street") == "Smithy Fold" and tab.count(css("#past")) == 0
+  expect (spot_on_plan(tab) - vec2(-7.0, 239.0)).length() < 0.01
+  expect degrees_on_plan(tab) == 273.0
+}
+
+test "Go to its street puts the player on the lane with that picture lowered, even after a reload" {
+  set_time_limit(120s)
+  tab = start(found: first(4), pose: World(1).pictures[0].viewpoint)
+  tab.click("Our Peggy’s wedding, to find")
+  tab.click("Hold it up")
+  wait(1s)
+  tab.click("The tin")
+  expect trips_in(tab) == [
+    "Go back: Mam and me",
+    "Go back: Haytime",
+    "Go back: Fetching water",
+    "Go back: Miss Ward’s class",
+    "Go to its street: New shoes for Bonny",
+    "Go to its street: Our Peggy’s wedding",
+  ]
+
+  tab.click("Go to its street: New shoes for Bonny")
+  expect tab.count(css(".tin")) == 0 and tab.count(css(".held")) == 0
+  expect text_of(tab, ".hand h2") == "New shoes for Bonny, 1942"
+  expect text_of(tab, "#finds") == "4 of 12 found · water down 5.8 m"
+  expect_on_the_lane_in_smithy_fold(tab)
+  tab.reload()
+  expect_on_the_lane_in_smithy_fold(tab)
+}
+
+test "Go to its street leaves a memory, and the water that was waiting leaves that street" {
+  set_time_limit(120s)
+  tab = open_memory(3)
+  expect text_of(tab, "#finds") == "4 of 12 found · water down 4.3 m"
+  tab.click("The tin")
+  tab.click("Go to its street: Our Peggy’s wedding")
+  expect text_of(tab, "#street") == "Church Walk" and tab.count(css("#past")) == 0
+  expect text_of(tab, ".hand h2") == "Our Peggy’s wedding, 1944"
+  expect text_of(tab, "#finds") == "4 of 12 found · water down 5.8 m"
+  expect spot_on_plan(tab).y == 215.0
+  hold_key(tab, "w", 2s)
+  expect spot_on_plan(tab).y < 212.0
+}
+
+test "Go back goes from one memory to another, and a reload returns to the second's viewpoint" {
+  set_time_limit(120s)
+  tab = start(found: first(4))
+  go_back(tab, "Haytime")
+  tab.click("Put aside")
+  hold_key(tab, "d", 3s)
+  go_back(tab, "Miss Ward’s class")
+  expect text_of(tab, "#street") == "School Lane"
+  expect text_of(tab, ".words p") == "“{occasions[3].memory}”"
+  tab.click("Ask Gran")
+  face_the_keepsake(tab, World(1), 3)
+  expect text_of(tab, ".guide") == "Gran: “Forward, about 31 paces.”"
+  glint = tab.bounding_box(css(".glint > g"))
+  expect (glint.x + glint.width / 2.0).is_near(640.0, 4.0)
+
+  if each(false, true) { tab.click("Walk on") }
+  tab.reload()
+  expect_on_the_viewpoint(tab, 3)
+  expect tab.count(css("#past")) == 0
 }
