@@ -197,13 +197,13 @@ main .ending.aside button { padding-inline: 12px }
 .tools { position: absolute; top: 14px; right: 16px; display: flex; gap: 4px }
 .tools > button { width: 40px; height: 40px; border: 0; color: inherit; background: var(--glass) }
 
-.welcome { width: min(560px, 100vw - 24px); max-width: none; padding: 28px 30px 0; color: var(--ink); background: var(--paper); border-radius: 4px }
+.welcome { width: min(600px, 100vw - 24px); max-width: none; padding: 28px 30px 0; color: var(--ink); background: var(--paper); border-radius: 4px }
 .welcome::backdrop { background: transparent; backdrop-filter: none }
 @media (min-width: 1200px) { .welcome { margin-right: 32px } }
 .welcome h2 { margin: 22px 0 10px; font-size: clamp(1.6rem, 6vw, 2.2rem); font-weight: 400; text-align: center }
 .welcome p { margin: 0 0 10px; color: inherit; font-size: 1.08rem; line-height: 1.4 }
 .fan { display: flex; justify-content: center }
-.fan .print { width: 36%; min-width: 0; margin: 0 -8px; border: 6px solid #fffaf0; box-shadow: 0 2px 8px #0005 }
+.fan .print { width: 30%; min-width: 0; margin: 0 -8px; border: 6px solid #fffaf0; box-shadow: 0 2px 8px #0005 }
 .fan :nth-child(1) { rotate: -7deg; translate: 0 8px }
 .fan :nth-child(2) { z-index: 1 }
 .fan :nth-child(3) { rotate: 6deg; translate: 0 8px }

@@ -71,8 +71,12 @@ view Welcome() {
     <p>
       <b>"Then step into the memory."</b>
       " A keepsake glints there, and Ask Gran points the way. Remember the place by the stones, walk "
-      "on, and Dig there in the ruins. The tin holds all that you’ve found. With all twelve "
-      "keepsakes, her key opens her door on Waterside."
+      "on, and Dig there in the ruins. With all twelve keepsakes, her key opens her door on "
+      "Waterside."
+    </p>
+    <p>
+      <b>"The tin holds your finds, and saves the walk."</b>
+      " Choose Go back for a found picture, or Go to its street for one to find."
     </p>
     <div class="keys">
       <dl class="shortcuts">

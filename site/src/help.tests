@@ -45,10 +45,19 @@ test "the help tells of memories, digging, the tin and the key, and starts at it
     "Dig there in the ruins",
     "The tin holds",
     "her key opens",
+    "Go back",
+    "Go to its street",
   ] {
     expect tab.has_text(css(".welcome"), words)
   }
 
   expect text_of(tab, ".keys").ends_with("Dig F The tin T")
   expect tab.bounding_box(css(".welcome h2")).y > 0.0 and tab.bounding_box("Walk down").y < 509.0
+}
+
+test "the whole help shows on a laptop, down to its last key" {
+  set_time_limit(120s)
+  tab = open_tab("/")
+  keys = tab.bounding_box(css(".keys"))
+  expect keys.y + keys.height <= tab.bounding_box(css(".welcome .actions")).y
 }

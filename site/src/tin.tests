@@ -200,3 +200,92 @@ test "Go back goes from one memory to another, and a reload returns to the secon
   expect_on_the_viewpoint(tab, 3)
   expect tab.count(css("#past")) == 0
 }
+
+test "going somewhere drops a dig that's under way, and keeps the holes that are dug" {
+  set_time_limit(120s)
+  world = World(1)
+  from = Pose.facing(world.pictures[3].viewpoint.spot, world.keepsakes[3])
+  tab = start(found: first(4), pose: from)
+  tab.click("Dig")
+  wait(1100ms)
+  tab.key_down("w")
+  expect becomes_true(10s, () => (spot_on_plan(tab) - world.keepsakes[3]).length() < 0.8)
+  tab.key_up("w")
+  tab.click("Dig")
+  wait(500ms)
+  if each(true, false) {
+    go_back(tab, "Mam and me")
+    tab.click("Walk on")
+  } else {
+    tab.click("The tin")
+    tab.click("Go to its street: New shoes for Bonny")
+  }
+
+  wait(1s)
+  expect holes_in(tab) == "The ruins, with 1 hole"
+  expect text_of(tab, "#keepsakes") == "0 of 12 keepsakes"
+}
+
+test "going somewhere ends a walk to a tapped spot" {
+  set_time_limit(120s)
+  tab = start(found: first(4), pose: World(1).pictures[0].viewpoint)
+  tab.point_at(css(".stage"), 400, 520)
+  tab.pointer_down()
+  tab.pointer_up()
+  wait(300ms)
+  expect spot_on_plan(tab) != World(1).pictures[0].viewpoint.spot
+  tab.click("The tin")
+  tab.click("Go to its street: New shoes for Bonny")
+  wait(1s)
+  expect_on_the_lane_in_smithy_fold(tab)
+}
+
+test "going somewhere doesn't find a picture that was a moment from being matched" {
+  set_time_limit(120s)
+  tab = start(found: [0], pose: World(1).pictures[1].viewpoint)
+  tab.click("Hold it up")
+  wait(200ms)
+  tab.click("The tin")
+  tab.click(each("Go back: Mam and me", "Go to its street: Haytime"))
+  wait(1s)
+  expect text_of(tab, "#finds") == "1 of 12 found · water down 1.4 m"
+}
+
+test "a tab in a memory can go back to a picture that another finds, in a street it hasn't seen" {
+  set_time_limit(120s)
+  tab = open_memory(3)
+  tab.click("The tin")
+  save_finds(tab, [0, 1, 2, 3, 5], dug: [0])
+  tab.click("Go back: Our Peggy’s wedding")
+  wait(3800ms)
+  expect text_of(tab, "#tally") == "5 of 12 found · water down 5.8 m 1 of 12 keepsakes"
+  tab.click("Walk on")
+  expect_on_the_viewpoint(tab, 5)
+}
+
+test "a new game's two buttons can be scrolled to and tapped in a small window" {
+  set_time_limit(120s)
+  tab = start()
+  (width, height) = each((375, 553), (800, 280))
+  tab.resize(width, height)
+  for title in ["Haytime", "Mam and me"] {
+    tab.tap("The tin")
+    expect trips_in(tab) == ["Go to its street: Mam and me", "Go to its street: Haytime"]
+    expect tab.bounding_box("Go to its street: {title}").height >= 44.0
+    tab.tap("Go to its street: {title}")
+    expect tab.count(css(".tin")) == 0 and tab.has_text(css(".hand h2"), title)
+  }
+}
+
+test "the tin's buttons work by keyboard, and the keys then walk" {
+  set_time_limit(120s)
+  tab = start(found: first(4))
+  tab.press("t")
+  for _ in 0..5 { tab.press("tab") }
+  expect tab.is_focused("Go to its street: New shoes for Bonny")
+  tab.press(each("enter", "space"))
+  expect tab.count(css(".tin")) == 0 and tab.count(css(".held")) == 0
+  expect_on_the_lane_in_smithy_fold(tab)
+  hold_key(tab, "w", 1s)
+  expect spot_on_plan(tab).y < 238.5
+}
