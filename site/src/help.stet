@@ -31,6 +31,9 @@ fn works_now(shortcut: Shortcut) -> Bool {
 }
 
 pub fn run_shortcut(event: KeyEvent) {
+  // Someone who means to lower the picture would press "Walk on", which has the focus.
+  if event.code == "Space" and game.phase == :remembering { return event.prevent_default() }
+
   shortcut = @listener.press(event, commands.filter(it => works_now(it.id))) else return
   if event.repeat { return }
   match shortcut {

@@ -1,5 +1,5 @@
 import test_tabs { css, open_tab, wait }
-import ./helpers { start, text_of }
+import ./helpers { expect_on_the_viewpoint, first, go_back, open_memory, start, text_of }
 
 with test_tabs
 
@@ -60,4 +60,30 @@ test "the whole help shows on a laptop, down to its last key" {
   tab = open_tab("/")
   keys = tab.bounding_box(css(".keys"))
   expect keys.y + keys.height <= tab.bounding_box(css(".welcome .actions")).y
+}
+
+test "in a memory, Space does nothing, and Enter walks on" {
+  set_time_limit(120s)
+  tab = start(found: first(4))
+  go_back(tab, "Haytime")
+  expect tab.is_focused("Walk on")
+  before = tab.screen()
+  for key in ["space", "shift+space"] {
+    tab.press(key)
+    expect tab.screen() == before
+  }
+
+  tab.press("enter")
+  expect not tab.is_visible("Walk on")
+  expect_on_the_viewpoint(tab, 1)
+}
+
+test "Space still presses a button in the tin, when that's opened in a memory" {
+  set_time_limit(120s)
+  tab = open_memory(0)
+  tab.press("space")
+  expect tab.is_visible("Walk on")
+  tab.press("t")
+  tab.press_in("Go to its street: Haytime", "space")
+  expect tab.count(css(".tin")) == 0 and text_of(tab, ".hand h2") == "Haytime, 1937"
 }
