@@ -143,6 +143,9 @@ main {
 .words.aside button { position: static; text-decoration: none }
 @keyframes appear { from { opacity: 0 } }
 
+/* Her hearth is in the middle of the view, or to the right of it. */
+.at-home .words.aside { margin-left: 0 }
+
 .stroked { fill: none; stroke-linecap: round; stroke-linejoin: round }
 .glint { position: absolute; inset: 0; width: 100%; height: 100%; pointer-events: none }
 .halo { fill: #ffb400; opacity: 0.55; filter: blur(2px) }

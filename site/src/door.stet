@@ -1,15 +1,12 @@
 // Walking the village as it was, up to Gran's own door.
 import ./game
-import ./narration { News }
+import ./narration { News, Words }
 import ./village/story { last_word }
 
 pub view AtHome() {
-  <section class="memory" aria-label="The village as it was">
+  <section class="memory at-home" aria-label="The village as it was">
     if game.is_door_open {
-      <div class="words" role="status">
-        <h2>"The door opens"</h2>
-        <p>"“{last_word}”"</p>
-      </div>
+      <Words role="status" title="The door opens" words={last_word}/>
     }
     <div class="actions">
       if game.is_key_offered {

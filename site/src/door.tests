@@ -1,5 +1,7 @@
-import test_tabs { BrowserTab, css, wait }
-import ./helpers { first, save_finds, start, text_of }
+import test_tabs { BrowserTab, becomes_true, css, wait }
+import ./helpers {
+  expect_on_the_viewpoint, first, go_back, hold_key, is_misty, save_finds, start, text_of,
+}
 import ./rules/camera { Pose }
 import ./rules/world { World }
 import ./village/story { occasions }
@@ -58,4 +60,46 @@ test "her key isn't offered at 2.1 m, at her back door or at a neighbor's" {
   tab = at_home(12, each(before_her_door(2.1), before_her_door(-6.2), next_door))
   expect not tab.is_visible("Use her key")
   expect text_of(tab, ".guide") == "Her house is on Waterside, with the pram outside."
+}
+
+test "Gran's last word can be put aside, clear of the hearth, and brought back" {
+  set_time_limit(120s)
+  tab = at_home(12, before_her_door(1.9))
+  for button in ["Use her key", "Put aside"] { tab.click(button) }
+  expect not tab.is_visible("“{last_word}”")
+  for (width, height) in [(1280, 800), (375, 553), (800, 280)] {
+    tab.resize(width, height)
+    words = tab.bounding_box(css(".words"))
+    expect words.x + words.width < 0.45 * F64(width)
+  }
+
+  tab.click("Gran’s words")
+  expect tab.is_visible("“{last_word}”")
+}
+
+test "the tin goes from her open door to a memory, and the door is shut when the player returns" {
+  set_time_limit(240s)
+  tab = at_home(12, before_her_door(1.9))
+  for button in ["Use her key", "Put aside"] { tab.click(button) }
+  go_back(tab, "Haytime")
+  expect text_of(tab, ".words h2") == "Haytime, 1937"
+
+  // The mist that's 35 m to the right is 21.3 m from the sickle, and the last steps slide along it.
+  hold_key(tab, "d", 11s)
+  tab.press("g")
+  tab.key_down("q")
+  expect becomes_true(3s, () => tab.has_text(css(".guide"), "Forward, about 29 paces."))
+  tab.key_up("q")
+  expect not is_misty(tab.color_at(css("#past"), 640, 480))
+  hold_key(tab, "e", 2s)
+  expect is_misty(tab.color_at(css("#past"), 640, 480))
+  tab.click("Walk on")
+  expect_on_the_viewpoint(tab, 1)
+
+  go_back(tab, "Locking up")
+  for button in ["Walk on", "Walk it as it was"] { tab.click(button) }
+  hold_key(tab, "w", 4s)
+  expect tab.count(css(".words")) == 0
+  tab.click("Use her key")
+  expect tab.is_visible("“{last_word}”")
 }

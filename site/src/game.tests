@@ -1,5 +1,7 @@
 import test_tabs { BrowserTab, becomes_true, css, wait }
-import ./helpers { expect_on_the_viewpoint, hold_key, open_memory, save_finds, sights, spot_on_plan, start, text_of }
+import ./helpers {
+  expect_on_the_viewpoint, hold_key, open_memory, save_finds, sights, spot_on_plan, start, text_of,
+}
 import ./rules/camera { Pose }
 import ./village/story { occasions }
 

@@ -55,6 +55,8 @@ pub fn sights(tab: BrowserTab, canvas: Str) -> List<TestColor> {
   List.filled_by(12, i => tab.color_at(css(canvas), F64(i * 100 + 50), 420.0))
 }
 
+pub fn is_misty(color: TestColor) -> Bool { min(color.r, min(color.g, color.b)) > 200 }
+
 // With no keepsakes, this writes a save as the game did before there were any.
 pub fn save_finds(tab: BrowserTab, found: [Int], village: Int = 1, dug: [Int] = []) {
   keepsakes = if dug.is_empty() { "" } else { ",\"dug\":[{listed(dug)}]" }

@@ -1,5 +1,7 @@
 import test_tabs { BrowserTab, becomes_true, css, wait }
-import ./helpers { face_the_keepsake, first, hold_key, holes_in, open_memory, spot_on_plan, start, text_of }
+import ./helpers {
+  face_the_keepsake, first, hold_key, holes_in, open_memory, spot_on_plan, start, text_of,
+}
 import ./rules/camera { Pose }
 import ./rules/world { World }
 

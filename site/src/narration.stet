@@ -103,20 +103,26 @@ pub view News() {
   </p>
 }
 
-pub view Memory() {
+// What Gran says in the past, which can be put aside to see what's behind it.
+pub view Words(title: Str, words: Str, ...div) {
   var is_put_aside = false
+
+  <div class="words" class.aside={@is_put_aside}>
+    <div hidden={@is_put_aside} ...>
+      <h2>{title}</h2>
+      <p>"“{words}”"</p>
+    </div>
+    <button on.click={@is_put_aside = not @is_put_aside}>
+      if @is_put_aside { "Gran’s words" } else { "Put aside" }
+    </button>
+  </div>
+}
+
+pub view Memory() {
   occasion = occasions[game.chosen]
 
   <section class="memory" aria-label="Memory">
-    <div class="words" class.aside={@is_put_aside}>
-      <div id="memory-words" hidden={@is_put_aside}>
-        <h2>"{occasion.title}, {occasion.year}"</h2>
-        <p>"“{occasion.memory}”"</p>
-      </div>
-      <button on.click={@is_put_aside = not @is_put_aside}>
-        if @is_put_aside { "Gran’s words" } else { "Put aside" }
-      </button>
-    </div>
+    <Words id="memory-words" title="{occasion.title}, {occasion.year}" words={occasion.memory}/>
     <div class="actions">
       <button class="primary" autofocus aria-describedby="memory-words" on.click={game.walk_on()}>
         "Walk on"

@@ -1,5 +1,5 @@
-import test_tabs { BrowserTab, TestColor, css, wait }
-import ./helpers { hold_key, open_memory, save_finds, sights, start, text_of }
+import test_tabs { BrowserTab, css, wait }
+import ./helpers { hold_key, is_misty, open_memory, save_finds, sights, start, text_of }
 import ./rules/world { World }
 
 with test_tabs
@@ -92,8 +92,6 @@ test "whatever changes, the canvas comes to show just what a reload would paint"
   expect changed == (tab.attribute(css("#present"), "width"), sights(tab, "#present"))
   expect changed != look
 }
-
-fn is_misty(color: TestColor) -> Bool { min(color.r, min(color.g, color.b)) > 200 }
 
 test "someone who walks downhill in the first memory is stopped by mist, and the water waits" {
   set_time_limit(120s)

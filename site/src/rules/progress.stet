@@ -91,8 +91,8 @@ pub fn Progress.standing(self, world: World, id: PictureId) -> Standing {
   if world.pictures[id].street <= @lowest_street() { :waiting } else { :drowned }
 }
 
-pub table Trip | label: Str {
-  back | "Go back"
+pub table Trip  | label: Str {
+  back          | "Go back"
   to_its_street | "Go to its street"
 }
 
