@@ -38,7 +38,8 @@ main {
     radial-gradient(ellipse at 50% 42%, transparent 55%, rgb(40 22 8 / 0.36));
 }
 
-.heading { position: absolute; top: 14px; left: 20px; pointer-events: none; text-shadow: 0 0 2px #000c, 0 1px 6px #000a }
+/* It has a dark backing, since it may be in front of whitewash or mist. */
+.heading { position: absolute; top: 8px; left: 10px; padding: 6px 10px; border-radius: var(--radius); background: var(--glass); pointer-events: none }
 .heading h1 { margin: 0; font-size: 0.75rem; font-weight: 400; letter-spacing: 0.18em; text-transform: uppercase }
 .heading p { margin: 0 }
 #street { width: fit-content; font-size: 1.9rem; line-height: 1.2 }
@@ -221,9 +222,9 @@ main:has(.welcome) > :is(.hand, .album, .pad, .kit, .plan, .guide, .heading, .he
   .touch-help { display: block }
 }
 
-/* The tally wraps before it reaches the frame. */
+/* The heading wraps before it reaches the frame. */
 @media (orientation: landscape) {
-  #tally { max-width: calc(max(min(25vw, 280px), 50vw - 45vh) - 32px); width: fit-content }
+  .heading { box-sizing: content-box; max-width: calc(max(min(25vw, 280px), 50vw - 45vh) - 32px) }
 }
 
 /* In a small window, the print in the hand shrinks to stay clear of the frame. */
@@ -243,12 +244,14 @@ main:has(.welcome) > :is(.hand, .album, .pad, .kit, .plan, .guide, .heading, .he
 
 @media (orientation: landscape) and (max-width: 1100px) and (min-height: 561px) {
   .guide { max-width: 50vw }
+  .heading { left: 6px; padding-inline: 8px }
+  #street { font-size: min(1.9rem, 3vw) }
 }
 
 /* A short one has no room between the frame and the strip, so the guide goes along the top. */
 @media (orientation: landscape) and (max-height: 560px) {
   .heading h1, .plan, .fan { display: none }
-  .heading { top: 4px; left: 16px; font-size: 0.8rem; line-height: 1.25 }
+  .heading { top: 4px; left: 6px; padding: 0 8px 3px; font-size: 0.8rem; line-height: 1.25 }
   #street { font-size: 1.3rem }
   .tools { top: 4px }
   .hand h2, .hand p, .guide, .ending p { font-size: 0.8rem }
@@ -278,7 +281,7 @@ main:has(.welcome) > :is(.hand, .album, .pad, .kit, .plan, .guide, .heading, .he
 /* An upright window has its panels below the frame, and two columns of buttons beside the pad. */
 @media (orientation: portrait) {
   :root { --hand-width: min(150px, 50vw - 85px) }
-  .heading { top: 4px; left: 14px; font-size: min(0.9rem, 3.6vw); line-height: 1.25 }
+  .heading { inset: 0 0 auto; padding: 4px 0 4px 14px; border-radius: 0; font-size: min(0.9rem, 3.6vw); line-height: 1.25 }
   .heading h1 { margin-bottom: -6px; font-size: min(0.75rem, 3.2vw) }
   #street { font-size: 1.5rem; line-height: 40px }
   #tally > :is(span, .separator) { display: inline }

@@ -41,9 +41,12 @@ test "the prints are sepia, and the one in the hand changes with the choice" {
 }
 
 const panels = [
-  "#street", "#tally", ".held", ".guide", ".ending", ".hand figure", ".hand .actions", ".album",
-  ".words", ".memory .actions", ".kit", ".pad", ".plan", ".tools",
+  ".heading", "#street", "#tally", ".held", ".guide", ".ending", ".hand figure", ".hand .actions",
+  ".album", ".words", ".memory .actions", ".kit", ".pad", ".plan", ".tools",
 ]
+
+// An upright window has its tools on the heading's backing too.
+const on_the_heading = ["#street", "#tally", ".tools"]
 
 fn layout_faults(tab: BrowserTab, width: Int, height: Int) -> List<Text> {
   tab.resize(width, height)
@@ -56,6 +59,7 @@ fn layout_faults(tab: BrowserTab, width: Int, height: Int) -> List<Text> {
         and box.y + box.height <= F64(height)
       if not fits { faults.push("{panel} is cut off") }
       for (name, other) in boxes {
+        if name == ".heading" and on_the_heading.has(panel) { continue }
         if other.overlaps(box) { faults.push("{panel} covers {name}") }
       }
 
@@ -118,6 +122,18 @@ test "the panels keep apart in small windows, on every screen" {
   }
 
   expect sizes.flat_map(((width, height)) => layout_faults(tab, width, height)) == []
+}
+
+test "the longest street's name stays on the heading's backing, clear of the held print" {
+  set_time_limit(120s)
+  tab = start(found: first(6))
+  tab.set_reduced_motion(true)
+  tab.click("Hold it up")
+  expect tab.texts(css("#street")) == ["Post Office Row"]
+  for (width, height) in [(320, 550), (640, 320), (640, 570), (800, 280), (932, 630), (1280, 800)] {
+    expect layout_faults(tab, width, height) == []
+    expect not tab.overflows_horizontally(css(".heading"))
+  }
 }
 
 test "Dig and The tin can be tapped in a strip of a window, on a phone and on a laptop" {
