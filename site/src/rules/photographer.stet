@@ -23,6 +23,7 @@ pub fn photograph(occasion: Occasion, whole: Village, ruins: Village, edit rng: 
   claim if result is some(picture) {
     picture.street == occasion.street
       and has_room(picture.viewpoint.spot, ruins)
+      and has_room(picture.viewpoint.spot, whole)
       and pins_down_its_spot(picture)
       and every mark in picture.marks {
         mark.feature.survives(whole, ruins)
@@ -36,7 +37,7 @@ pub fn photograph(occasion: Occasion, whole: Village, ruins: Village, edit rng: 
     swing = mix(0.62, 1.15, (F64(attempt) / F64(tries)).powi(2))
     viewpoint = choose_viewpoint(occasion, whole, swing, edit rng)
     if not is_well_placed(viewpoint, occasion, whole) { continue }
-    if not has_room(viewpoint.spot, ruins) { continue }
+    if not (has_room(viewpoint.spot, ruins) and has_room(viewpoint.spot, whole)) { continue }
     features = choose_features(viewpoint, occasion, whole, ruins)
     picture = develop(viewpoint, occasion.street, features, whole, ruins) else continue
     if pins_down_its_spot(picture) { return picture }

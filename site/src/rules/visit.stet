@@ -119,6 +119,14 @@ pub fn Visit.travel(edit self, world: World, id: PictureId) -> Trip? {
     @progress.level() == min(old @progress.level(), level_below(wanted.street))
   }
 
+  // The player isn't left in a wall, or in a memory that they haven't earned or can't walk on from.
+  claim if result is not none { has_room(@walker.pose.spot, world.ruins) }
+  claim if result == :back {
+    has_room(@walker.pose.spot, world.whole)
+      and (old @progress).has_found(id)
+      and @progress.has_uncovered(wanted.street)
+  }
+
   // Nothing is found or dug up for the player, and nothing is lost.
   claim @village == old @village
   claim every other in 0..picture_count {

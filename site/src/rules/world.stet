@@ -7,6 +7,7 @@ import ../village/village { Village }
 import ./hiding { are_apart, hide_keepsakes, is_hiding_place }
 import ./photographer { photograph, pins_down_its_spot }
 import ./picture { Picture }
+import ./walker { crossing }
 import ./walking { has_room }
 
 pub const picture_count = 12
@@ -32,6 +33,8 @@ pub type World {
   }
   // Nobody is sent to a spot that's in a wall or out of bounds.
   claim every picture in @pictures { has_room(picture.viewpoint.spot, @ruins) }
+  claim every picture in @pictures { has_room(picture.viewpoint.spot, @whole) }
+  claim every picture in @pictures { has_room(crossing(picture.street).spot, @ruins) }
   claim every picture in @pictures { pins_down_its_spot(picture) }
   // Each picture is uncovered by the time that as many have been found as come before it.
   claim every id in 0..@pictures.size { @pictures[id].street <= id }
@@ -56,12 +59,13 @@ pub fn World.new(number: u32) -> World {
   panic("no village had a dozen pictures that could be used")
 }
 
-// Returns none if the water left too little of some picture's subject.
+// Returns none if the water left too little of some picture's subject, or its street is blocked.
 fn try_world(edit rng: random.Rng) -> World? {
   whole = Village(edit rng)
   ruins = drown(whole, edit rng)
   var pictures = List<Picture>()
   for occasion in occasions {
+    if not has_room(crossing(occasion.street).spot, ruins) { return none }
     pictures.push(try photograph(occasion, whole, ruins, edit rng))
   }
 
