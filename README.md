@@ -52,29 +52,31 @@ These are proved, for every village. Each says where its proof stops. They all r
 - **The water never rises over a place that has been uncovered,** and no find or keepsake is forgotten. While the page is open, the only way to higher water is on to a later village. That covers every handler, action and task, including any that's added: the game's var is in current.stet, whose one function makes each caller prove it. package.stet stops other files from calling a second writer there, but a task or a change to that function, inside that file, wouldn't be covered. Drawing the water at that level is only tested.
 - **"Another village" needs a yes,** and it's a yes to leaving the village that was asked about. That the page then goes just one village on from there is only tested, and so is following another tab to a later one. Only game.stet and the loading of a save can do either.
 - **Saving a game and loading it floods nothing and loses no keepsake,** whatever was in the save before. A loaded game has just the saved finds and keepsakes, and the water that they've earned. When the page saves, the line that loads, and the trip through the browser's storage are only tested. A save that fails is tried again when the tab is hidden, reloaded or closed. If there's still no room, or the browser loses the save while no tab is open, a reload goes back to whatever it does have.
-- **The player is never in the water,** whether they walk, in the ruins or in a memory, arrive, come back from a save or a memory, are eased onto a viewpoint or are moved out of a wall.
+- **The player is never in the water,** whether they walk, in the ruins or in a memory, arrive, are taken somewhere by the tin, come back from a save or a memory, are eased onto a viewpoint or are moved out of a wall.
 - **Every keepsake can be had.** A village has one place for each, which is dry once the water has left its picture's street, and has room to stand both then and now. If its picture is found, a dig on that spot brings it up. It's 8 to 30 m from its viewpoint and over 6 m from the others. It also passes the checks for being in the open, being by a wall that's a meter high, and having a clear way from the viewpoint, both then and now. The geometry of those checks is only tested, and so are finding such places, and drawing the glint there.
 - **A dig brings up a keepsake exactly when one that counts is within 1 m,** and is "Only silt" exactly when none is within 3 m. It gains that keepsake and no other, finds no picture, and leaves the water alone. That the page digs only in the ruins, after a second, and says those words, is only tested.
 - **A walk in a memory never goes from within 35 m of the viewpoint to beyond it,** or from open ground to inside a wall, and doesn't move the water. Leaving puts the player exactly on the viewpoint, once the water has left its street. That the page opens a memory only then, starts them on the viewpoint, uses that walk and keeps the water waiting is only tested, and so is a reload.
+- **The tin offers "Go to its street" for just the pictures that are to find, and "Go back" for just the found ones in streets that are earned.** A trip puts the player at rest, exactly on that picture's viewpoint or its street's crossing. The spot is dry, and passes the check for room to stand in the ruins, and for "Go back" in the village as it was too. A trip finds, digs up and loses nothing, and lowers the water only if it hasn't yet left that street, and then just that far. That the crossing is where the lane meets the road, and that the player can walk away, are only tested. So is all that the page does with a trip: the buttons, opening the memory, dropping a dig and saving the spot.
 - **Her key is ready exactly when the player is within 2 m of the door and has all twelve keepsakes.** With fewer, the number missing is right. Which door that is, and that the page asks only in the village as it was, are only tested.
 
 The proof about handlers rests on Stet's model of a page, which is experimental. `stet prove` notes that the rule in current.stet is "empty", but it does refuse a function, an action or a task that floods the village.
 
-These are only tested. The first five are tried on some fixed villages and on 200 generated numbers, and `stet test site/src/rules/world.tests --for 10m` tries more.
+These are only tested. The first six are tried on some fixed villages and on 200 generated numbers, and `stet test site/src/rules/world.tests --for 10m` tries more.
 
 - A village with a dozen usable pictures is found. About two attempts in five succeed, and the page gives up after 1,000.
 - Each marked feature is a true corner, both then and now, according to a separate model of a corner.
 - No picture matches from a grid of spots between 2 m and 10 m from its viewpoint. All that's proved is that each has passed a check of 48 spots 1.5 m away, and it may still match between those.
 - Someone who keeps to the roads and follows Gran's advice finds all twelve pictures.
 - Each village has a place for every keepsake, which is outdoors, off the roads and by a high wall according to a separate model, and can be walked to both then and now. The page gives up after 1,000 tries. In one run over villages 1 to 10,000, every picture had at least nine places to choose from.
+- From wherever the tin takes the player, they can walk along the road between the lane and the viewpoint, with the water as high as it can be.
 - Six villages have the ruins, photographs and viewpoints that they had before there were keepsakes, and a save from then opens with its finds.
 - Someone who follows Gran's advice in a memory comes to its keepsake, in three villages.
 - Drowning takes every roof, topples some walls and adds silt, in four villages.
 - Walls stop the player, even in a slow frame, and a ruin's doorways don't. There's a way out from the middle of any building that the player can stand in.
 - Two tabs keep each other's finds and keepsakes, even if one saves over the other's.
-- The briefest tap on a key or an arrow is a nudge, and the water falls at one speed, however fast the frames come.
+- The briefest tap on a key or an arrow is a nudge, and the water drains at one speed, however fast the frames come.
 - The canvas comes to show what a reload would paint, after any change.
-- The page's controls, saving, figures, rings, labels, holes, tin and plan, the layout of six screens at 49 sizes, where the mist begins, the painting of sloping tops, and a few pixels of its canvases. The rest of the painting was checked by eye. Nothing checks how the bells sound.
+- The page's controls, saving, figures, rings, labels, holes, tin and plan, the layout of six screens at 49 sizes, where the mist begins, the painting of sloping tops, and a few pixels of its canvases. The rest of the painting was checked by eye. So was the heading's backing. Nothing checks how the bells sound.
 
 ## Limits
 
@@ -94,6 +96,7 @@ These are only tested. The first five are tried on some fixed villages and on 20
 - A keepsake can be walked to in a straight line from its viewpoint, unless there's no such place. It's then along the street, and up or down the hill.
 - The player steps over a low garden wall in a memory, as they do elsewhere. Mist also stands at the village's bounds, if they're nearer than 35 m. A memory has no plan.
 - "Dig" stays on the screen in a memory, dimmed, where a tap has Gran say to dig in the ruins. F does nothing there. The player can't walk during a dig, and Gran's answer shows for five seconds.
+- "Go to its street" leaves a memory at once, without the fade. A reload keeps the spot, and chooses the first picture to find, as it always does.
 - The guide's reminder is of the last memory's keepsake, or of the first that's buried if that one's been dug up. It lasts until a reload, or a walk in the village as it was. After the last picture it's in the ending, which can be put aside.
 - A picture is "to find" as soon as its street is earned, while its road is still under water, and the player is never in the water. So if the tin takes them to a street that the water hasn't yet left, it falls from that street at once, and no farther. A picture that an edited save calls found, in a street that isn't earned, has no button.
 - Using her key turns the player to the door, and they can look in but not go in. It's shut again when they go back to the ruins.

@@ -175,6 +175,8 @@ test "Go to its street leaves a memory, and the water that was waiting leaves th
   expect text_of(tab, "#street") == "Church Walk" and tab.count(css("#past")) == 0
   expect text_of(tab, ".hand h2") == "Our Peggy’s wedding, 1944"
   expect text_of(tab, "#finds") == "4 of 12 found · water down 5.8 m"
+  tab.reload()
+  tab.set_frame_rate(10)
   expect spot_on_plan(tab).y == 215.0
   hold_key(tab, "w", 2s)
   expect spot_on_plan(tab).y < 212.0
