@@ -65,9 +65,10 @@ fn try_world(edit rng: random.Rng) -> World? {
   ruins = drown(whole, edit rng)
   var pictures = List<Picture>()
   for occasion in occasions {
-    if not has_room(crossing(occasion.street).spot, ruins) { return none }
     pictures.push(try photograph(occasion, whole, ruins, edit rng))
   }
+
+  if not pictures.all(picture => has_room(crossing(picture.street).spot, ruins)) { return none }
 
   // Saves are older than keepsakes, so these come last, and a village isn't given up for their
   // sake.
