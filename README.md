@@ -43,23 +43,28 @@ A held picture has a ring on each of its three or four features. Near the right 
 
 ## The rules
 
-These are proved, for every village. Each says where its proof stops. They all rest on the small functions that give the ground's height and each street's water level, and that say what's dry or above the water, and those are only tested.
+These are proved for every village, and each says where its proof stops. Two gaps are common to them all:
 
-- **A picture is used only if at least three features in it survive.** Each of a village's twelve pictures marks three or more, at different places in its frame. Each of those is above the water once that has left its street, and passes the checks for being a corner and for being in sight, both in the whole village and in its ruins. The geometry of those checks is only tested.
-- **Its viewpoint will be dry** once the water has left its street. Until all twelve are found, in whatever order, there's always one left whose viewpoint is dry, and is accepted as a match, at the level that the player has earned. Every viewpoint passes the check for room to stand in the ruins. That the player can walk there is only tested.
-- **Matches are judged by where those same features fall in the frame.** A view matches exactly when each is within 18 units of its place in the photograph, in a frame that's 900 wide. The true viewpoint always matches. The perspective that places them is only tested.
+- **The geometry is only tested.** The proofs show that the game goes by its own checks, and not that those are right. The checks say how high the ground and each street's water are, what's dry, where a point falls in the frame, what's a corner, what's in sight, where there's room to stand, and what's a clear way.
+- **That the player can walk from one place to another is only tested,** whether that's to a viewpoint, to a keepsake, or away from where the tin puts them.
+
+The proved rules are:
+
+- **A picture is used only if at least three features in it survive.** Each of a village's twelve pictures marks three or more, at different places in its frame. Each is a corner that's in sight, both in the whole village and in its ruins, and is above the water once that has left its street. The end of a sill can pass for such a corner (see Limits).
+- **Its viewpoint will be dry** once the water has left its street, and has room to stand in the ruins. Until all twelve are found, in whatever order, there's always one left that can be matched from dry ground, once the water has fallen as far as the player has earned.
+- **Matches are judged by where those same features fall in the frame.** A view matches exactly when each is within 18 units of its place in the photograph, in a frame that's 900 wide. The true viewpoint always matches.
 - **A match counts exactly when its picture is new and the water has left its street.** It then finds that picture and no other, and earns one more street. Any other try changes nothing. That the page judges the picture in the player's hand, from where they stand, and then lets the water down, is only tested. Finds that come from a save or another tab are taken on trust.
-- **The water never rises over a place that has been uncovered,** and no find or keepsake is forgotten. While the page is open, the only way to higher water is on to a later village. That covers every handler, action and task, including any that's added: the game's var is in current.stet, whose one function makes each caller prove it. package.stet stops other files from calling a second writer there, but a task or a change to that function, inside that file, wouldn't be covered. Drawing the water at that level is only tested.
-- **"Another village" needs a yes,** and it's a yes to leaving the village that was asked about. That the page then goes just one village on from there is only tested, and so is following another tab to a later one. Only game.stet and the loading of a save can do either.
-- **Saving a game and loading it floods nothing and loses no keepsake,** whatever was in the save before. A loaded game has just the saved finds and keepsakes, and the water that they've earned. When the page saves, the line that loads, and the trip through the browser's storage are only tested. A save that fails is tried again when the tab is hidden, reloaded or closed. If there's still no room, or the browser loses the save while no tab is open, a reload goes back to whatever it does have.
-- **The player is never in the water,** whether they walk, in the ruins or in a memory, arrive, are taken somewhere by the tin, come back from a save or a memory, are eased onto a viewpoint or are moved out of a wall.
-- **Every keepsake can be had.** A village has one place for each, which is dry once the water has left its picture's street, and has room to stand both then and now. If its picture is found, a dig on that spot brings it up. It's 8 to 30 m from its viewpoint and over 6 m from the others. It also passes the checks for being in the open, being by a wall that's a meter high, and having a clear way from the viewpoint, both then and now. The geometry of those checks is only tested, and so are finding such places, and drawing the glint there.
-- **A dig brings up a keepsake exactly when one that counts is within 1 m,** and is "Only silt" exactly when none is within 3 m. It gains that keepsake and no other, finds no picture, and leaves the water alone. That the page digs only in the ruins, after a second, and says those words, is only tested.
-- **A walk in a memory never goes from within 35 m of the viewpoint to beyond it,** or from open ground to inside a wall, and doesn't move the water. Leaving puts the player exactly on the viewpoint, once the water has left its street. That the page opens a memory only then, starts them on the viewpoint, uses that walk and keeps the water waiting is only tested, and so is a reload.
-- **The tin offers "Go to its street" for just the pictures that are to find, and "Go back" for just the found ones in streets that are earned.** A trip puts the player at rest, exactly on that picture's viewpoint or its street's crossing. The spot is dry, and passes the check for room to stand in the ruins, and for "Go back" in the village as it was too. A trip finds, digs up and loses nothing, and lowers the water only if it hasn't yet left that street, and then just that far. That the crossing is where the lane meets the road, and that the player can walk away, are only tested. So is all that the page does with a trip: the buttons, opening the memory, dropping a dig and saving the spot.
-- **Her key is ready exactly when the player is within 2 m of the door and has all twelve keepsakes.** With fewer, the number missing is right. Which door that is, and that the page asks only in the village as it was, are only tested.
+- **The water never rises over a place that has been uncovered,** and no find or keepsake is forgotten, while the page is open and stays in the same village. It can go on to a later village, but never back. Drawing the water at that level is only tested.
+- **"Another village" needs a yes.** What's proved is that its question gives permission only after a yes, and only to leave the village that was asked about. It's only tested that the page then goes just one village on, and that nothing else moves it but following another tab.
+- **Saving a game and loading it floods nothing and loses no keepsake,** unless the save already holds a later village, which is then the one that loads. A loaded game has just the saved finds and keepsakes, and the water that they've earned. That the page does save and load them, through the browser's storage, is only tested, and so is keeping the player's position. A save that fails is tried again when the tab is hidden, reloaded or closed. If there's still no room, or the browser loses the save while no tab is open, a reload goes back to whatever it does have.
+- **The player is never in the water,** however they came to be where they are.
+- **Every keepsake has a place where it can be dug up.** That's dry once the water has left its picture's street. It's in the open, by a wall that's a meter high, 8 to 30 m from its viewpoint and over 6 m from the others. It has room to stand and a clear way from the viewpoint, both then and now. If its picture is found, a dig on that spot brings it up. Drawing the glint there is only tested.
+- **A dig brings up a keepsake exactly when one that counts is within 1 m,** and is "Only silt" exactly when none is within 3 m. It gains that keepsake and no other, finds no picture, and leaves the water alone. That the page digs where the player stands, only in the ruins, after a second, and says those words, is only tested.
+- **A step in a memory never takes the player beyond 35 m from the viewpoint,** or from open ground to inside a wall, and doesn't move the water. Leaving puts them exactly on the viewpoint, if the water has left its street. It's only tested that a step can't jump a wall, and that the page keeps to these rules from when a memory opens until "Walk on" or a reload.
+- **The tin offers "Go to its street" for just the pictures that are to find, and "Go back" for just the found ones in streets that are earned.** A trip puts the player at rest, exactly on that picture's viewpoint or its street's crossing. The spot is dry and has room to stand in the ruins, and for "Go back" in the village as it was too. A trip finds, digs up and loses nothing, and lowers the water only if it hasn't yet left that street, and then just that far. That the crossing is where the lane meets the road is only tested. So is all that the page does with a trip: the buttons, opening the memory, dropping a dig and saving the spot.
+- **Her key is ready exactly when the player is within 2 m of the door and has all twelve keepsakes.** With fewer, the number missing is right. Which door that is, and that the page offers the key and opens the door only then, in the village as it was, are only tested.
 
-The proof about handlers rests on Stet's model of a page, which is experimental. `stet prove` notes that the rule in current.stet is "empty", but it does refuse a function, an action or a task that floods the village.
+The rule that the water never rises covers every handler, action and task, including any that's added. They can change the game only through the one function in current.stet, which makes each caller prove the rule. A change to that file itself wouldn't be covered, and the proof rests on Stet's model of a page, which is experimental. `stet prove` calls the rule there "empty", but it does refuse code that floods the village.
 
 These are only tested. The first six are tried on some fixed villages and on 200 generated numbers, and `stet test site/src/rules/world.tests --for 10m` tries more.
 
