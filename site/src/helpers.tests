@@ -101,3 +101,32 @@ pub fn go_back(tab: BrowserTab, title: Str) {
   tab.click("Go back: {title}")
   wait(3800ms)
 }
+
+table key_for(first_words: Str) -> Text? {
+  "Turn to your left" or "Turn a touch to your left" or "Turn round to your left" => "q"
+  "Turn to your right" or "Turn a touch to your right" or "Turn round to your right" => "e"
+  "Forward"            => "w"
+  "Back"               => "s"
+  "Step to your left"  => "a"
+  "Step to your right" => "d"
+  else                 => none
+}
+
+fn key_that_gran_wants(tab: BrowserTab) -> Text? {
+  key_for(text_of(tab, ".guide").replace("Gran: “", "").cut(',').0)
+}
+
+// Holds each key for as long as Gran calls for it, until she has no move to give or 40 s are up.
+pub fn do_as_gran_says(tab: BrowserTab) {
+  var tenths = 0
+  while tenths < 400 and key_that_gran_wants(tab) is some(key) {
+    tab.key_down(key)
+    while tenths < 400 and key_that_gran_wants(tab) == key {
+      wait(100ms)
+      tenths += 1
+    }
+
+    tab.key_up(key)
+    wait(100ms)
+  }
+}

@@ -1,5 +1,7 @@
 import test_tabs { css, wait }
-import ./helpers { first, hold_key, open_memory, save_finds, start, text_of }
+import ./helpers {
+  do_as_gran_says, first, go_back, hold_key, open_memory, save_finds, start, text_of,
+}
 import ./rules/camera { Pose }
 import ./rules/world { World }
 
@@ -125,4 +127,34 @@ test "the ending can be put aside while the player digs, and brought back" {
   expect not tab.is_visible("Netherfold has come back")
   tab.click("The ending")
   expect tab.is_visible("Netherfold has come back") and tab.is_visible("Walk it as it was")
+}
+
+test "Gran leads the player round the houses, from the smithy to the wedding" {
+  set_time_limit(240s)
+  tab = open_memory(4)
+  tab.resize(640, 320)
+  tab.click("Walk on")
+  tab.click("Ask Gran")
+  do_as_gran_says(tab)
+  expect text_of(tab, ".guide") == "Gran: “That’s the very spot. Hold it up, and keep still.”"
+  tab.click("Hold it up")
+  wait(4500ms)
+  expect text_of(tab, ".memory h2") == "Our Peggy’s wedding, 1944"
+}
+
+test "Gran leads the player round a corner to the locket, in village 182" {
+  set_time_limit(240s)
+  tab = start()
+  tab.resize(640, 320)
+  save_finds(tab, first(10), village: 182)
+  tab.reload()
+  tab.set_frame_rate(10)
+  go_back(tab, "Tom and me")
+
+  // A slower frame's long stride can slip past the corner.
+  tab.set_frame_rate(30)
+  tab.click("Ask Gran")
+  do_as_gran_says(tab)
+  expect text_of(tab, ".guide") == "Gran: “It’s at your feet. Remember the stones.”"
+  expect text_of(tab, ".memory h2") == "Tom and me, 1953"
 }
