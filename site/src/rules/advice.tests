@@ -1,11 +1,14 @@
+import math { tau }
+import random
 import vectors { vec2 }
 import ../geometry { mix }
-import ../village/valley { road_y }
+import ../village/valley { Street, breadth, extent, road_y }
 import ../village/village { lane_x }
 import ./progress { Progress }
-import ./walker { Walker }
+import ./walker { Walker, arrival }
+import ./walking { has_room }
 import ./water { level_below }
-import ./world { World }
+import ./world { PictureId, World, picture_count }
 
 // The viewpoint is at the origin and faces along x, so positive y is to its left.
 fn words_at(x: F64, y: F64, heading: F64) -> Text {
@@ -20,60 +23,117 @@ expect words_at(0.0, -0.8, 0.0) == "Step to your left, about 1 pace."
 expect words_at(0.2, 0.0, 0.0) == "Back, just a whisker."
 expect words_at(0.0, 0.0, 0.05) == "Turn a touch to your right, love."
 
-test "someone who keeps to the roads and then does as Gran says finds all twelve pictures" {
-  set_time_limit(120s)
-  play_to_the_end(World(u32(each(1..=6))))
+// Someone may tap a key for each word of Gran's, or hold it until she says something else, or go
+// all of the paces before they listen again.
+pub table Manner | frame: F64 {
+  taps           | 0.1
+  holds          | 0.03
+  holds_jerkily  | 0.1
+  counts_paces   | 0.03
 }
 
-pub fn play_to_the_end(world: World) {
-  var progress = Progress([])
-  var walker = Walker { pose: Pose { spot: vec2(0.0, road_y(0)), heading: 0.0 } }
-  var road = road_y(0)
+// Returns where someone who does as Gran says has come to, once it's the spot or they've given up.
+fn obey(
+  world: World,
+  id: PictureId,
+  from: Pose,
+  manner: Manner,
+  level: Int,
+  memory: Spot?,
+) -> Pose {
+  (picture, keepsake) = (world.pictures[id], world.keepsakes[id])
+  village = if memory is none { world.ruins } else { world.whole }
+  var walker = Walker { pose: from }, held: Move? = none
+  for _ in 0..20_000 {
+    start = walker.pose
+    if memory is none and picture.is_matched(start) { break }
+    if memory is not none and (start.spot - keepsake).length() < 0.6 { break }
+    Advice { move, size } = if memory is none {
+      advise(start, picture.viewpoint)
+    } else {
+      point_the_way(start, keepsake)
+    }
+
+    if manner == :taps or held != move { walker = Walker { pose: start } }
+    held = move
+    walker.advance([move], manner.frame, village, level, memory: memory)
+
+    // Her paces are rounded, and nothing is in the way of the rest.
+    paces = if manner == :counts_paces and move.turn == 0.0 { F64(size) - 0.5 } else { 0.0 }
+    while (walker.pose.spot - start.spot).length() < paces * 0.75 - 0.2 {
+      before = walker.pose.spot
+      walker.advance([move], manner.frame, village, level, memory: memory)
+      expect (walker.pose.spot - before).length().is_near(4.6 * walker.pace * manner.frame, 1e-9)
+    }
+  }
+
+  walker.pose
+}
+
+// Finds the pictures in order. `digs` has the player set out from each keepsake.
+pub fn play_to_the_end(world: World, manner: Manner, digs: Bool) {
+  var progress = Progress([]), pose = arrival(0)
   while progress.next_picture(world) is some(id) {
-    viewpoint = world.pictures[id].viewpoint
-    next_road = road_y(world.pictures[id].street)
-    var route = [0.0, 0.25, 0.5, 0.75, 1.0]
-      .map(share => mix(road, next_road, share))
-      .map(y => vec2(lane_x(y), y))
-    route.push(vec2(viewpoint.spot.x, next_road))
-    road = next_road
-    for goal in route {
-      walker.goal = goal
-      while walker.goal is not none { walker.advance([], 0.1, world.ruins, progress.level()) }
+    expect progress.try_match(world, id, obey(world, id, pose, manner, progress.level(), none))
+    pose = world.pictures[id].viewpoint
+    if digs {
+      pose = obey(world, id, pose, manner, progress.level(), pose.spot)
+      expect (pose.spot - world.keepsakes[id]).length() < 0.6
+      expect progress.dig(world, pose.spot) == :keepsake(id)
     }
 
-    for _ in 0..3000 {
-      if progress.try_match(world, id, walker.pose) { break }
-      walker = Walker { pose: walker.pose }  // Each move is a separate tap.
-      walker.advance([advise(walker.pose, viewpoint).move], 0.1, world.ruins, progress.level())
-    }
-
-    expect progress.has_found(id)
     progress.recede(60_000)
   }
 
   expect progress.is_complete() and progress.level() == 330
 }
 
-test "someone who does as Gran says in a memory comes to its keepsake" {
+test "someone who does nothing but what Gran says finds all twelve pictures, and their keepsakes" {
   set_time_limit(120s)
-  world = World(u32(each(1..=3)))
-  for id, spot in world.keepsakes {
-    picture = world.pictures[id]
-    var walker = Walker { pose: picture.viewpoint }
-    for _ in 0..3000 {
-      if (walker.pose.spot - spot).length() < 0.6 { break }
-      walker = Walker { pose: walker.pose }  // Each move is a separate tap.
-      move = point_the_way(walker.pose, spot).move
-      walker.advance(
-        [move],
-        0.1,
-        world.whole,
-        level_below(picture.street),
-        memory: picture.viewpoint.spot,
-      )
-    }
-
-    expect (walker.pose.spot - spot).length() < 0.6
+  world = World(u32(each(1..=20)))
+  for manner in Manner.all {
+    for digs in [false, true] { play_to_the_end(world, manner, digs) }
   }
+}
+
+// Every place that Gran has to lead from, down to this street. The roads and the lane are sampled.
+fn places_to_ask(world: World, lowest: Street, edit rng: random.Rng) -> List<Spot> {
+  var places = List<Spot>()
+  for id, picture in world.pictures {
+    if picture.street <= lowest { places.extend([picture.viewpoint.spot, world.keepsakes[id]]) }
+  }
+
+  for street in 0..=lowest {
+    aside = mix(-2.2, 2.2, rng.float())
+    y = min(extent.to, road_y(street) + mix(-13.0, 26.0, rng.float()))
+    places.extend([
+      vec2(breadth.at(rng.float()), road_y(street) + aside),
+      vec2(lane_x(y) + aside, y),
+    ])
+  }
+
+  places
+}
+
+pub fn expect_to_be_led_from_anywhere(world: World, seed: Int, walks: Int) {
+  var rng = random.new(seed)
+  for _ in 0..walks {
+    id = rng.below(picture_count)
+    picture = world.pictures[id]
+    lowest = picture.street + rng.below(13 - picture.street)
+    (level, manner) = (level_below(lowest), Manner.all[rng.below(Manner.all.size)])
+    places = places_to_ask(world, lowest, edit rng)
+    from = Pose { spot: places[rng.below(places.size)], heading: tau * rng.float() }
+    expect has_room(from.spot, world.ruins)
+    expect picture.is_matched(obey(world, id, from, manner, level, none))
+
+    end = obey(world, id, picture.viewpoint, manner, level, picture.viewpoint.spot)
+    expect (end.spot - world.keepsakes[id]).length() < 0.6
+  }
+}
+
+test "Gran leads from any viewpoint, keepsake, road or the lane, however far the water has fallen" {
+  set_time_limit(120s)
+  number = each<u32>(1, 2, 3, 182, 837)
+  expect_to_be_led_from_anywhere(World(number), number, 40)
 }

@@ -1,7 +1,7 @@
 import vectors { vec2 }
 import ../village/feature { Feature }
 import ../village/wall { turns_at }
-import ./advice { play_to_the_end }
+import ./advice { Manner, expect_to_be_led_from_anywhere, play_to_the_end }
 import ./camera { Pose }
 import ./hiding { expect_well_hidden }
 import ./visit { expect_a_way_from_every_trip }
@@ -62,6 +62,7 @@ test "no picture is matched from 2 m to 10 m away, whichever way the player look
 
 test "any village can be built, has sound pictures and keepsakes, and can be played to the end" (
   number: u32,
+  manner: Manner,
 ) {
   set_time_limit(10m)
   world = World(number)
@@ -69,7 +70,8 @@ test "any village can be built, has sound pictures and keepsakes, and can be pla
   expect_no_distant_match(world)
   expect_well_hidden(world)
   expect_a_way_from_every_trip(world)
-  play_to_the_end(world)
+  play_to_the_end(world, manner, true)
+  expect_to_be_led_from_anywhere(world, number, 3)
 }
 
 // At this rate, the chance that all of a village's 1,000 attempts fail is under 1 in 10^45.
