@@ -26,6 +26,8 @@ It's a web page that draws on a 2D canvas, and is written in Stet. Stet's pages 
 
 A held picture has a ring on each of its three or four features. Near the right spot, a dot shows where each of them is in the ruins. Bring every dot into its ring, and keep it there for a moment. Your finds, your keepsakes and your position are kept in the browser.
 
+Gran leads round whatever is in the way. Someone who does just as she says comes to the picture's spot once its street is dry, from any viewpoint, keepsake, road or the lane. In a memory, they come from its viewpoint to its keepsake.
+
 ## Memories and keepsakes
 
 - **A memory can be walked in** once it has faded in, up to 35 m from the viewpoint. Its walls and shut doors stop the player, and so does today's shore. Mist shows where it ends, Gran's words can be put aside, and the water waits. "Walk on", or a reload, returns the player to the viewpoint in the ruins. Lining up a found picture opens its memory again.
@@ -71,11 +73,10 @@ These are only tested. The first six are tried on some fixed villages and on 200
 - A village with a dozen usable pictures is found. About two attempts in five succeed, and the page gives up after 1,000.
 - Each marked feature is a true corner, both then and now, according to a separate model of a corner.
 - No picture matches from a grid of spots between 2 m and 10 m from its viewpoint. All that's proved is that each has passed a check of 48 spots 1.5 m away, and it may still match between those.
-- Someone who keeps to the roads and follows Gran's advice finds all twelve pictures.
+- Someone who does nothing but what Gran says finds all twelve pictures and their keepsakes, whether they tap the keys, hold them or count her paces, and nothing is in the way of those paces. She also leads from places drawn among the viewpoints, keepsakes, roads and lane. One run passed villages 1 to 2,999.
 - Each village has a place for every keepsake, which is outdoors, off the roads and by a high wall according to a separate model, and can be walked to both then and now. The page gives up after 1,000 tries. In one run over villages 1 to 10,000, every picture had at least nine places to choose from.
 - From wherever the tin takes the player, they can walk along the road between the lane and the viewpoint, with the water as high as it can be.
 - Six villages have the ruins, photographs and viewpoints that they had before there were keepsakes, and a save from then opens with its finds.
-- Someone who follows Gran's advice in a memory comes to its keepsake, in three villages.
 - Drowning takes every roof, topples some walls and adds silt, in four villages.
 - Walls stop the player, even in a slow frame, and a ruin's doorways don't. There's a way out from the middle of any building that the player can stand in.
 - Two tabs keep each other's finds and keepsakes, even if one saves over the other's.
@@ -88,6 +89,7 @@ These are only tested. The first six are tried on some fixed villages and on 200
 - **The rings allow some slack.** About one picture in three matches from somewhere 1.5 m away, though none in villages 1 to 600 does from 2 m. The player is then eased onto the true spot.
 - **The end of a sill counts as a corner** even after the wall beside it has fallen lower, so that it now bends the other way. In villages 1 to 200 that's 37 of 9,476 marks.
 - **A ring needn't be on the picture's subject.** In villages 1 to 600, 16 of the 7,200 pictures have all of theirs on other things, such as a neighbor's walls.
+- **Gran may have no way from elsewhere,** and then says so. Inside a ruin, she can help only if the player can step straight out, ahead, back or to one side.
 - **Saves are trusted.** One that's edited can claim any finds or keepsakes, though the game can still be finished. One that can't be read starts again from the first village, at high water.
 - **A crash may lose the last minute.** Saves are in the browser's local storage, where a browser that's killed can lose a minute of them, and the water would then be higher.
 
@@ -95,6 +97,7 @@ These are only tested. The first six are tried on some fixed villages and on 200
 
 - Two pictures are in the top street, so there's a choice of two for most of the game. A picture can be held up once its street has been earned, and counts a few seconds later, when the water has left it.
 - A feature survives if the stone's outline bends there, above the silt, both in the photograph and in the ruins. A step under about 4 cm or a bend under about 15° doesn't count, and nor does a joint between two slabs.
+- Gran takes the shortest way, which may be between two houses or over a garden wall, but never through a ruin. She counts on water that's still falling, so the player may have to wait at the shore.
 - The camera is always level and at eye height, so a viewpoint is just a spot and a heading.
 - Lining up a picture that's already found brings its memory back, and leaves the water alone.
 - "Over 6 m from any other" means any other keepsake, so no dig is close to two. A wall's meter is measured above its silt, and a gatepost counts.
@@ -112,6 +115,6 @@ These are only tested. The first six are tried on some fixed villages and on 200
 
 ## The code
 
-In site/src, village/ builds the village and drowns it, rules/ takes the pictures, hides the keepsakes and judges the player, and paint/ draws in perspective. None of those has vars or views. current.stet holds the game that's being played, game.stet has the rest of the state and all that changes it, and the files beside them have the views.
+In site/src, village/ builds the village and drowns it, rules/ takes the pictures, hides the keepsakes, finds Gran's way and judges the player, and paint/ draws in perspective. None of those has vars or views. current.stet holds the game that's being played, game.stet has the rest of the state and all that changes it, and the files beside them have the views.
 
 The page uses Stet's look, icons, dialog, shortcuts and extra/gestures. It leaves out extra/zoomable, since a held print has to stay at the scale of the view, toasts, since the one line of guidance should last as long as it's true, and extra/data_table, since the tin is twelve cards of pictures with nothing to sort. The walking keys don't go through shortcuts, which doesn't report a key being let go.

@@ -24,11 +24,18 @@ pub fn Span.widened(self, margin: F64) -> Span { Span(@from - margin, @to + marg
 // How far outside the span a value is.
 pub fn Span.gap(self, value: F64) -> F64 { max(0.0, max(@from - value, value - @to)) }
 
+// How far inside the span a value is, which is negative if it's outside.
+pub fn Span.depth_of(self, value: F64) -> F64 { min(value - @from, @to - value) }
+
 // A building's or a wall's own coordinates. `along` is its x axis, and has a length of one.
 pub data Axes { origin: Spot, along: Spot }
 
 pub fn Axes.new(origin: Spot, angle: F64) -> Axes {
   Axes { origin, along: vec2(angle.cos(), angle.sin()) }
+}
+
+pub fn Axes.toward(origin: Spot, target: Spot) -> Axes {
+  Axes { origin, along: (target - origin).normalize_or_zero() }
 }
 
 pub fn Axes.across(self) -> Spot { vec2(-@along.y, @along.x) }

@@ -5,6 +5,8 @@ import ./game
 import ./leaving { Leavable, ask_to_leave }
 import ./rules/advice { advise, point_the_way }
 import ./rules/camera { frame_height }
+import ./rules/route { Route }
+import ./rules/water { level_below }
 import ./stage
 import ./village/story { occasions }
 import ./village/valley { street_names }
@@ -29,13 +31,28 @@ live news = if game.dig.running {
   directions()
 }
 
+// She counts on the water that's still to fall, so her way doesn't change as it goes.
+live earned_level = level_below(game.progress.lowest_street())
+live to_the_spot = Route(game.picture.viewpoint.spot, game.world.ruins, @earned_level)
+
+live level = game.progress.level()
+
+live to_the_keepsake = Route(
+  game.world.keepsakes[game.chosen],
+  game.world.whole,
+  @level,
+  memory: game.picture.viewpoint.spot,
+)
+
+const no_way = "I can’t see a way from here, love. Get back to the road."
+
 fn gran_says() -> Text {
   if game.is_in_memory { return way_to_the_keepsake() }
   if game.picture.is_matched(game.pose) {
     return "That’s the very spot. Hold it up, and keep still."
   }
 
-  advise(game.pose, game.picture.viewpoint).words()
+  advise(game.pose, game.picture.viewpoint, @to_the_spot, game.world.ruins)?.words() else no_way
 }
 
 fn about_the_glint() -> Text {
@@ -64,7 +81,7 @@ fn reminder() -> Text? {
 fn way_to_the_keepsake() -> Text {
   spot = game.world.keepsakes[game.chosen]
   if (spot - game.pose.spot).length() < 0.6 { return "It’s at your feet. Remember the stones." }
-  point_the_way(game.pose, spot).words()
+  point_the_way(game.pose, @to_the_keepsake, game.world.whole)?.words() else no_way
 }
 
 fn alignment() -> Text {

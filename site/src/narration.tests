@@ -158,3 +158,12 @@ test "Gran leads the player round a corner to the locket, in village 182" {
   expect text_of(tab, ".guide") == "Gran: “It’s at your feet. Remember the stones.”"
   expect text_of(tab, ".memory h2") == "Tom and me, 1953"
 }
+
+test "Gran says so if she has no way from inside a ruin" {
+  set_time_limit(120s)
+  church = World(1).ruins.structures.first_where(it => it.kind == :church) else panic("no church")
+  tab = start(found: first(5), pose: Pose { spot: church.axes.origin, heading: 0.0 })
+  tab.click("Ask Gran")
+  expect text_of(tab, ".guide")
+    == "Gran: “I can’t see a way from here, love. Get back to the road.”"
+}

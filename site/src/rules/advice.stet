@@ -1,31 +1,66 @@
 // What Gran would tell someone who's looking for a viewpoint or a keepsake.
-import ../geometry { Spot }
+import ../geometry { Axes }
+import ../village/village { Village }
 import ./camera { Pose }
+import ./route { Route, first_stretch, near_enough }
 import ./walker { Move }
+import ./walking { has_room }
 
 const pace_length = 0.75
+const least_leeway = 0.1
 
 // `size` is in paces for a step, and in degrees for a turn.
 pub data Advice { move: Move, size: Int }
 
 // From a distance she points the way. Nearby, she has the player face the view and shuffle.
-pub fn advise(pose: Pose, viewpoint: Pose) -> Advice {
+// Returns none if she has no way from here.
+pub fn advise(pose: Pose, viewpoint: Pose, route: Route, among: Village) -> Advice? {
   offset = viewpoint.spot - pose.spot
-  if offset.length() > 7.0 { return point_the_way(pose, viewpoint.spot, leeway: 0.35) }
+
+  // Stepping ahead and aside keeps within the circle that has the player and the spot at its ends.
+  if offset.length() > 7.0 or not route.is_open(pose.spot + offset / 2.0, offset.length() / 2.0) {
+    return point_the_way(pose, route, among, leeway: 0.35)
+  }
+
   angle = pose.turn_to(viewpoint)
   (ahead, aside) = (offset.dot(pose.forward()), offset.dot(pose.right()))
   if angle.abs() > 0.008 + 0.15 * min(1.0, offset.length()) { return turn(angle) }
   if ahead.abs() > aside.abs() { step(ahead, :forward, :back) } else { step(aside, :right, :left) }
 }
 
-// `leeway` is how far off she lets the player face. The way to a keepsake may be a narrow gap.
-pub fn point_the_way(pose: Pose, goal: Spot, leeway: F64 = 0.1) -> Advice {
-  bearing = pose.turn_to(Pose.facing(pose.spot, goal))
-  if bearing.abs() > leeway {
-    turn(bearing)
+// `leeway` is how far off she lets the player face, if there's nothing in the way that they face.
+pub fn point_the_way(
+  pose: Pose,
+  route: Route,
+  among: Village,
+  leeway: F64 = least_leeway,
+) -> Advice? {
+  if route.is_by_a_structure(pose.spot, 0.0) { return step_out(pose, route, among) }
+  stop = try route.next_stop(pose.spot)
+  (bearing, distance) = (pose.turn_to(Pose.facing(pose.spot, stop)), (stop - pose.spot).length())
+  run = route.clear_run(Axes(pose.spot, pose.heading), distance)
+  is_facing_it = bearing.abs() <= (if run == distance { leeway } else { least_leeway })
+  if is_facing_it and run >= min(distance, first_stretch) - near_enough {
+    step(run, :forward, :back)
   } else {
-    step((goal - pose.spot).length(), :forward, :back)
+    turn(bearing)
   }
+}
+
+// A route doesn't go into a ruin or through a gate, so someone who's in one has to step out.
+fn step_out(pose: Pose, route: Route, among: Village) -> Advice? {
+  var open = Move.all.filter(move => move.turn == 0.0)
+  for look in 1..=110 {
+    // She looks up to 13 m away, and most closely nearby, where a jamb's edge could stop a nudge.
+    distance = (F64(look) / 30.0).powi(2)
+    for move in copy open {
+      spot = pose.spot + (pose.forward() * move.ahead + pose.right() * move.aside) * distance
+      if route.is_open(spot, 0.0) { return step(distance, move, move) }
+      if not has_room(spot, among) { open.retain(other => other != move) }
+    }
+  }
+
+  none
 }
 
 fn turn(angle: F64) -> Advice {

@@ -1,7 +1,8 @@
 import math { tau }
 import random
 import vectors { vec2 }
-import ../geometry { mix }
+import ../geometry { Spot, mix }
+import ../village/structure { Structure }
 import ../village/valley { Street, breadth, extent, road_y }
 import ../village/village { lane_x }
 import ./progress { Progress }
@@ -10,9 +11,11 @@ import ./walking { has_room }
 import ./water { level_below }
 import ./world { PictureId, World, picture_count }
 
-// The viewpoint is at the origin and faces along x, so positive y is to its left.
+// The player is at (x, y) from a viewpoint that faces along x, so positive y is to its left.
 fn words_at(x: F64, y: F64, heading: F64) -> Text {
-  advise(Pose { spot: vec2(x, y), heading }, Pose { spot: vec2(0.0, 0.0), heading: 0.0 }).words()
+  viewpoint = Pose { spot: vec2(0.0, 100.0), heading: 0.0 }
+  pose = Pose { spot: viewpoint.spot + vec2(x, y), heading }
+  advise(pose, viewpoint, Route(viewpoint.spot, Village {}, 0), Village {})?.words() else "no way"
 }
 
 expect words_at(-15.0, 0.0, 0.0) == "Forward, about 20 paces."
@@ -22,6 +25,24 @@ expect words_at(0.0, 3.0, 0.0) == "Step to your right, about 4 paces."
 expect words_at(0.0, -0.8, 0.0) == "Step to your left, about 1 pace."
 expect words_at(0.2, 0.0, 0.0) == "Back, just a whisker."
 expect words_at(0.0, 0.0, 0.05) == "Turn a touch to your right, love."
+
+// The cottage's front is at y = 102.5, with its doorway at x = 0. The viewpoint is uphill of it.
+fn words_by_a_ruin(x: F64, y: F64, degrees: F64) -> Text {
+  cottage = Structure { ..Structure(:cottage, vec2(0.0, 100.0), 0.0, 0), is_ruined: true }
+  (ruins, viewpoint) =
+    (Village { structures: [cottage] }, Pose { spot: vec2(2.0, 104.0), heading: 0.0 })
+  pose = Pose { spot: vec2(x, y), heading: degrees.to_radians() }
+  advise(pose, viewpoint, Route(viewpoint.spot, ruins, 0), ruins)?.words() else "no way"
+}
+
+test words_by_a_ruin {
+  2.0, 96.0, 90.0   => "Turn to your right, love."
+  0.0, 96.8, 0.0    => "Forward, about 6 paces."
+  2.0, 108.0, 0.0   => "Step to your right, about 5 paces."
+  0.0, 101.0, -90.0 => "Back, about 2 paces."
+  0.0, 101.0, 0.0   => "Step to your left, about 2 paces."
+  2.0, 101.0, 0.0   => "no way"
+}
 
 // Someone may tap a key for each word of Gran's, or hold it until she says something else, or go
 // all of the paces before they listen again.
@@ -43,17 +64,24 @@ fn obey(
 ) -> Pose {
   (picture, keepsake) = (world.pictures[id], world.keepsakes[id])
   village = if memory is none { world.ruins } else { world.whole }
+  route = Route(
+    if memory is none { picture.viewpoint.spot } else { keepsake },
+    village,
+    level,
+    memory: memory,
+  )
   var walker = Walker { pose: from }, held: Move? = none
   for _ in 0..20_000 {
     start = walker.pose
     if memory is none and picture.is_matched(start) { break }
     if memory is not none and (start.spot - keepsake).length() < 0.6 { break }
-    Advice { move, size } = if memory is none {
-      advise(start, picture.viewpoint)
+    advice = if memory is none {
+      advise(start, picture.viewpoint, route, village)
     } else {
-      point_the_way(start, keepsake)
+      point_the_way(start, route, village)
     }
 
+    Advice { move, size } = advice else break
     if manner == :taps or held != move { walker = Walker { pose: start } }
     held = move
     walker.advance([move], manner.frame, village, level, memory: memory)

@@ -7,7 +7,7 @@ import ../village/village { Village }
 import ../village/wall { Wall }
 import ./water { is_dry }
 
-const body_radius = 0.28
+pub const body_radius = 0.28
 
 // The player steps over anything lower than this, and ducks under anything higher than that.
 const waist_height = 0.88

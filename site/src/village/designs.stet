@@ -107,6 +107,9 @@ pub fn Kind.end_outline(self) -> List<Edge> {
   mirrored([Edge.level(0.0, 0.5, verge.left + 0.9), verge.part(Span(0.5, half))])
 }
 
+// How far each of a garden wall's gateposts is from its middle.
+pub const gateposts = Span(0.65, 1.1)
+
 // The top of a structure that's a single wall.
 pub fn Kind.single_outline(self) -> List<Edge> {
   half = @length / 2.0
@@ -120,7 +123,11 @@ pub fn Kind.single_outline(self) -> List<Edge> {
       Edge.level(0.0, 1.5, @eaves),
       Edge { span: Span(1.5, half), left: @eaves, right: 1.7 },
     ]
-    else => [Edge.level(0.0, 0.65, 0.15), Edge.level(0.65, 1.1, 1.4), Edge.level(1.1, half, @eaves)]
+    else => [
+      Edge.level(0.0, gateposts.from, 0.15),
+      Edge.level(gateposts.from, gateposts.to, 1.4),
+      Edge.level(gateposts.to, half, @eaves),
+    ]
   })
 }
 
