@@ -103,3 +103,34 @@ test "the tin goes from her open door to a memory, and the door is shut when the
   tab.click("Use her key")
   expect tab.is_visible("“{last_word}”")
 }
+
+// Only the flame is this red, and this bright.
+fn shows_the_fire(tab: BrowserTab, width: Int, height: Int) -> Bool {
+  spacing = F64(height) / 45.0
+  for row in reverse 22..45 {
+    for column in -6..=6 {
+      color =
+        tab.color_at(css("#past"), F64(width) / 2.0 + F64(column) * spacing, F64(row) * spacing)
+      if color.r > 240 and color.g < 160 and color.b < 60 { return true }
+    }
+  }
+
+  false
+}
+
+test "the fire shows wherever her key is used, and the player can walk away" {
+  set_time_limit(240s)
+  house = World(1).whole.home().axes
+  (aside, out) = each((0.0, 0.29), (0.0, 1.0), (0.0, 1.9), (1.5, 0.29))
+  tab = at_home(12, Pose.facing(house.spot(aside, 2.8 + out), house.origin))
+  for button in ["Use her key", "Put aside"] { tab.click(button) }
+  for (width, height) in [(1280, 720), (375, 553), (800, 280)] {
+    tab.resize(width, height)
+    wait(200ms)
+    expect shows_the_fire(tab, width, height)
+  }
+
+  hold_key(tab, "s", 2s)
+  tab.click("Back to the ruins")
+  expect house.local(helpers.spot_on_plan(tab)).y > 2.8 + 5.0
+}
