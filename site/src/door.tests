@@ -1,11 +1,22 @@
+import math { tau }
+import random
 import test_tabs { BrowserTab, becomes_true, css, wait }
+import ./geometry { Axes }
 import ./helpers {
   expect_on_the_viewpoint, first, go_back, hold_key, is_misty, save_finds, start, text_of,
 }
+import ./paint/color { rgb }
+import ./paint/fittings { open_door_faces }
+import ./paint/lens { Layout, Lens }
 import ./rules/camera { Pose }
-import ./rules/world { World }
+import ./rules/door { doorstep }
+import ./rules/visit { Visit }
+import ./rules/walking { has_room }
+import ./rules/world { PictureId, World }
+import ./village/feature { is_in_sight }
 import ./village/story { occasions }
 import ./village/valley { street_at }
+import ./village/village { Village }
 
 with test_tabs
 
@@ -133,4 +144,41 @@ test "the fire shows wherever her key is used, and the player can walk away" {
   hold_key(tab, "s", 2s)
   tab.click("Back to the ruins")
   expect house.local(helpers.spot_on_plan(tab)).y > 2.8 + 5.0
+}
+
+type Across = Int where 320 <= it <= 5120
+type Down = Int where 280 <= it <= 2880
+
+test "in any village and window, the whole fire is in view from wherever her key is offered" (
+  seed: u32,
+  width: Across,
+  height: Down,
+) {
+  set_time_limit(120s)
+  var rng = random.new(seed)
+  whole = Village(edit rng)
+  (door, all) = (whole.front_door(), first(12).map(id => PictureId(id)))
+  fire = open_door_faces(whole.home()).first_where(face => face.color == rgb(0xf08a2c))
+    else panic("no fire")
+  for _ in 0..20 {
+    spot = Axes(door, tau * rng.float()).spot(2.0 * rng.float(), 0.0)
+    if not has_room(spot, whole) { continue }
+    var visit = Visit(1, all, Pose { spot, heading: tau * rng.float() }, dug: all)
+    visit.head_for(door)
+    visit.look_in(whole)
+    visit.walk([], 0.1, whole)
+
+    pose = visit.walker.pose
+    lens = Lens(pose, Layout.of_window(F64(width), F64(height)))
+    for point in fire.polygons[0] {
+      place = lens.project(point)
+      expect lens.depth(point) > 0.0 and 0.0 < place.x < lens.width and 0.0 < place.y < lens.height
+      expect is_in_sight(point, pose.eye(), whole, clearance: 0.12)
+    }
+
+    // The player is still at her door, and can back away to the road.
+    expect doorstep(visit.progress, door, pose.spot) == :ready
+    for _ in 0..20 { visit.walk([:back], 0.1, whole) }
+    expect (visit.walker.pose.spot - door).length() > 5.0
+  }
 }

@@ -4,7 +4,6 @@ import ./current
 import ./geometry { Spot }
 import ./leaving { Consent }
 import ./paint/scene { Scene }
-import ./rules/camera { Pose }
 import ./rules/door { doorstep }
 import ./rules/progress { Dig, Trip }
 import ./rules/world { PictureId, World }
@@ -260,7 +259,7 @@ pub fn go_home() {
 
 pub fn use_key() {
   if not @is_key_offered { return }
-  turn(@pose.turn_to(Pose.facing(@pose.spot, @world.whole.front_door())))
+  current.change((edit visit) => visit.look_in(@world.whole))
   @is_door_open = true
 }
 

@@ -144,6 +144,11 @@ pub fn Visit.travel(edit self, world: World, id: PictureId) -> Trip? {
   trip
 }
 
+// Has the player look in at her door.
+pub fn Visit.look_in(edit self, whole: Village) {
+  @walker.pose = Pose.facing(@walker.pose.spot, whole.front_door())
+}
+
 pub fn Visit.ease_toward(edit self, pose: Pose, share: F64) {
   @walker.ease_toward(pose, share, @progress.level())
 }
