@@ -77,6 +77,7 @@ These are only tested. The first six are tried on some fixed villages and on 200
 - Each village has a place for every keepsake, which is outdoors, off the roads and by a high wall according to a separate model, and can be walked to both then and now. The page gives up after 1,000 tries. In one run over villages 1 to 10,000, every picture had at least nine places to choose from.
 - From wherever the tin takes the player, they can walk along the road between the lane and the viewpoint, with the water as high as it can be.
 - Six villages have the ruins, photographs and viewpoints that they had before there were keepsakes, and a save from then opens with its finds.
+- Wherever her key is used, the whole fire is then in view and the player can walk away, in 200 generated villages and windows.
 - Drowning takes every roof, topples some walls and adds silt, in four villages.
 - Walls stop the player, even in a slow frame, and a ruin's doorways don't. There's a way out from the middle of any building that the player can stand in.
 - Two tabs keep each other's finds and keepsakes, even if one saves over the other's.
@@ -107,7 +108,7 @@ These are only tested. The first six are tried on some fixed villages and on 200
 - "Go to its street" leaves a memory at once, without the fade. A reload keeps the spot, and chooses the first picture to find, as it always does.
 - The guide's reminder is of the last memory's keepsake, or of the first that's buried if that one's been dug up. It lasts until a reload, or a walk in the village as it was. After the last picture it's in the ending, which can be put aside.
 - A picture is "to find" as soon as its street is earned, while its road is still under water, and the player is never in the water. So if the tin takes them to a street that the water hasn't yet left, it falls from that street at once, and no farther. A picture that an edited save calls found, in a street that isn't earned, has no button.
-- Using her key turns the player to the door, and they can look in but not go in. It's shut again when they go back to the ruins.
+- Using her key stands the player about 1.9 m in front of the door, facing it, where the fire is in view. They can look in but not go in. It's shut again when they go back to the ruins.
 - The panels keep apart down to 320 by 550 pixels upright, and 640 by 320 or 800 by 280 sideways. In a short upright window, the picture's note is hidden while it's held up.
 - A wall's edges are painted in a fixed order, so when it's seen end on, the foot of a farther step can show through a level top.
 - Village 4,294,967,295 is the last, and doesn't offer another.

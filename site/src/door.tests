@@ -115,14 +115,14 @@ test "the tin goes from her open door to a memory, and the door is shut when the
   expect tab.is_visible("“{last_word}”")
 }
 
-// Only the flame is this red, and this bright.
+// Only the flame is this orange.
 fn shows_the_fire(tab: BrowserTab, width: Int, height: Int) -> Bool {
   spacing = F64(height) / 45.0
   for row in reverse 22..45 {
     for column in -6..=6 {
       color =
         tab.color_at(css("#past"), F64(width) / 2.0 + F64(column) * spacing, F64(row) * spacing)
-      if color.r > 240 and color.g < 160 and color.b < 60 { return true }
+      if color.r > 240 and 150 < color.g < 175 and color.b < 60 { return true }
     }
   }
 

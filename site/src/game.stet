@@ -260,6 +260,7 @@ pub fn go_home() {
 pub fn use_key() {
   if not @is_key_offered { return }
   current.change((edit visit) => visit.look_in(@world.whole))
+  controls.release_all()
   @is_door_open = true
 }
 

@@ -1,5 +1,7 @@
 // Gran's key, and the door that it opens.
 import ../geometry { Spot }
+import ../village/village { Village }
+import ./camera { Pose }
 import ./progress { Progress }
 import ./world { picture_count }
 
@@ -17,4 +19,11 @@ pub fn doorstep(progress: Progress, door: Spot, spot: Spot) -> Doorstep {
   if not ((spot - door).length() <= key_reach) { return :away }
   missing = picture_count - progress.dug_count()
   if missing > 0 { :locked(missing) } else { :ready }
+}
+
+// The eye is level, so from much nearer the fire is below the view. This is still within the key's
+// reach, and is in line with her gate, so it's clear of the gateposts.
+pub fn view_of_the_hearth(whole: Village) -> Pose {
+  door = whole.front_door()
+  Pose.facing(Spot { x: whole.home().axes.origin.x, y: door.y + 1.9 }, door)
 }

@@ -3,6 +3,7 @@ import ../geometry { Spot }
 import ../village/valley { Street, street_at }
 import ../village/village { Village }
 import ./camera { Pose }
+import ./door { view_of_the_hearth }
 import ./picture { Picture }
 import ./progress { Dig, Progress, Trip }
 import ./walker { Move, Walker, arrival, crossing }
@@ -144,9 +145,12 @@ pub fn Visit.travel(edit self, world: World, id: PictureId) -> Trip? {
   trip
 }
 
-// Has the player look in at her door.
+// Has the player step back from her door, and look in.
 pub fn Visit.look_in(edit self, whole: Village) {
-  @walker.pose = Pose.facing(@walker.pose.spot, whole.front_door())
+  claim if has_room(old @walker.pose.spot, whole) { has_room(@walker.pose.spot, whole) }
+
+  pose = view_of_the_hearth(whole)
+  if is_dry(pose.spot, @progress.level()) and has_room(pose.spot, whole) { @walker = Walker { pose } }
 }
 
 pub fn Visit.ease_toward(edit self, pose: Pose, share: F64) {
