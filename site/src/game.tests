@@ -129,6 +129,17 @@ test "the player walks in a memory while the water waits, and walks on from the 
   expect text_of(tab, "#finds") == "1 of 12 found · water down 1.4 m"
 }
 
+test "the water waits from the very frame of a match, at ten frames a second" {
+  set_time_limit(120s)
+  tab = open_memory(11)
+  expect text_of(tab, "#finds") == "12 of 12 found · water down 15.8 m"
+  wait(2s)
+  expect text_of(tab, "#finds") == "12 of 12 found · water down 15.8 m"
+  tab.click("Walk on")
+  wait(8s)
+  expect text_of(tab, "#finds") == "12 of 12 found · water down 17.3 m"
+}
+
 test "a reload in a memory returns to the viewpoint, even if another tab has saved its own spot" {
   set_time_limit(120s)
   tab = open_memory(3)

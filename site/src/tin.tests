@@ -182,6 +182,42 @@ test "Go to its street leaves a memory, and the water that was waiting leaves th
   expect spot_on_plan(tab).y < 212.0
 }
 
+test "Go to its street stops short of a drowned street, and the player sees it come back" {
+  set_time_limit(120s)
+  tab = open_memory(10)
+  tab.click("The tin")
+  tab.click("Go to its street: Locking up")
+  expect text_of(tab, "#finds") == "11 of 12 found · water down 14.4 m"
+  expect text_of(tab, "#street") == "Mill Lane" and tab.count(css("#past")) == 0
+  expect text_of(tab, ".hand h2") == "Locking up, 1957" and tab.count(css(".held")) == 0
+
+  // Mill Lane's road is at y = 71, where the lane bends toward the middle of the plan.
+  expect (spot_on_plan(tab) - vec2(2.05, 71.0)).length() < 0.01 and degrees_on_plan(tab) == 260.0
+  wait(5s)
+  expect text_of(tab, "#finds") == "11 of 12 found · water down 15.7 m"
+  wait(600ms)
+  expect text_of(tab, "#finds") == "11 of 12 found · water down 15.8 m"
+  tab.click("The tin")
+  tab.click("Go to its street: Locking up")
+  expect text_of(tab, "#street") == "Waterside" and spot_on_plan(tab).y == 47.0
+}
+
+test "water that's falling goes on from where it was, when the tin takes the player to its edge" {
+  set_time_limit(120s)
+  tab = open_memory(3)
+  tab.click("Walk on")
+  wait(2s)
+  expect text_of(tab, "#finds") == "4 of 12 found · water down 4.5 m"
+  tab.click("The tin")
+  tab.click("Go to its street: Our Peggy’s wedding")
+  expect text_of(tab, "#finds") == "4 of 12 found · water down 4.5 m"
+  expect_on_the_lane_in_smithy_fold(tab)
+  for drop in ["4.7", "5.0", "5.3", "5.5", "5.8", "5.8"] {
+    wait(1s)
+    expect text_of(tab, "#finds") == "4 of 12 found · water down {drop} m"
+  }
+}
+
 test "Go back goes from one memory to another, and a reload returns to the second's viewpoint" {
   set_time_limit(120s)
   tab = start(found: first(4))
