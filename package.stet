@@ -3,8 +3,9 @@ stet 56 sha384:658c0ceddce032c2ec93ad0d6c2df790ca35b82e3f3ce2910de0543e517042ed5
 // The sites that the page may load from or send to. It checks each address against this as it runs (stet doc NEEDS, Pages).
 limits site
   may connect to self
-  // Other files can change the game only through the function that keeps the water down.
-  nobody may use site/src/current.stet except site/src/current.change, site/src/current.playing
+  // Other files can change the game only through the functions that keep the water's rules.
+  nobody may use site/src/current.stet except site/src/current.change, site/src/current.drain, site/src/current.playing
+  only site/src/game may use site/src/current.drain
   // The water may be higher in a later village, so few files can begin one, or take finds on trust.
   only site/src/game may use site/src/rules/visit.Visit.catch_up
   only site/src/current, site/src/saves may use site/src/rules/visit.Visit.new

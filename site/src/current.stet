@@ -1,5 +1,5 @@
 // The game that's being played. Only a var's own file can change it, so every handler, action and
-// task has to go through `change`, and keep its rule. Don't add anything else here.
+// task has to go through `change` or `drain`, and keep their rules. Don't add anything else here.
 import ./rules/visit { Visit }
 import ./saves
 
@@ -16,5 +16,16 @@ pub fn change(step: fn(edit Visit)) {
 
   // The water never rises over a place that has been uncovered.
   proved require next.carries_on_from(@playing)
+
+  // Nor does it fall, except by `drain`.
+  proved require next.village > @playing.village
+    or next.progress.level() == @playing.progress.level()
   @playing = next
+}
+
+pub fn drain(millimeters: u16) {
+  claim @playing.carries_on_from(old @playing)
+  claim @playing.progress.level() >= old @playing.progress.level() - millimeters
+
+  @playing.recede(millimeters)
 }

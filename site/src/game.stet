@@ -152,10 +152,13 @@ fn advance(seconds: F64) {
 }
 
 fn drain(seconds: F64) {
+  // The water falls only while the player is in the ruins, and can see it go.
+  proved require @phase == :searching and @past_share == 0.0
+
   due = @drop_owed + seconds * drain_rate
   drop = u16(due.to_int_clamped(0, 1000))
   @drop_owed = due - F64(drop)
-  current.change((edit visit) => visit.recede(drop))
+  current.drain(drop)
 }
 
 fn watch_for_match(seconds: F64) {

@@ -54,6 +54,7 @@ pub fn Visit.street(self) -> Street { min(street_at(@walker.pose.spot), @progres
 pub fn Visit.catch_up(edit self, village: u32, found: [PictureId], dug: [PictureId] = []) {
   claim @carries_on_from(old self)
   claim @village == max(old @village, village)
+  claim if @village == old @village { @progress.level() == old @progress.level() }
   claim every id in 0..picture_count {
     @progress.has_found(id)
       == ((@village == village and found.has(id))
@@ -150,7 +151,9 @@ pub fn Visit.look_in(edit self, whole: Village) {
   claim if has_room(old @walker.pose.spot, whole) { has_room(@walker.pose.spot, whole) }
 
   pose = view_of_the_hearth(whole)
-  if is_dry(pose.spot, @progress.level()) and has_room(pose.spot, whole) { @walker = Walker { pose } }
+  if is_dry(pose.spot, @progress.level()) and has_room(pose.spot, whole) {
+    @walker = Walker { pose }
+  }
 }
 
 pub fn Visit.ease_toward(edit self, pose: Pose, share: F64) {
