@@ -38,10 +38,10 @@ Gran leads round whatever is in the way. Someone who does just as she says comes
 
 ## Going there from the tin
 
-- **A found picture has "Go back".** It opens the memory that lining it up gives, with the player on its viewpoint, facing as it does.
-- **A picture that's "to find" has "Go to its street".** It puts the player in the ruins, where the lane crosses that street's road, facing down the lane, with that picture in their hand, lowered. A reload keeps them there. Any other picture has no button.
+- **A found picture has "Go back",** once the water has left its street. It opens the memory that lining it up gives, with the player on its viewpoint, facing as it does.
+- **A picture that's "to find" has "Go to its street".** It puts the player in the ruins, where the lane crosses that street's road, facing down the lane, with that picture in their hand, lowered. Until the water has left that street, it goes to the crossing of the lowest one that it has left. A reload keeps them there. Any other picture has no button.
 - **Both close the tin, and work wherever it opens.** A dig that's under way is dropped and leaves no hole, a walk to a tapped spot ends, and holes that are already dug stay.
-- **The tin never finds a picture or digs up a keepsake,** and going somewhere loses neither. Wherever it takes the player, they have room to stand, and can walk away.
+- **The tin never finds a picture, digs up a keepsake or moves the water,** and going somewhere loses nothing. Wherever it takes the player, they have room to stand, and can walk away.
 
 ## The rules
 
@@ -57,16 +57,17 @@ The proved rules are:
 - **Matches are judged by where those same features fall in the frame.** A view matches exactly when each is within 18 units of its place in the photograph, in a frame that's 900 wide. The true viewpoint always matches.
 - **A match counts exactly when its picture is new and the water has left its street.** It then finds that picture and no other, and earns one more street. Any other try changes nothing. That the page judges the picture in the player's hand, from where they stand, and then lets the water down, is only tested. Finds that come from a save or another tab are taken on trust.
 - **The water never rises over a place that has been uncovered,** and no find or keepsake is forgotten, while the page is open and stays in the same village. It can go on to a later village, but never back. Drawing the water at that level is only tested.
+- **Nothing lowers the water but its own draining,** while the page is open and stays in the same village. The game drains it only when the player is in the ruins and the past has faded. Its speed is only tested.
 - **"Another village" needs a yes.** What's proved is that its question gives permission only after a yes, and only to leave the village that was asked about. It's only tested that the page then goes just one village on, and that nothing else moves it but following another tab.
 - **Saving a game and loading it floods nothing and loses no keepsake,** unless the save already holds a later village, which is then the one that loads. A loaded game has just the saved finds and keepsakes, and the water that they've earned. That the page does save and load them, through the browser's storage, is only tested, and so is keeping the player's position. A save that fails is tried again when the tab is hidden, reloaded or closed. If there's still no room, or the browser loses the save while no tab is open, a reload goes back to whatever it does have.
 - **The player is never in the water,** however they came to be where they are.
 - **Every keepsake has a place where it can be dug up.** That's dry once the water has left its picture's street. It's in the open, by a wall that's a meter high, 8 to 30 m from its viewpoint and over 6 m from the others. It has room to stand and a clear way from the viewpoint, both then and now. If its picture is found, a dig on that spot brings it up. Drawing the glint there is only tested.
 - **A dig brings up a keepsake exactly when one that counts is within 1 m,** and is "Only silt" exactly when none is within 3 m. It gains that keepsake and no other, finds no picture, and leaves the water alone. That the page digs where the player stands, only in the ruins, after a second, and says those words, is only tested.
 - **A step in a memory never takes the player beyond 35 m from the viewpoint,** or from open ground to inside a wall, and doesn't move the water. Leaving puts them exactly on the viewpoint, if the water has left its street. It's only tested that a step can't jump a wall, and that the page keeps to these rules from when a memory opens until "Walk on" or a reload.
-- **The tin offers "Go to its street" for just the pictures that are to find, and "Go back" for just the found ones in streets that are earned.** A trip puts the player at rest, exactly on that picture's viewpoint or its street's crossing. The spot is dry and has room to stand in the ruins, and for "Go back" in the village as it was too. A trip finds, digs up and loses nothing, and lowers the water only if it hasn't yet left that street, and then just that far. That the crossing is where the lane meets the road is only tested. So is all that the page does with a trip: the buttons, opening the memory, dropping a dig and saving the spot.
+- **The tin offers "Go to its street" for just the pictures that are to find, and "Go back" for just the found ones in streets that the water has left.** A trip puts the player at rest, exactly on that picture's viewpoint, or on the crossing of its street or else the lowest that the water has left. The spot is dry and has room to stand in the ruins, and for "Go back" in the village as it was too. A trip finds, digs up and loses nothing, and leaves the water where it is. That the crossing is where the lane meets the road is only tested. So is all that the page does with a trip: the buttons, opening the memory, dropping a dig and saving the spot.
 - **Her key is ready exactly when the player is within 2 m of the door and has all twelve keepsakes.** With fewer, the number missing is right. Which door that is, and that the page offers the key and opens the door only then, in the village as it was, are only tested.
 
-The rule that the water never rises covers every handler, action and task, including any that's added. They can change the game only through the one function in current.stet, which makes each caller prove the rule. A change to that file itself wouldn't be covered, and the proof rests on Stet's model of a page, which is experimental. `stet prove` calls the rule there "empty", but it does refuse code that floods the village.
+The rules that the water never rises, and falls only by draining, cover every handler, action and task, including any that's added. They can change the game only through the two functions in current.stet. One drains, and only game.stet may call it. The other makes each caller prove both rules. A change to that file itself wouldn't be covered, and the proof rests on Stet's model of a page, which is experimental. `stet prove` calls the rule there "empty", but it does refuse code that floods the village.
 
 These are only tested. The first six are tried on some fixed villages and on 200 generated numbers, and `stet test site/src/rules/world.tests --for 10m` tries more.
 
@@ -107,7 +108,7 @@ These are only tested. The first six are tried on some fixed villages and on 200
 - "Dig" stays on the screen in a memory, dimmed, where a tap has Gran say to dig in the ruins. F does nothing there. The player can't walk during a dig, and Gran's answer shows for five seconds.
 - "Go to its street" leaves a memory at once, without the fade. A reload keeps the spot, and chooses the first picture to find, as it always does.
 - The guide's reminder is of the last memory's keepsake, or of the first that's buried if that one's been dug up. It lasts until a reload, or a walk in the village as it was. After the last picture it's in the ending, which can be put aside.
-- A picture is "to find" as soon as its street is earned, while its road is still under water, and the player is never in the water. So if the tin takes them to a street that the water hasn't yet left, it falls from that street at once, and no farther. A picture that an edited save calls found, in a street that isn't earned, has no button.
+- A picture is "to find" as soon as its street is earned, while its road is still under water, so its button may stop short of it. A picture that an edited save calls found, in a street that isn't earned, has no button.
 - Using her key stands the player about 1.9 m in front of the door, facing it, where the fire is in view. They can look in but not go in. It's shut again when they go back to the ruins.
 - The panels keep apart down to 320 by 550 pixels upright, and 640 by 320 or 800 by 280 sideways. In a short upright window, the picture's note is hidden while it's held up.
 - A wall's edges are painted in a fixed order, so when it's seen end on, the foot of a farther step can show through a level top.

@@ -130,8 +130,8 @@ fn advance(seconds: F64) {
         watch_for_match(seconds)
       }
 
-      // The water waits until the player can see it go.
-      if @is_draining and @past_share == 0.0 { drain(seconds) }
+      // A match may have just opened a memory.
+      if @is_draining and @phase == :searching and @past_share == 0.0 { drain(seconds) }
     }
     :remembering => {
       @past_share = min(1.0, @past_share + seconds / fade_in_seconds)

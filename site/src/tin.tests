@@ -166,20 +166,21 @@ test "Go to its street puts the player on the lane with that picture lowered, ev
   expect_on_the_lane_in_smithy_fold(tab)
 }
 
-test "Go to its street leaves a memory, and the water that was waiting leaves that street" {
+test "Go to its street leaves a memory, and a reload keeps the spot and shows all of the fall" {
   set_time_limit(120s)
   tab = open_memory(3)
   expect text_of(tab, "#finds") == "4 of 12 found · water down 4.3 m"
   tab.click("The tin")
   tab.click("Go to its street: Our Peggy’s wedding")
-  expect text_of(tab, "#street") == "Church Walk" and tab.count(css("#past")) == 0
+  expect_on_the_lane_in_smithy_fold(tab)
   expect text_of(tab, ".hand h2") == "Our Peggy’s wedding, 1944"
-  expect text_of(tab, "#finds") == "4 of 12 found · water down 5.8 m"
+  expect text_of(tab, "#finds") == "4 of 12 found · water down 4.3 m"
   tab.reload()
   tab.set_frame_rate(10)
-  expect spot_on_plan(tab).y == 215.0
+  expect text_of(tab, "#finds") == "4 of 12 found · water down 5.8 m"
+  expect spot_on_plan(tab).y == 239.0
   hold_key(tab, "w", 2s)
-  expect spot_on_plan(tab).y < 212.0
+  expect spot_on_plan(tab).y < 236.0
 }
 
 test "Go to its street stops short of a drowned street, and the player sees it come back" {
@@ -212,7 +213,7 @@ test "water that's falling goes on from where it was, when the tin takes the pla
   tab.click("Go to its street: Our Peggy’s wedding")
   expect text_of(tab, "#finds") == "4 of 12 found · water down 4.5 m"
   expect_on_the_lane_in_smithy_fold(tab)
-  for drop in ["4.7", "5.0", "5.3", "5.5", "5.8", "5.8"] {
+  for drop in ["4.7", "5.0", "5.2", "5.5", "5.8", "5.8"] {
     wait(1s)
     expect text_of(tab, "#finds") == "4 of 12 found · water down {drop} m"
   }
@@ -289,11 +290,18 @@ test "going somewhere doesn't find a picture that was a moment from being matche
   expect text_of(tab, "#finds") == "1 of 12 found · water down 1.4 m"
 }
 
-test "a tab in a memory can go back to a picture that another finds, in a street it hasn't seen" {
+test "a tab can go back to a picture that another finds, once the water has left its street" {
   set_time_limit(120s)
   tab = open_memory(3)
   tab.click("The tin")
   save_finds(tab, [0, 1, 2, 3, 5], dug: [0])
+  wait(1s)
+  expect not tab.is_visible("Go back: Our Peggy’s wedding")
+  tab.click("Go to its street: New shoes for Bonny")
+  tab.click("The tin")
+  wait(5400ms)
+  expect not tab.is_visible("Go back: Our Peggy’s wedding")
+  wait(200ms)
   tab.click("Go back: Our Peggy’s wedding")
   wait(3800ms)
   expect text_of(tab, "#tally") == "5 of 12 found · water down 5.8 m 1 of 12 keepsakes"

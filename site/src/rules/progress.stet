@@ -4,7 +4,7 @@ import ../geometry { Spot }
 import ../village/valley { Street }
 import ./camera { Pose }
 import ./walking { has_room }
-import ./water { Water, is_dry, level_below }
+import ./water { Water, is_dry, level_below, streets_drained }
 import ./world { PictureId, World, picture_count }
 
 pub type Progress { found: List<Bool>, dug: List<Bool>, water: Water }
@@ -96,18 +96,29 @@ pub table Trip  | label: Str {
   to_its_street | "Go to its street"
 }
 
-// Where the tin offers to take the player. Only an edited save has a find in a street that hasn't
-// been earned, and that viewpoint is under water.
+// Where the tin offers to take the player. A find from another tab or an edited save may be in a
+// street that the water hasn't left.
 pub fn Progress.trip_to(self, world: World, id: PictureId) -> Trip? {
   claim (result == :to_its_street) == (@standing(world, id) == :waiting)
-  claim (result == :back) == (@has_found(id) and world.pictures[id].street <= @found_count())
+  claim (result == :back) == (@has_found(id) and @level() <= level_below(world.pictures[id].street))
 
-  if world.pictures[id].street > @lowest_street() { return none }
-  if @has_found(id) { :back } else { :to_its_street }
+  match @standing(world, id) {
+    :waiting => :to_its_street
+    :found if @has_uncovered(world.pictures[id].street) => :back
+    else => none
+  }
 }
 
 // A street is earned at once, but the water takes some seconds to leave it.
 pub fn Progress.has_uncovered(self, street: Street) -> Bool { @level() <= level_below(street) }
+
+// This street if the water has left it, and otherwise the lowest one that it has left.
+pub fn Progress.nearest_uncovered(self, street: Street) -> Street {
+  claim result <= street and @has_uncovered(result)
+  claim result == street or not @has_uncovered(result + 1)
+
+  min(street, streets_drained(@level()))
+}
 
 // Returns true if the picture is newly found.
 pub fn Progress.try_match(edit self, world: World, id: PictureId, pose: Pose) -> Bool {
@@ -250,15 +261,6 @@ pub fn Progress.recede(edit self, millimeters: u16) {
 
   street = @lowest_street()
   @water.fall(street, millimeters)
-}
-
-// Takes the water off a street at once, if it hasn't yet left.
-pub fn Progress.uncover(edit self, street: Street) {
-  proved require street <= @lowest_street()
-  claim @level() == min(old @level(), level_below(street))
-  claim @found == old @found and @dug == old @dug
-
-  @water.fall(street, u16.max_value())
 }
 
 // The first picture that's still to find. Its street is always uncovered, so whatever order the

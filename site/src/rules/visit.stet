@@ -8,7 +8,7 @@ import ./picture { Picture }
 import ./progress { Dig, Progress, Trip }
 import ./walker { Move, Walker, arrival, crossing }
 import ./walking { has_room }
-import ./water { is_dry, level_below }
+import ./water { is_dry }
 import ./world { PictureId, World, picture_count }
 
 pub type Visit {
@@ -110,15 +110,14 @@ pub fn Visit.leave_memory(edit self, picture: Picture) {
 }
 
 // Takes the trip that the tin offers for a picture, if there is one. Its street may still be
-// draining, or waiting for a memory to end, so the water leaves that first.
+// draining, or waiting for a memory to end, and the trip then stops short of it.
 pub fn Visit.travel(edit self, world: World, id: PictureId) -> Trip? {
   spec wanted = world.pictures[id]
   claim result == (old @progress).trip_to(world, id)
   claim if result is none { identical(self, old self) }
   claim if result == :back { identical(@walker, Walker { pose: wanted.viewpoint }) }
-  claim if result == :to_its_street { identical(@walker, Walker { pose: crossing(wanted.street) }) }
-  claim if result is not none {
-    @progress.level() == min(old @progress.level(), level_below(wanted.street))
+  claim if result == :to_its_street {
+    identical(@walker, Walker { pose: crossing(@progress.nearest_uncovered(wanted.street)) })
   }
 
   // The player isn't left in a wall, or in a memory that they haven't earned or can't walk on from.
@@ -129,19 +128,13 @@ pub fn Visit.travel(edit self, world: World, id: PictureId) -> Trip? {
       and @progress.has_uncovered(wanted.street)
   }
 
-  // Nothing is found or dug up for the player, and nothing is lost.
-  claim @village == old @village
-  claim every other in 0..picture_count {
-    @progress.has_found(other) == (old @progress).has_found(other)
-      and @progress.has_dug(other) == (old @progress).has_dug(other)
-  }
+  // Nothing is found or dug up for the player, nothing is lost, and the water stays where it is.
+  claim @village == old @village and identical(@progress, old @progress)
 
   trip = try @progress.trip_to(world, id)
   picture = world.pictures[id]
-  @progress.uncover(picture.street)
-  @walker = Walker {
-    pose: if trip == :back { picture.viewpoint } else { crossing(picture.street) },
-  }
+  street = @progress.nearest_uncovered(picture.street)
+  @walker = Walker { pose: if trip == :back { picture.viewpoint } else { crossing(street) } }
 
   trip
 }

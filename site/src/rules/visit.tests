@@ -78,13 +78,17 @@ test "the tin goes back to a found picture, or to the street of one to find, and
   expect visit.progress == before.progress
 }
 
-test "the water leaves a street before the tin takes the player there, and falls no farther" {
+// The school is in street 2, and the smithy in street 3. Each street takes 1,440 mm.
+test "the tin goes no farther down than the water has, to the millimeter" {
   world = World(1)
   var visit = Visit(1, [])
   visit.catch_up(1, [0, 1, 2, 3])
-  for (id, level) in [(1, 17_610), (3, 14_730), (4, 13_290), (0, 13_290)] {
-    expect visit.travel(world, PictureId(id)) is not none
-    expect visit.progress.level() == level and is_dry(visit.walker.pose.spot, level)
+  for (fall, street) in [(0, 0), (1439, 0), (1, 1), (1439, 1), (1, 2), (1440, 3), (1440, 3)] {
+    visit.recede(u16(fall))
+    before = copy visit.progress
+    expect (visit.travel(world, 3) == :back) == (street >= 2)
+    expect visit.travel(world, 4) == :to_its_street
+    expect visit.walker.pose.spot.y == 311.0 - 24.0 * F64(street) and visit.progress == before
   }
 }
 
@@ -103,6 +107,12 @@ pub fn expect_a_way_from_every_trip(world: World) {
       (vec2(lane_x(road), road), vec2(picture.viewpoint.spot.x, road))
     var visit = Visit(1, [])
     visit.catch_up(1, List.filled_by(id, it => it))
+    for street in 0..picture.street {
+      expect visit.travel(world, id) == :to_its_street and visit.street() == street
+      expect_to_walk(visit, [visit.walker.pose.spot - vec2(0.0, 3.0)], world.ruins)
+      visit.recede(1440)
+    }
+
     expect visit.travel(world, id) == :to_its_street and visit.street() == picture.street
     expect_to_walk(
       visit,

@@ -8,6 +8,9 @@ const drop_per_street = 1440
 // The level at which this street is the lowest one out of the water.
 pub fn level_below(street: Street) -> Int { river_level + (last_street - street) * drop_per_street }
 
+// How many streets have come out of the water, once it's down to this level.
+pub fn streets_drained(level: Int) -> Int { (level_below(0) - level) / drop_per_street }
+
 pub proof fn lower_streets_need_lower_water(upper: Street, lower: Street) {
   claim if upper < lower { level_below(lower) < level_below(upper) }
 }

@@ -3,6 +3,7 @@ import random
 import ../geometry { Spot }
 import ../village/ruin { drown }
 import ../village/story { occasions }
+import ../village/valley { last_street }
 import ../village/village { Village }
 import ./hiding { are_apart, hide_keepsakes, is_hiding_place }
 import ./photographer { photograph, pins_down_its_spot }
@@ -34,7 +35,7 @@ pub type World {
   // Nobody is sent to a spot that's in a wall or out of bounds.
   claim every picture in @pictures { has_room(picture.viewpoint.spot, @ruins) }
   claim every picture in @pictures { has_room(picture.viewpoint.spot, @whole) }
-  claim every picture in @pictures { has_room(crossing(picture.street).spot, @ruins) }
+  claim every street in 0..=last_street { has_room(crossing(street).spot, @ruins) }
   claim every picture in @pictures { pins_down_its_spot(picture) }
   // Each picture is uncovered by the time that as many have been found as come before it.
   claim every id in 0..@pictures.size { @pictures[id].street <= id }
@@ -59,7 +60,7 @@ pub fn World.new(number: u32) -> World {
   panic("no village had a dozen pictures that could be used")
 }
 
-// Returns none if the water left too little of some picture's subject, or its street is blocked.
+// Returns none if the water left too little of some picture's subject, or a street is blocked.
 fn try_world(edit rng: random.Rng) -> World? {
   whole = Village(edit rng)
   ruins = drown(whole, edit rng)
@@ -68,7 +69,7 @@ fn try_world(edit rng: random.Rng) -> World? {
     pictures.push(try photograph(occasion, whole, ruins, edit rng))
   }
 
-  if not pictures.all(picture => has_room(crossing(picture.street).spot, ruins)) { return none }
+  if not has_clear_crossings(ruins) { return none }
 
   // Saves are older than keepsakes, so these come last, and a village isn't given up for their
   // sake.
@@ -78,4 +79,14 @@ fn try_world(edit rng: random.Rng) -> World? {
   }
 
   panic("there was nowhere to hide a keepsake")
+}
+
+fn has_clear_crossings(ruins: Village) -> Bool {
+  claim result == every street in 0..=last_street { has_room(crossing(street).spot, ruins) }
+
+  for street in 0..=last_street {
+    if not has_room(crossing(street).spot, ruins) { return false }
+  }
+
+  true
 }
