@@ -1,4 +1,4 @@
-import test_tabs { BrowserTab, css, wait }
+import test_tabs { BoundingBox, BrowserTab, css, wait }
 import ./helpers { first, start, text_of }
 
 with test_tabs
@@ -31,5 +31,53 @@ test "two taps on Another village don't leave it, but a yes to the question does
     wait(1s)
     tap_at(tab, 536.0, 200.0)
     expect tab.stored(:local, "finds") == `{"village":2}`
+  }
+}
+
+// The point of a box that's nearest to the middle of another, and not on its rounded edge.
+fn nearest_point(box: BoundingBox, other: BoundingBox) -> (F64, F64) {
+  (
+    (other.x + other.width / 2.0).clamp(box.x + 3.0, box.x + box.width - 3.0),
+    (other.y + other.height / 2.0).clamp(box.y + 3.0, box.y + box.height - 3.0),
+  )
+}
+
+test "a second tap on the same spot is never a yes, in the help or the ending, at any size" {
+  set_time_limit(240s)
+  tab = start(found: first(12))
+  tab.set_reduced_motion(true)
+  tab.set_frame_rate(2)
+  is_in_help = each(true, false)
+  if is_in_help { tab.click("How to play") }
+  button =
+    css(if is_in_help { ".welcome button" } else { ".ending button" }, text: "Another village")
+  var sizes: List<(Int, Int)> = [
+    (800, 280), (1280, 280), (1280, 800), (320, 550), (375, 553), (540, 560),
+  ]
+  for width in [640, 800, 1100] {
+    for height in [320, 340, 380, 570] { sizes.push((width, height)) }
+  }
+
+  for (width, height) in sizes {
+    tab.resize(width, height)
+    tab.click(button)
+    yes = tab.bounding_box("Start again")
+    wait(2s)
+    tab.click("Cancel")
+    (x, y) = nearest_point(tab.bounding_box(button), yes)
+
+    // A finger doesn't come down on quite the same pixel twice.
+    (toward_x, toward_y) = nearest_point(yes, BoundingBox { x, y, width: 0.0, height: 0.0 })
+    for (pause, slip) in [(600ms, 0.0), (1950ms, 0.0), (600ms, 15.0)] {
+      wait(1s)
+      tap_at(tab, x, y)
+      expect tab.is_visible("Start again")
+      wait(pause)
+      tap_at(tab, toward_x.clamp(x - slip, x + slip), toward_y.clamp(y - slip, y + slip))
+      expect (width, height, text_of(tab, "#finds"))
+        == (width, height, "12 of 12 found · water down 17.3 m")
+      wait(2s)
+      if tab.is_visible("Cancel") { tab.click("Cancel") }
+    }
   }
 }
