@@ -81,6 +81,7 @@ These are only tested. The first six are tried on some fixed villages and on 200
 - Wherever her key is used, the whole fire is then in view and the player can walk away, in 200 generated villages and windows.
 - Drowning takes every roof, topples some walls and adds silt, in four villages.
 - Walls stop the player, even in a slow frame, and a ruin's doorways don't. There's a way out from the middle of any building that the player can stand in.
+- A second tap on "Another village" within two seconds isn't a yes, in the help or the ending, at 18 sizes.
 - Two tabs keep each other's finds and keepsakes, even if one saves over the other's.
 - The briefest tap on a key or an arrow is a nudge, and the water drains at one speed, however fast the frames come.
 - The canvas comes to show what a reload would paint, after any change.
@@ -112,6 +113,7 @@ These are only tested. The first six are tried on some fixed villages and on 200
 - Using her key stands the player about 1.9 m in front of the door, facing it, where the fire is in view. They can look in but not go in. It's shut again when they go back to the ruins.
 - The panels keep apart down to 320 by 550 pixels upright, and 640 by 320 or 800 by 280 sideways. In a short upright window, the picture's note is hidden while it's held up.
 - A wall's edges are painted in a fixed order, so when it's seen end on, the foot of a farther step can show through a level top.
+- A second tap on "Another village" is never a yes. If one lands on "Start again", within 44 pixels and 2.2 seconds of the first, the question is asked again. A yes from anywhere else, or by keyboard, counts at once.
 - Village 4,294,967,295 is the last, and doesn't offer another.
 - A save holds only a village's number. So a change to how villages are generated changes the saved ones too, and `first_seed` in rules/world.stet would need choosing again. Tests notice if the first village's viewpoints or keepsakes move. A tab that's still running the game from before keepsakes drops them from the save when it finds a picture, unless a newer tab is open to put them back.
 

@@ -28,9 +28,9 @@ test "two taps on Another village don't leave it, but a yes to the question does
     tab.reload()
     expect text_of(tab, "#finds") == "11 of 12 found · water down 15.8 m"
   } else {
-    wait(1s)
+    wait(2s)
     tap_at(tab, 536.0, 200.0)
-    expect tab.stored(:local, "finds") == `{"village":2}`
+    expect tab.stored(:local, "finds") == `{"village":2,"found":[],"dug":[]}`
   }
 }
 
@@ -43,10 +43,10 @@ fn nearest_point(box: BoundingBox, other: BoundingBox) -> (F64, F64) {
 }
 
 test "a second tap on the same spot is never a yes, in the help or the ending, at any size" {
-  set_time_limit(240s)
+  set_time_limit(8m)
   tab = start(found: first(12))
   tab.set_reduced_motion(true)
-  tab.set_frame_rate(2)
+  tab.set_frame_rate(1)
   is_in_help = each(true, false)
   if is_in_help { tab.click("How to play") }
   button =
@@ -80,4 +80,13 @@ test "a second tap on the same spot is never a yes, in the help or the ending, a
       if tab.is_visible("Cancel") { tab.click("Cancel") }
     }
   }
+}
+
+test "a yes by keyboard counts at once, even after a tap" {
+  set_time_limit(120s)
+  tab = start(found: first(12))
+  tab.tap("Another village")
+  expect tab.is_focused("Cancel")
+  for key in ["tab", "enter"] { tab.press(key) }
+  expect tab.stored(:local, "finds") == `{"village":2,"found":[],"dug":[]}`
 }
