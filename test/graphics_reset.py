@@ -1,0 +1,135 @@
+#!/usr/bin/env python3
+# Restarts Chromium's graphics process under the built page. That wipes its canvases, which a page
+# test can't do.
+import functools
+import http.server
+import json
+import os
+import shutil
+import subprocess
+import sys
+import tempfile
+import threading
+import time
+
+PATIENCE = 90
+
+# These have canvases drawn by the graphics process, on a GPU that's made in software.
+FLAGS = """
+  --headless --no-sandbox --remote-debugging-pipe --enable-gpu --use-angle=swiftshader
+  --enable-unsafe-swiftshader --ignore-gpu-blocklist --enable-gpu-rasterization
+  --disable-gpu-process-crash-limit
+""".split()
+
+# A digest of each canvas that can be seen, or "blank". The past covers the ruins.
+CANVASES = """
+  [...document.querySelectorAll("canvas:not(#present:has(+ #past))")].map(canvas => {
+    const blank = Object.assign(document.createElement("canvas"), {
+      width: canvas.width,
+      height: canvas.height,
+    });
+    const picture = canvas.toDataURL();
+    if (picture == blank.toDataURL()) return "blank";
+    return [...picture].reduce((sum, letter) => (sum * 31 + letter.charCodeAt(0)) | 0, 0);
+  })
+"""
+
+GAME = "[document.body.innerText, localStorage.finds, localStorage.footprints]"
+
+
+class Files(http.server.SimpleHTTPRequestHandler):
+    def log_message(self, *_):
+        pass
+
+
+class Tab:
+    def __init__(self, browser):
+        self.browser, self.calls, self.unread, self.session = browser, 0, b"", {}
+        target = self.call("Target.createTarget", url="about:blank")["targetId"]
+        self.session = self.call("Target.attachToTarget", targetId=target, flatten=True)
+
+    def call(self, method, **params):
+        self.calls += 1
+        session = {} if method.startswith("Browser.") else self.session
+        request = {"id": self.calls, "method": method, "params": params, **session}
+        self.browser.stdin.write(json.dumps(request).encode() + b"\0")
+        self.browser.stdin.flush()
+        while True:
+            while b"\0" not in self.unread:
+                self.unread += self.browser.stdout.read1() or sys.exit("Chromium has gone")
+            message, self.unread = self.unread.split(b"\0", 1)
+            reply = json.loads(message)
+            if reply.get("id") == self.calls:
+                return reply.get("result") or {}
+
+    def run(self, script):
+        reply = self.call("Runtime.evaluate", expression=script, returnByValue=True)
+        return reply.get("result", {}).get("value")
+
+    def click(self, label):
+        button = f"""[...document.querySelectorAll("button")]
+          .find(button => (button.ariaLabel ?? button.textContent) == "{label}")"""
+        wait_until(f'"{label}" shows', lambda: self.run(f"!!{button}"))
+        self.run(f"{button}.click()")
+
+    def painted_canvases(self):
+        seen = []
+
+        def has_settled():
+            seen.append(self.run(CANVASES))
+            return seen[-1] and "blank" not in seen[-1] and seen[-3:] == [seen[-1]] * 3
+
+        wait_until("every canvas is painted", has_settled)
+        return seen[-1]
+
+
+def wait_until(wanted, is_true):
+    deadline = time.monotonic() + PATIENCE
+    while not is_true():
+        if time.monotonic() > deadline:
+            sys.exit(f"gave up waiting until {wanted}")
+        time.sleep(0.3)
+
+
+def expect_to_survive_a_reset(tab, screen):
+    canvases, game = tab.painted_canvases(), tab.run(GAME)
+    tab.run("""window.restored = false;
+      document.addEventListener("contextrestored", () => restored = true, true)""")
+    tab.call("Browser.crashGpuProcess")
+    wait_until("the browser restores its graphics", lambda: tab.run("restored"))
+    wait_until(f"every canvas is as it was, {screen}", lambda: tab.run(CANVASES) == canvases)
+    if tab.run(GAME) != game:
+        sys.exit(f"the game changed, {screen}")
+
+
+def play(tab, address):
+    tab.call(
+        "Emulation.setDeviceMetricsOverride", width=640, height=320, deviceScaleFactor=1, mobile=False
+    )
+    tab.call("Page.enable")
+    save = """localStorage.finds = '{"village":1,"found":[0,1,2]}'"""
+    tab.call("Page.addScriptToEvaluateOnNewDocument", source=save)
+    tab.call("Page.navigate", url=address)
+    expect_to_survive_a_reset(tab, "in the ruins")
+
+
+def main():
+    names = [os.environ.get("CHROME"), os.environ.get("CHROME_PATH"), "chromium", "google-chrome"]
+    chromium = next(filter(None, map(shutil.which, filter(None, names))), None)
+    if chromium is None:
+        sys.exit("Chromium wasn't found")
+
+    files = functools.partial(Files, directory=os.environ["SITE"])
+    server = http.server.ThreadingHTTPServer(("127.0.0.1", 0), files)
+    threading.Thread(target=server.serve_forever, daemon=True).start()
+    with tempfile.TemporaryDirectory(ignore_cleanup_errors=True) as profile:
+        # Chromium takes its orders on descriptor 3, and answers on 4.
+        command = ["sh", "-c", 'exec "$@" 3<&0 4>&1 >/dev/null 2>&1', "sh", chromium, *FLAGS]
+        pipes = {"stdin": subprocess.PIPE, "stdout": subprocess.PIPE}
+
+        # It quits when its pipe is closed.
+        with subprocess.Popen([*command, f"--user-data-dir={profile}"], **pipes) as browser:
+            play(Tab(browser), f"http://127.0.0.1:{server.server_port}/")
+
+
+main()
