@@ -112,6 +112,20 @@ def play(tab, address):
     tab.call("Page.navigate", url=address)
     expect_to_survive_a_reset(tab, "in the ruins")
 
+    tab.click("Hold it up")
+    expect_to_survive_a_reset(tab, "with a picture held up")
+
+    tab.click("How to play")
+    expect_to_survive_a_reset(tab, "with the help open")
+
+    tab.click("Walk down")
+    tab.click("The tin")
+    expect_to_survive_a_reset(tab, "with the tin open")
+
+    tab.click("Go back: Haytime")
+    tab.click("Put aside")
+    expect_to_survive_a_reset(tab, "in a memory")
+
 
 def main():
     names = [os.environ.get("CHROME"), os.environ.get("CHROME_PATH"), "chromium", "google-chrome"]
