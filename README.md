@@ -6,7 +6,7 @@ It's a web page that draws on a 2D canvas, and is written in Stet. Stet's pages 
 
     stet run --watch    # serves it at http://127.0.0.1:8080, and needs Node 22.15 or later
     stet prove          # proves the claims
-    stet test           # runs the tests, some of them in Chromium
+    stet test           # runs the tests, some of them in Chromium. --scripts also needs Python 3
     stet release        # writes the site to site/dist
 
 ## How to play
@@ -85,6 +85,7 @@ These are only tested. The first six are tried on some fixed villages and on 200
 - Two tabs keep each other's finds and keepsakes, even if one saves over the other's.
 - The briefest tap on a key or an arrow is a nudge, and the water drains at one speed, however fast the frames come.
 - The canvas comes to show what a reload would paint, after any change.
+- The view and the prints come back by themselves after a graphics reset, and the game is as it was. test/graphics_reset.py restarts Chromium's graphics process on five screens.
 - The page's controls, saving, figures, rings, labels, holes, tin and plan, the layout of six screens at 49 sizes, where the mist begins, the painting of sloping tops, and a few pixels of its canvases. The rest of the painting was checked by eye. So was the heading's backing. Nothing checks how the bells sound.
 
 ## Limits

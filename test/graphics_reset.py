@@ -12,6 +12,7 @@ import tempfile
 import threading
 import time
 
+# This is in seconds, and allows for a busy machine.
 PATIENCE = 90
 
 # These have canvases drawn by the graphics process, on a GPU that's made in software.
@@ -21,19 +22,33 @@ FLAGS = """
   --disable-gpu-process-crash-limit
 """.split()
 
-# A digest of each canvas that can be seen, or "blank". The past covers the ruins.
-CANVASES = """
-  [...document.querySelectorAll("canvas:not(#present:has(+ #past))")].map(canvas => {
-    const blank = Object.assign(document.createElement("canvas"), {
-      width: canvas.width,
-      height: canvas.height,
-    });
-    const picture = canvas.toDataURL();
-    if (picture == blank.toDataURL()) return "blank";
-    return [...picture].reduce((sum, letter) => (sum * 31 + letter.charCodeAt(0)) | 0, 0);
-  })
+# The past covers the ruins, so those aren't read under it. The GPU doesn't give the same drawing
+# quite the same shades each time, but they're under half a level in 255 apart on average.
+HELPERS = """
+  const read = canvas => {
+    const { width, height } = canvas;
+    const pen = new OffscreenCanvas(width, height).getContext("2d", { willReadFrequently: true });
+    pen.drawImage(canvas, 0, 0);
+    return pen.getImageData(0, 0, width, height).data;
+  };
+  const readAll = () => [...document.querySelectorAll("canvas:not(:has(+ #past))")].map(read);
+  const isLike = (now, then) =>
+    now.reduce((sum, level, at) => sum + Math.abs(level - then[at]), 0) < now.length;
+  const areAlike = (now, then) =>
+    now.length == then.length && now.every((pixels, i) => isLike(pixels, then[i]));
+
+  let before = [], restored = false;
+  const hasSettled = () => {
+    const earlier = before;
+    before = readAll();
+    const arePainted = before.every(pixels => pixels.some(level => level > 0));
+    return before.length > 0 && arePainted && areAlike(before, earlier);
+  };
+  document.addEventListener("contextrestored", () => restored = true, true);
+  localStorage.finds = '{"village":1,"found":[0,1,2]}';
 """
 
+IS_AS_IT_WAS = "areAlike(readAll(), before)"
 GAME = "[document.body.innerText, localStorage.finds, localStorage.footprints]"
 
 
@@ -72,16 +87,6 @@ class Tab:
         wait_until(f'"{label}" shows', lambda: self.run(f"!!{button}"))
         self.run(f"{button}.click()")
 
-    def painted_canvases(self):
-        seen = []
-
-        def has_settled():
-            seen.append(self.run(CANVASES))
-            return seen[-1] and "blank" not in seen[-1] and seen[-3:] == [seen[-1]] * 3
-
-        wait_until("every canvas is painted", has_settled)
-        return seen[-1]
-
 
 def wait_until(wanted, is_true):
     deadline = time.monotonic() + PATIENCE
@@ -92,23 +97,21 @@ def wait_until(wanted, is_true):
 
 
 def expect_to_survive_a_reset(tab, screen):
-    canvases, game = tab.painted_canvases(), tab.run(GAME)
-    tab.run("""window.restored = false;
-      document.addEventListener("contextrestored", () => restored = true, true)""")
+    wait_until(f"every canvas is painted, {screen}", lambda: tab.run("hasSettled()"))
+    game = tab.run(GAME)
+    tab.run("restored = false")
     tab.call("Browser.crashGpuProcess")
     wait_until("the browser restores its graphics", lambda: tab.run("restored"))
-    wait_until(f"every canvas is as it was, {screen}", lambda: tab.run(CANVASES) == canvases)
+    wait_until(f"every canvas is as it was, {screen}", lambda: tab.run(IS_AS_IT_WAS))
     if tab.run(GAME) != game:
         sys.exit(f"the game changed, {screen}")
 
 
 def play(tab, address):
-    tab.call(
-        "Emulation.setDeviceMetricsOverride", width=640, height=320, deviceScaleFactor=1, mobile=False
-    )
+    window = {"width": 640, "height": 320, "deviceScaleFactor": 1, "mobile": False}
+    tab.call("Emulation.setDeviceMetricsOverride", **window)
     tab.call("Page.enable")
-    save = """localStorage.finds = '{"village":1,"found":[0,1,2]}'"""
-    tab.call("Page.addScriptToEvaluateOnNewDocument", source=save)
+    tab.call("Page.addScriptToEvaluateOnNewDocument", source=HELPERS)
     tab.call("Page.navigate", url=address)
     expect_to_survive_a_reset(tab, "in the ruins")
 
@@ -125,6 +128,10 @@ def play(tab, address):
     tab.click("Go back: Haytime")
     tab.click("Put aside")
     expect_to_survive_a_reset(tab, "in a memory")
+
+    tab.click("Walk on")
+    wait_until("the past fades", lambda: tab.run("!document.querySelector('#past')"))
+    wait_until("the ruins are painted again", lambda: tab.run("hasSettled()"))
 
 
 def main():

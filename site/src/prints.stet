@@ -1,6 +1,7 @@
 // The twelve prints. Each is painted once, and copied wherever it's shown.
 import browser
 import ./game
+import ./graphics
 import ./paint/sepia { make_print }
 import ./rules/world { PictureId }
 
@@ -29,7 +30,7 @@ fn copy_to(canvas: HTMLCanvasElement, id: PictureId) {
 pub view Print(id: PictureId, width: Int) {
   <canvas
     class="print"
-    key="{game.village_number} {id}"
+    key="{game.village_number} {id} {graphics.resets}"
     width={width}
     height={width * 2 / 3}
     aria-hidden="true"

@@ -3,6 +3,7 @@ import browser
 import vectors { vec2 }
 import extra/gestures
 import ./game
+import ./graphics
 import ./paint/color { Era }
 import ./paint/lens { Layout, Lens }
 import ./paint/mist { Mist }
@@ -38,6 +39,7 @@ data Shot {
   pixel_ratio: F64,
   level: Int,
   touches: Touches,
+  resets: Int,
 }
 
 fn touches_in(era: Era) -> Touches {
@@ -53,7 +55,17 @@ fn keep_painted(canvas: HTMLCanvasElement, era: Era) {
     level = if era == :past { river_level } else { game.progress.level() }
     (village, pixel_ratio) = (game.village_number, window.device_pixel_ratio)
     touches = touches_in(era)
-    shot = Shot { village, era, pose: game.pose, layout: @layout, pixel_ratio, level, touches }
+    shot = Shot {
+      village,
+      era,
+      pose: game.pose,
+      layout: @layout,
+      pixel_ratio,
+      level,
+      touches,
+      resets: graphics.resets,
+    }
+
     is_covered = era == :present and game.past_share == 1.0
     frames_still += 1
     if painted != shot and not is_covered {

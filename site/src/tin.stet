@@ -4,6 +4,7 @@ import icons { Icon }
 import widgets/dialog
 import ./controls
 import ./game
+import ./graphics
 import ./keepsakes { Drawing }
 import ./paint/lens { Lens, frame_only }
 import ./prints { Print }
@@ -77,7 +78,7 @@ view Entry(id: PictureId) {
 view Today(id: PictureId) {
   <canvas
     class="today"
-    key="{game.village_number} {game.is_draining}"
+    key="{game.village_number} {game.is_draining} {graphics.resets}"
     width={view_width}
     height={view_width * 2 / 3}
     on.mount={await paint_today(element, id)}

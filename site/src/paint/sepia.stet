@@ -10,7 +10,9 @@ pub fn make_print(past: Scene, viewpoint: Pose, pattern: Int) -> HTMLCanvasEleme
   paper = document.create_element("canvas")
   paper.width = frame_width
   paper.height = frame_height
-  pen = paper.get_context("2d") else return paper
+
+  // This keeps the paper in ordinary memory, where a graphics reset doesn't wipe it.
+  pen = paper.get_context("2d", will_read_frequently: true) else return paper
   past.paint(pen, Lens(viewpoint, frame_only), meters(river_level))
   add_wear(pen, pattern)
   wash(pen, :color, "#857259")
