@@ -96,6 +96,8 @@ These are only tested. The first six are tried on some fixed villages and on 200
 - **Gran may have no way from elsewhere,** and then says so. Inside a ruin, she can help only if the player can step straight out, ahead, back or to one side.
 - **Saves are trusted.** One that's edited can claim any finds or keepsakes, though the game can still be finished. One that can't be read starts again from the first village, at high water.
 - **A crash may lose the last minute.** Saves are in the browser's local storage, where a browser that's killed can lose a minute of them, and the water would then be higher.
+- **A position is kept only once the player has rested there.** A tab that's closed or reloaded in mid-walk comes back to where they last stood still.
+- **The letter keys are laid out for QWERTY,** though the buttons work with any keyboard.
 
 ## Choices
 
