@@ -57,7 +57,7 @@ The proved rules are:
 - **Matches are judged by where those same features fall in the frame.** A view matches exactly when each is within 18 units of its place in the photograph, in a frame that's 900 wide. The true viewpoint always matches.
 - **A match counts exactly when its picture is new and the water has left its street.** It then finds that picture and no other, and earns one more street. Any other try changes nothing. That the page judges the picture in the player's hand, from where they stand, and then lets the water down, is only tested. Finds that come from a save or another tab are taken on trust.
 - **The water never rises over a place that has been uncovered,** and no find or keepsake is forgotten, while the page is open and stays in the same village. It can go on to a later village, but never back. Drawing the water at that level is only tested.
-- **Nothing lowers the water but its own draining,** while the page is open and stays in the same village. The game drains it only when the player is in the ruins and the past has faded. Its speed is only tested.
+- **The water falls only when the player is in the ruins,** and the past has faded, while the page is open and stays in the same village. That it does fall then, and at one speed, is only tested.
 - **"Another village" needs a yes.** What's proved is that its question gives permission only after a yes, and only to leave the village that was asked about. It's only tested that the page then goes just one village on, and that nothing else moves it but following another tab.
 - **Saving a game and loading it floods nothing and loses no keepsake,** unless the save already holds a later village, which is then the one that loads. A loaded game has just the saved finds and keepsakes, and the water that they've earned. That the page does save and load them, through the browser's storage, is only tested, and so is keeping the player's position. A save that fails is tried again when the tab is hidden, reloaded or closed. If there's still no room, or the browser loses the save while no tab is open, a reload goes back to whatever it does have.
 - **The player is never in the water,** however they came to be where they are.
@@ -67,7 +67,7 @@ The proved rules are:
 - **The tin offers "Go to its street" for just the pictures that are to find, and "Go back" for just the found ones in streets that the water has left.** A trip puts the player at rest, exactly on that picture's viewpoint, or on the crossing of its street or else the lowest that the water has left. The spot is dry and has room to stand in the ruins, and for "Go back" in the village as it was too. A trip finds, digs up and loses nothing, and leaves the water where it is. That the crossing is where the lane meets the road is only tested. So is all that the page does with a trip: the buttons, opening the memory, dropping a dig and saving the spot.
 - **Her key is ready exactly when the player is within 2 m of the door and has all twelve keepsakes.** With fewer, the number missing is right. Which door that is, and that the page offers the key and opens the door only then, in the village as it was, are only tested.
 
-The rules that the water never rises, and falls only by draining, cover every handler, action and task, including any that's added. They can change the game only through the two functions in current.stet. One drains, and only game.stet may call it. The other makes each caller prove both rules. A change to that file itself wouldn't be covered, and the proof rests on Stet's model of a page, which is experimental. `stet prove` calls the rule there "empty", but it does refuse code that floods the village.
+The rules that the water never rises, and falls only in the ruins, cover every handler, action and task, including any that's added. They can change the game only through the two functions in current.stet, which make each caller prove them. A change to that file itself wouldn't be covered, and the proof rests on Stet's model of a page, which is experimental. `stet prove` calls the rules there "empty", but it does refuse code that floods the village or drops the water.
 
 These are only tested. The first six are tried on some fixed villages and on 200 generated numbers, and `stet test site/src/rules/world.tests --for 10m` tries more.
 

@@ -1,5 +1,6 @@
 // The game that's being played. Only a var's own file can change it, so every handler, action and
 // task has to go through `change` or `drain`, and keep their rules. Don't add anything else here.
+import ./game
 import ./rules/visit { Visit }
 import ./saves
 
@@ -24,6 +25,8 @@ pub fn change(step: fn(edit Visit)) {
 }
 
 pub fn drain(millimeters: u16) {
+  // The water falls only while the player is in the ruins, and can see it go.
+  proved require game.phase == :searching and game.past_share == 0.0
   claim @playing.carries_on_from(old @playing)
   claim @playing.progress.level() >= old @playing.progress.level() - millimeters
 

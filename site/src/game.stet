@@ -130,8 +130,7 @@ fn advance(seconds: F64) {
         watch_for_match(seconds)
       }
 
-      // A match may have just opened a memory.
-      if @is_draining and @phase == :searching and @past_share == 0.0 { drain(seconds) }
+      if @is_draining { drain(seconds) }
     }
     :remembering => {
       @past_share = min(1.0, @past_share + seconds / fade_in_seconds)
@@ -152,8 +151,8 @@ fn advance(seconds: F64) {
 }
 
 fn drain(seconds: F64) {
-  // The water falls only while the player is in the ruins, and can see it go.
-  proved require @phase == :searching and @past_share == 0.0
+  // The water waits until the player can see it go. A match may have just opened a memory.
+  if @phase != :searching or @past_share != 0.0 { return }
 
   due = @drop_owed + seconds * drain_rate
   drop = u16(due.to_int_clamped(0, 1000))
