@@ -54,6 +54,7 @@ pub table Manner | frame: F64 {
 }
 
 // Returns where someone who does as Gran says has come to, once it's the spot or they've given up.
+// The water has `to_fall` millimeters to go before it's down to `level`.
 fn obey(
   world: World,
   id: PictureId,
@@ -61,6 +62,7 @@ fn obey(
   manner: Manner,
   level: Int,
   memory: Spot?,
+  to_fall: Int = 0,
 ) -> Pose {
   (picture, keepsake) = (world.pictures[id], world.keepsakes[id])
   village = if memory is none { world.ruins } else { world.whole }
@@ -71,7 +73,7 @@ fn obey(
     memory: memory,
   )
   var walker = Walker { pose: from }, held: Move? = none
-  for _ in 0..20_000 {
+  for frame in 0..20_000 {
     start = walker.pose
     if memory is none and picture.is_matched(start) { break }
     if memory is not none and (start.spot - keepsake).length() < 0.6 { break }
@@ -84,7 +86,8 @@ fn obey(
     Advice { move, size } = advice else break
     if manner == :taps or held != move { walker = Walker { pose: start } }
     held = move
-    walker.advance([move], manner.frame, village, level, memory: memory)
+    fallen = (260.0 * manner.frame * F64(frame)).to_int_clamped(0, to_fall)
+    walker.advance([move], manner.frame, village, level + to_fall - fallen, memory: memory)
 
     // Her paces are rounded, and nothing is in the way of the rest.
     paces = if manner == :counts_paces and move.turn == 0.0 { F64(size) - 0.5 } else { 0.0 }
@@ -98,11 +101,14 @@ fn obey(
   walker.pose
 }
 
-// Finds the pictures in order. `digs` has the player set out from each keepsake.
+// Finds the pictures in order. `digs` has the player set out from each keepsake. Only someone who
+// counts paces waits for the water to fall first.
 pub fn play_to_the_end(world: World, manner: Manner, digs: Bool) {
   var progress = Progress([]), pose = arrival(0)
   while progress.next_picture(world) is some(id) {
-    expect progress.try_match(world, id, obey(world, id, pose, manner, progress.level(), none))
+    to_fall = if id == 0 or manner == :counts_paces { 0 } else { 1440 }
+    pose = obey(world, id, pose, manner, progress.level(), none, to_fall: to_fall)
+    expect progress.try_match(world, id, pose)
     pose = world.pictures[id].viewpoint
     if digs {
       pose = obey(world, id, pose, manner, progress.level(), pose.spot)
