@@ -74,7 +74,7 @@ These are only tested. The first six are tried on some fixed villages and on 200
 - A village with a dozen usable pictures is found. About two attempts in five succeed, and the page gives up after 1,000.
 - Each marked feature is a true corner, both then and now, according to a separate model of a corner.
 - No picture matches from a grid of spots between 2 m and 10 m from its viewpoint. All that's proved is that each has passed a check of 48 spots 1.5 m away, and it may still match between those.
-- Someone who does nothing but what Gran says finds all twelve pictures and their keepsakes, whether they tap the keys, hold them or count her paces, and nothing is in the way of those paces. She also leads from places drawn among the viewpoints, keepsakes, roads and lane. One run passed villages 1 to 2,999.
+- Someone who does nothing but what Gran says finds all twelve pictures and their keepsakes, whether they tap the keys, hold them or count her paces, and nothing is in the way of those paces. She also leads from places drawn among the viewpoints, keepsakes, roads and lane. One longer run passed villages 1 to 2,999, with one of those manners in each.
 - Each village has a place for every keepsake, which is outdoors, off the roads and by a high wall according to a separate model, and can be walked to both then and now. The page gives up after 1,000 tries. In one run over villages 1 to 10,000, every picture had at least nine places to choose from.
 - From wherever the tin takes the player, they can walk along the road between the lane and the viewpoint, with the water as high as it can be.
 - Six villages have the ruins, photographs and viewpoints that they had before there were keepsakes, and a save from then opens with its finds.
@@ -83,7 +83,7 @@ These are only tested. The first six are tried on some fixed villages and on 200
 - Walls stop the player, even in a slow frame, and a ruin's doorways don't. There's a way out from the middle of any building that the player can stand in.
 - A second tap on "Another village" within two seconds isn't a yes, in the help or the ending, at 18 sizes.
 - Two tabs keep each other's finds and keepsakes, even if one saves over the other's.
-- The briefest tap on a key or an arrow is a nudge, and the water drains at one speed, however fast the frames come.
+- The briefest tap on a key or an arrow is a nudge, and the water drains at one speed, however fast the frames come. Under ten frames a second the whole game slows down.
 - The canvas comes to show what a reload would paint, after any change.
 - The view and the prints come back by themselves after a graphics reset, and the game is as it was. test/graphics_reset.py restarts Chromium's graphics process on five screens.
 - The page's controls, saving, figures, rings, labels, holes, tin and plan, the layout of six screens at 49 sizes, where the mist begins, the painting of sloping tops, and a few pixels of its canvases. The rest of the painting was checked by eye. So was the heading's backing. Nothing checks how the bells sound.
@@ -94,7 +94,7 @@ These are only tested. The first six are tried on some fixed villages and on 200
 - **The end of a sill counts as a corner** even after the wall beside it has fallen lower, so that it now bends the other way. In villages 1 to 200 that's 37 of 9,476 marks.
 - **A ring needn't be on the picture's subject.** In villages 1 to 600, 16 of the 7,200 pictures have all of theirs on other things, such as a neighbor's walls.
 - **Gran may have no way from elsewhere,** and then says so. Inside a ruin, she can help only if the player can step straight out, ahead, back or to one side.
-- **Saves are trusted.** One that's edited can claim any finds or keepsakes, though the game can still be finished. One that can't be read starts again from the first village, at high water.
+- **Saves are trusted.** One that's edited can claim any finds or keepsakes, though the game can still be finished. One that can't be read starts again from the first village, at high water, without a word.
 - **A crash may lose the last minute.** Saves are in the browser's local storage, where a browser that's killed can lose a minute of them, and the water would then be higher.
 - **A position is kept only once the player has rested there.** A tab that's closed or reloaded in mid-walk comes back to where they last stood still.
 - **The letter keys are laid out for QWERTY,** though the buttons work with any keyboard.
