@@ -66,6 +66,13 @@ fn try_world(edit rng: random.Rng) -> World? {
   ruins = drown(whole, edit rng)
   var pictures = List<Picture>()
   for occasion in occasions {
+    invariant every picture in pictures {
+      every mark in picture.marks {
+        mark.feature.is_seen_from(picture.viewpoint.eye(), whole)
+          and mark.feature.is_seen_from(picture.viewpoint.eye(), ruins)
+      }
+    }
+
     pictures.push(try photograph(occasion, whole, ruins, edit rng))
   }
 
