@@ -1,6 +1,6 @@
 import test_tabs { BoundingBox, BrowserTab, css, wait }
 import vectors { vec2 }
-import ./helpers { first, open_memory, start }
+import ./helpers { first, open_memory, start, wait_for_the_dig }
 import ./rules/camera { Pose }
 import ./rules/world { World }
 
@@ -144,7 +144,7 @@ test "Dig and The tin can be tapped in a strip of a window, on a phone and on a 
     tab.resize(width, height)
     tab.tap("Dig")
     expect tab.has_text(css(".guide"), if screen == :memory { "Not here" } else { "Digging…" })
-    wait(1100ms)
+    wait_for_the_dig()
     tab.tap("The tin")
     tab.tap("Close the tin")
   }

@@ -3,7 +3,8 @@ import random
 import test_tabs { BrowserTab, becomes_true, css, wait }
 import ./geometry { Axes }
 import ./helpers {
-  expect_on_the_viewpoint, first, go_back, hold_key, is_misty, save_finds, start, text_of,
+  expect_on_the_viewpoint, first, go_back, hold_key, is_misty, save_finds, spot_on_plan, start,
+  text_of,
 }
 import ./paint/color { rgb }
 import ./paint/fittings { open_door_faces }
@@ -143,7 +144,7 @@ test "the fire shows wherever her key is used, and the player can walk away" {
 
   hold_key(tab, "s", 2s)
   tab.click("Back to the ruins")
-  expect house.local(helpers.spot_on_plan(tab)).y > 2.8 + 5.0
+  expect house.local(spot_on_plan(tab)).y > 2.8 + 5.0
 }
 
 type Across = Int where 320 <= it <= 5120

@@ -1,13 +1,12 @@
 import test_tabs { BrowserTab, becomes_true, css, wait }
 import ./helpers {
-  expect_on_the_viewpoint, hold_key, open_memory, save_finds, sights, spot_on_plan, start, text_of,
+  drag_across, expect_on_the_viewpoint, hold_key, open_memory, save_finds, sights, spot_on_plan,
+  start, tap_the_ground, text_of, viewpoint,
 }
 import ./rules/camera { Pose }
 import ./village/story { occasions }
 
 with test_tabs
-
-fn viewpoint(id: PictureId) -> Pose { World(1).pictures[id].viewpoint }
 
 test "a match fades in the past, and then the water drops and uncovers a street" {
   set_time_limit(120s)
@@ -79,10 +78,7 @@ test "the dots show how far out the view is, and a drag lines them up" {
   }
 
   // In this window, a unit is 0.8 pixels.
-  tab.point_at(css(".stage"), 700, 300)
-  tab.pointer_down()
-  tab.point_at(css(".stage"), 636, 300)
-  tab.pointer_up()
+  drag_across(tab, 700, 636, 300)
   wait(1s)
   expect text_of(tab, "#finds") == "1 of 12 found · water down 0.0 m"
 }
@@ -94,9 +90,7 @@ test "a memory holds the player on the spot until it has faded in" {
   wait(2s)
   before = sights(tab, "#present")
   hold_key(tab, "w", 500ms)
-  tab.point_at(css(".stage"), 100, 650)
-  tab.pointer_down()
-  tab.pointer_up()
+  tap_the_ground(tab, 100, 650)
   wait(900ms)
   expect sights(tab, "#present") == before and tab.count(css(".pad")) == 0
 }
@@ -113,9 +107,7 @@ test "the player walks in a memory while the water waits, and walks on from the 
       tab.finger_up()
     }
     else => {
-      tab.point_at(css(".stage"), 100, 600)
-      tab.pointer_down()
-      tab.pointer_up()
+      tap_the_ground(tab, 100, 600)
       wait(2s)
     }
   }

@@ -4,7 +4,24 @@ import ./geometry { Spot }
 import ./rules/camera { Pose }
 import ./rules/world { PictureId, World }
 
+// Every frame has to run, so a test is quicker with few. Any fewer would slow the game itself.
+const frame_rate = 10
+
 pub fn first(count: Size) -> List<Int> { List.filled_by(count, id => id) }
+
+// These three are places in village 1, where every test starts.
+pub fn viewpoint(id: PictureId) -> Pose { World(1).pictures[id].viewpoint }
+
+// On a viewpoint, facing its keepsake.
+pub fn toward_the_keepsake(id: PictureId) -> Pose {
+  Pose.facing(viewpoint(id).spot, World(1).keepsakes[id])
+}
+
+// This far short of a keepsake, coming from its viewpoint, and facing it.
+pub fn short_of(id: PictureId, distance: F64) -> Pose {
+  from = toward_the_keepsake(id)
+  Pose { ..from, spot: World(1).keepsakes[id] - from.forward() * distance }
+}
 
 // Opens the page as someone who has been here before, and who left off at `pose`.
 pub fn start(found: [Int] = [], pose: Pose? = none, dug: [Int] = []) -> BrowserTab {
@@ -12,14 +29,14 @@ pub fn start(found: [Int] = [], pose: Pose? = none, dug: [Int] = []) -> BrowserT
   save_finds(tab, found, dug: dug)
   if pose is some(last) { save_pose(tab, last, 1) }
   tab.visit("/")
-  tab.set_frame_rate(10)
+  tab.set_frame_rate(frame_rate)
   if tab.count(css(".welcome")) > 0 { tab.click("Walk down") }
   tab
 }
 
 // Matches a picture, having found those before it, and waits for its past to fade in.
 pub fn open_memory(id: PictureId) -> BrowserTab {
-  tab = start(found: first(id), pose: World(1).pictures[id].viewpoint)
+  tab = start(found: first(id), pose: viewpoint(id))
   tab.click("Hold it up")
   wait(4500ms)
   tab
@@ -30,19 +47,42 @@ pub fn open_memory(id: PictureId) -> BrowserTab {
 pub fn face_the_keepsake(tab: BrowserTab, world: World, id: PictureId) {
   from = world.pictures[id].viewpoint
   pixels = 640.0 * from.turn_to(Pose.facing(from.spot, world.keepsakes[id]))
-  for _ in 0..4 {
-    tab.point_at(css(".stage"), 640, 300)
-    tab.pointer_down()
-    tab.point_at(css(".stage"), 640.0 + pixels / 4.0, 300)
-    tab.pointer_up()
-  }
+  for _ in 0..4 { drag_across(tab, 640.0, 640.0 + pixels / 4.0, 300) }
 }
+
+pub fn drag_across(tab: BrowserTab, from_x: F64, to_x: F64, y: F64) {
+  tab.point_at(css(".stage"), from_x, y)
+  tab.pointer_down()
+  tab.point_at(css(".stage"), to_x, y)
+  tab.pointer_up()
+}
+
+pub fn tap_the_ground(tab: BrowserTab, x: F64, y: F64) {
+  tab.point_at(css(".stage"), x, y)
+  tab.pointer_down()
+  tab.pointer_up()
+}
+
+pub type Control = key | button
+
+pub fn dig(tab: BrowserTab, using: Control = :key) {
+  if using == :key { tab.press("f") } else { tab.click("Dig") }
+  wait_for_the_dig()
+}
+
+// A dig takes a second, and its answer shows by the next frame.
+pub fn wait_for_the_dig() { wait(1100ms) }
 
 // Reloads the page with the player somewhere else.
 pub fn move_to(tab: BrowserTab, pose: Pose, village: Int = 1) {
   save_pose(tab, pose, village)
+  reload(tab)
+}
+
+// A plain reload would go back to 60 frames a second.
+pub fn reload(tab: BrowserTab) {
   tab.reload()
-  tab.set_frame_rate(10)
+  tab.set_frame_rate(frame_rate)
 }
 
 fn save_pose(tab: BrowserTab, pose: Pose, village: Int) {
@@ -90,7 +130,7 @@ pub fn degrees_on_plan(tab: BrowserTab) -> F64 {
 }
 
 pub fn expect_on_the_viewpoint(tab: BrowserTab, id: PictureId) {
-  Pose { spot, heading } = World(1).pictures[id].viewpoint
+  Pose { spot, heading } = viewpoint(id)
   expect (spot_on_plan(tab) - spot).length() < 0.001
   expect degrees_on_plan(tab) == heading.to_degrees().round().floor_mod(360.0)
 }

@@ -1,23 +1,11 @@
 import test_tabs { BrowserTab, becomes_true, css, wait }
 import ./helpers {
-  face_the_keepsake, first, hold_key, holes_in, open_memory, spot_on_plan, start, text_of,
+  dig, face_the_keepsake, first, hold_key, holes_in, open_memory, reload, short_of, spot_on_plan,
+  start, text_of, toward_the_keepsake, wait_for_the_dig,
 }
-import ./rules/camera { Pose }
 import ./rules/world { World }
 
 with test_tabs
-
-// This far short of a keepsake, coming from its viewpoint, and facing it.
-fn short_of(id: PictureId, distance: F64) -> Pose {
-  world = World(1)
-  from = Pose.facing(world.pictures[id].viewpoint.spot, world.keepsakes[id])
-  Pose { ..from, spot: world.keepsakes[id] - from.forward() * distance }
-}
-
-fn dig(tab: BrowserTab) {
-  tab.press("f")
-  wait(1100ms)
-}
 
 test "a keepsake glints in its memory, where Gran points the way to it, but it can't be taken" {
   set_time_limit(120s)
@@ -47,11 +35,7 @@ test "a keepsake glints in its memory, where Gran points the way to it, but it c
 
 test "nothing glints in the ruins, or in the village as it was" {
   set_time_limit(120s)
-  world = World(1)
-  tab = start(
-    found: first(12),
-    pose: Pose.facing(world.pictures[3].viewpoint.spot, world.keepsakes[3]),
-  )
+  tab = start(found: first(12), pose: toward_the_keepsake(3))
   tab.click("Miss Ward’s class, found")
   expect tab.count(css(".glint")) == 0
   tab.click("Walk it as it was")
@@ -118,11 +102,10 @@ test "two tabs that dig at the same time keep both keepsakes, until one begins a
   set_time_limit(240s)
   tabs = [2, 3].map(id => start(found: first(4), pose: short_of(PictureId(id), 0.0)))
   for tab in tabs { tab.press("f") }
-  wait(1100ms)
+  wait_for_the_dig()
   for tab in tabs { expect text_of(tab, "#keepsakes") == "2 of 12 keepsakes" }
   for tab in tabs {
-    tab.reload()
-    tab.set_frame_rate(10)
+    reload(tab)
     expect text_of(tab, "#keepsakes") == "2 of 12 keepsakes"
     dig(tab)
     expect holes_in(tab) == "The ruins, with 1 hole"

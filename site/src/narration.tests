@@ -1,6 +1,7 @@
 import test_tabs { css, wait }
 import ./helpers {
-  do_as_gran_says, first, go_back, hold_key, open_memory, save_finds, start, text_of,
+  dig, do_as_gran_says, first, go_back, hold_key, open_memory, reload, save_finds, spot_on_plan,
+  start, text_of, viewpoint,
 }
 import ./rules/camera { Pose }
 import ./rules/world { World }
@@ -9,7 +10,7 @@ with test_tabs
 
 test "the last match drains the valley, and the player can walk in the past" {
   set_time_limit(120s)
-  tab = start(found: first(11), pose: World(1).pictures[11].viewpoint)
+  tab = start(found: first(11), pose: viewpoint(11))
   tab.click("Hold it up")
   wait(5s)
   tab.click("Walk on")
@@ -59,7 +60,7 @@ test "another village is begun only if the player agrees, and it has its own pic
 
 test "a tab follows another to a new village, even in the middle of a memory" {
   set_time_limit(120s)
-  tab = start(pose: World(1).pictures[0].viewpoint)
+  tab = start(pose: viewpoint(0))
   tab.click("Hold it up")
   wait(2s)
   save_finds(tab, [], village: 2)
@@ -87,7 +88,7 @@ test "at home the doors are shut" {
   tab.click("Back to the ruins")
 
   // The cottage's front is 2.5 m from its middle.
-  expect helpers.spot_on_plan(tab).y > cottage.origin.y + 2.5
+  expect spot_on_plan(tab).y > cottage.origin.y + 2.5
 }
 
 test "another village is offered as long as there's a number left for it" {
@@ -120,8 +121,7 @@ test "the ending can be put aside while the player digs, and brought back" {
   set_time_limit(120s)
   tab = start(found: first(12))
   tab.click("Put aside")
-  tab.click("Dig")
-  wait(1100ms)
+  dig(tab, using: :button)
   expect text_of(tab, ".guide") == "Gran: “Only silt.”"
   wait(5s)
   expect not tab.is_visible("Netherfold has come back")
@@ -147,8 +147,7 @@ test "Gran leads the player round a corner to the locket, in village 182" {
   tab = start()
   tab.resize(640, 320)
   save_finds(tab, first(10), village: 182)
-  tab.reload()
-  tab.set_frame_rate(10)
+  reload(tab)
   go_back(tab, "Tom and me")
 
   // A slower frame's long stride can slip past the corner.

@@ -1,8 +1,7 @@
 import test_tabs { css }
 import vectors { vec2 }
-import ./helpers { start }
+import ./helpers { start, viewpoint }
 import ./rules/camera { Pose }
-import ./rules/world { World }
 
 test "the plan shows the shore, the finds, the street to search and the player" with test_tabs {
   set_time_limit(120s)
@@ -15,5 +14,5 @@ test "the plan shows the shore, the finds, the street to search and the player" 
   expect tab.attribute(css(".you"), "transform") == "translate(12.5 287.5) rotate(57)"
   expect tab.count(css(".find")) == 2
   y = (tab.attribute(css(".find:last-of-type"), "cy") else "").to_float() else panic("no find")
-  expect y.is_near(World(1).pictures[2].viewpoint.spot.y, 0.01)
+  expect y.is_near(viewpoint(2).spot.y, 0.01)
 }

@@ -1,6 +1,6 @@
 import test_tabs { css, open_blank_tab, wait }
 import vectors { vec2 }
-import ./helpers { save_finds, spot_on_plan, start, text_of }
+import ./helpers { save_finds, spot_on_plan, start, text_of, viewpoint }
 import ./rules/walker { arrival }
 import ./rules/world { World }
 import ./village/story { occasions }
@@ -57,7 +57,7 @@ test "another tab's finds are taken in, but losing the save doesn't flood the vi
 
 test "the game goes on when there's no room to save it" {
   set_time_limit(120s)
-  tab = start(pose: World(1).pictures[0].viewpoint)
+  tab = start(pose: viewpoint(0))
   tab.set_storage_full(true)
   tab.click("Hold it up")
   wait(1s)
@@ -66,7 +66,7 @@ test "the game goes on when there's no room to save it" {
 
 test "a find that there was no room to save isn't lost if there's room by the time of a reload" {
   set_time_limit(120s)
-  tab = start(pose: World(1).pictures[0].viewpoint)
+  tab = start(pose: viewpoint(0))
   tab.set_storage_full(true)
   tab.click("Hold it up")
   wait(1s)
@@ -80,7 +80,7 @@ type Parting = reload | hide | close
 
 test "whatever couldn't be saved at the time is saved when the player goes, however they go" {
   set_time_limit(120s)
-  tab = start(found: [1], pose: World(1).pictures[0].viewpoint)
+  tab = start(found: [1], pose: viewpoint(0))
   tab.set_storage_full(true)
   wanted = match each(Unsaved.all) {
     :find => {
@@ -121,15 +121,14 @@ test "a find that another tab saves over is put back, so a reload doesn't raise 
 
 test "two tabs that each find a picture at the same time both keep both" {
   set_time_limit(240s)
-  pictures = World(1).pictures
-  (first, second) = (start(pose: pictures[0].viewpoint), start(pose: pictures[1].viewpoint))
-  second.click("Haytime, to find")
-  first.click("Hold it up")
-  second.click("Hold it up")
+  (one, other) = (start(pose: viewpoint(0)), start(pose: viewpoint(1)))
+  other.click("Haytime, to find")
+  one.click("Hold it up")
+  other.click("Hold it up")
   wait(1s)
-  expect text_of(first, "#finds") == "2 of 12 found · water down 0.0 m"
-  second.reload()
-  expect text_of(second, "#finds") == "2 of 12 found · water down 2.9 m"
+  expect text_of(one, "#finds") == "2 of 12 found · water down 0.0 m"
+  other.reload()
+  expect text_of(other, "#finds") == "2 of 12 found · water down 2.9 m"
 }
 
 test "the bells stay off once they've been turned off" {

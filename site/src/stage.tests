@@ -1,5 +1,8 @@
 import test_tabs { BrowserTab, css, wait }
-import ./helpers { hold_key, is_misty, open_memory, save_finds, sights, start, text_of }
+import ./helpers {
+  drag_across, first, hold_key, is_misty, open_memory, save_finds, sights, start, text_of,
+  viewpoint,
+}
 import ./rules/world { World }
 
 with test_tabs
@@ -14,7 +17,7 @@ fn is_stone(tab: BrowserTab, canvas: Str, x: F64, y: F64) -> Bool {
 test "the top of the cross is under its ring, both in the print and in the ruins" {
   set_time_limit(120s)
   cross = World(1).pictures[6]
-  tab = start(found: [0, 1, 2, 3, 4, 5], pose: cross.viewpoint)
+  tab = start(found: [0, 1, 2, 3, 4, 5], pose: viewpoint(6))
   wait(2s)
   tab.click("Hold it up")
   (x, y) = (F64(cross.marks[0].place.x) * 0.8, F64(cross.marks[0].place.y) * 0.8)
@@ -43,10 +46,7 @@ test "a click on the ground walks there, and a drag that ends there doesn't" {
   set_time_limit(120s)
   tab = start(found: [0], pose: at_the_shore)
   for (from, street) in [(600.0, "Fell Road"), (640.0, "Well Lane")] {
-    tab.point_at(css(".stage"), from, 680)
-    tab.pointer_down()
-    tab.point_at(css(".stage"), 640, 680)
-    tab.pointer_up()
+    drag_across(tab, from, 640, 680)
     wait(2s)
     expect text_of(tab, "#street") == street
   }
@@ -54,7 +54,7 @@ test "a click on the ground walks there, and a drag that ends there doesn't" {
 
 test "the bridge's arches don't show through its ramp" {
   set_time_limit(120s)
-  tab = start(found: List.filled_by(12, id => id))
+  tab = start(found: first(12))
   wait(1s)
   expect tab.color_at(css("#present"), 630, 424) == tab.color_at(css("#present"), 630, 400)
 }

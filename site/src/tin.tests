@@ -1,8 +1,9 @@
 import test_tabs { BrowserTab, becomes_true, css, wait }
 import vectors { vec2 }
 import ./helpers {
-  degrees_on_plan, expect_on_the_viewpoint, face_the_keepsake, first, go_back, hold_key, holes_in,
-  move_to, open_memory, save_finds, sights, spot_on_plan, start, text_of,
+  degrees_on_plan, dig, expect_on_the_viewpoint, face_the_keepsake, first, go_back, hold_key,
+  holes_in, move_to, open_memory, reload, save_finds, sights, spot_on_plan, start, tap_the_ground,
+  text_of, toward_the_keepsake, viewpoint,
 }
 import ./rules/camera { Pose }
 import ./rules/world { World }
@@ -30,7 +31,7 @@ test "the tin lists all twelve, and says nothing new about a picture that isn't 
 
 test "the tin has each print beside what the player sees from its viewpoint" {
   set_time_limit(120s)
-  tab = start(found: first(7), pose: World(1).pictures[6].viewpoint)
+  tab = start(found: first(7), pose: viewpoint(6))
   wait(2s)
 
   // In this window the frame is 720 pixels wide, and its corner is at (280, 120).
@@ -81,8 +82,7 @@ test "a save from before keepsakes has all its finds, and can earn them" {
   expect tab.count(css(".glint")) == 1
   tab.click("Walk on")
   move_to(tab, Pose { spot: world.keepsakes[1], heading: 0.0 }, village: 7)
-  tab.click("Dig")
-  wait(1100ms)
+  dig(tab, using: :button)
   expect text_of(tab, ".unearthed h2") == "The sickle"
   expect text_of(tab, "#keepsakes") == "1 of 12 keepsakes"
 }
@@ -109,8 +109,7 @@ test "Go back opens a far picture's memory, and the player can then dig up its k
   tab.key_down("w")
   expect becomes_true(10s, () => (spot_on_plan(tab) - world.keepsakes[0]).length() < 0.8)
   tab.key_up("w")
-  tab.click("Dig")
-  wait(1100ms)
+  dig(tab, using: :button)
   expect text_of(tab, ".unearthed h2") == "The scrubbing brush"
 }
 
@@ -143,7 +142,7 @@ fn expect_on_the_lane_in_smithy_fold(tab: BrowserTab) {
 
 test "Go to its street puts the player on the lane with that picture lowered, even after a reload" {
   set_time_limit(120s)
-  tab = start(found: first(4), pose: World(1).pictures[0].viewpoint)
+  tab = start(found: first(4), pose: viewpoint(0))
   tab.click("Our Peggy’s wedding, to find")
   tab.click("Hold it up")
   wait(1s)
@@ -175,8 +174,7 @@ test "Go to its street leaves a memory, and a reload keeps the spot and shows al
   expect_on_the_lane_in_smithy_fold(tab)
   expect text_of(tab, ".hand h2") == "Our Peggy’s wedding, 1944"
   expect text_of(tab, "#finds") == "4 of 12 found · water down 4.3 m"
-  tab.reload()
-  tab.set_frame_rate(10)
+  reload(tab)
   expect text_of(tab, "#finds") == "4 of 12 found · water down 5.8 m"
   expect spot_on_plan(tab).y == 239.0
   hold_key(tab, "w", 2s)
@@ -243,10 +241,8 @@ test "Go back goes from one memory to another, and a reload returns to the secon
 test "going somewhere drops a dig that's under way, and keeps the holes that are dug" {
   set_time_limit(120s)
   world = World(1)
-  from = Pose.facing(world.pictures[3].viewpoint.spot, world.keepsakes[3])
-  tab = start(found: first(4), pose: from)
-  tab.click("Dig")
-  wait(1100ms)
+  tab = start(found: first(4), pose: toward_the_keepsake(3))
+  dig(tab, using: :button)
   tab.key_down("w")
   expect becomes_true(10s, () => (spot_on_plan(tab) - world.keepsakes[3]).length() < 0.8)
   tab.key_up("w")
@@ -267,12 +263,10 @@ test "going somewhere drops a dig that's under way, and keeps the holes that are
 
 test "going somewhere ends a walk to a tapped spot" {
   set_time_limit(120s)
-  tab = start(found: first(4), pose: World(1).pictures[0].viewpoint)
-  tab.point_at(css(".stage"), 400, 520)
-  tab.pointer_down()
-  tab.pointer_up()
+  tab = start(found: first(4), pose: viewpoint(0))
+  tap_the_ground(tab, 400, 520)
   wait(300ms)
-  expect spot_on_plan(tab) != World(1).pictures[0].viewpoint.spot
+  expect spot_on_plan(tab) != viewpoint(0).spot
   tab.click("The tin")
   tab.click("Go to its street: New shoes for Bonny")
   wait(1s)
@@ -281,7 +275,7 @@ test "going somewhere ends a walk to a tapped spot" {
 
 test "going somewhere doesn't find a picture that was a moment from being matched" {
   set_time_limit(120s)
-  tab = start(found: [0], pose: World(1).pictures[1].viewpoint)
+  tab = start(found: [0], pose: viewpoint(1))
   tab.click("Hold it up")
   wait(200ms)
   tab.click("The tin")
