@@ -1,7 +1,8 @@
 import test_tabs { BrowserTab, becomes_true, css, wait }
 import ./helpers {
-  drag_across, expect_on_the_viewpoint, hold_key, open_memory, save_finds, sights, spot_on_plan,
-  start, tap_the_ground, text_of, viewpoint,
+  dig, drag_across, expect_on_the_viewpoint, face_the_keepsake, first, go_back, hold_key, holes_in,
+  open_memory, save_finds, short_of, sights, spot_on_plan, start, tap_the_ground, text_of,
+  viewpoint, walk_up_to_the_keepsake,
 }
 import ./rules/camera { Pose }
 import ./village/story { occasions }
@@ -214,4 +215,104 @@ test "the water doesn't dawdle on a screen that has 144 frames a second" {
 test "the water falls 260 mm a second, however fast the frames come" {
   set_time_limit(120s)
   expect fall_in_half_a_second(each(30, 60, 75, 90, 165, 360)).is_near(130.0, 10.0)
+}
+
+test "choosing a picture that's under water lowers it, and Gran leaves off" {
+  set_time_limit(120s)
+  tab = start()
+  tab.click("Hold it up")
+  expect text_of(tab, ".guide") == "Nothing lines up from here. Look for the ringed corners."
+  tab.click("Ask Gran")
+  expect tab.count(css(".held")) == 1 and tab.attribute("Ask Gran", "aria-pressed") == "true"
+  tab.click("Fetching water, under water")
+  expect tab.count(css(".held")) == 0
+  expect text_of(tab, ".guide") == "Well Lane is still under water. Find another picture first."
+  before = tab.screen()
+  for key in ["g", "space"] {
+    tab.press(key)
+    expect tab.screen() == before
+  }
+
+  tab.click("Mam and me, to find")
+  expect tab.count(css(".held")) == 0 and tab.attribute("Ask Gran", "aria-pressed") == "false"
+}
+
+test "Gran's answer to a dig goes at once if the player chooses, holds up or asks" {
+  set_time_limit(120s)
+  tab = start()
+  for (key, next_words) in [
+    ("n", "It was taken in this street. Find the ruin, and hold the picture up."),
+    ("space", "Step and turn until each dot is in its ring: 0 of 4."),
+    ("g", "Gran: “Turn to your left, love.”"),
+  ] {
+    dig(tab)
+    expect text_of(tab, ".guide") == "Gran: “Only silt.”"
+    tab.press(key)
+    expect text_of(tab, ".guide") == next_words
+  }
+}
+
+test "after a found picture's memory, the one that's still to find is back in the hand" {
+  set_time_limit(120s)
+  tab = start(found: first(11), pose: viewpoint(0))
+  expect text_of(tab, ".hand h2") == "Locking up, 1957"
+  expect text_of(tab, ".guide") == "Follow the lane down to Waterside."
+  tab.press("n")
+  expect text_of(tab, ".hand h2") == "Mam and me, 1935"
+  expect text_of(tab, ".guide") == "You’ve found this one. Line it up again to go back."
+  tab.click("Hold it up")
+  wait(4500ms)
+  before = tab.screen()
+  tab.press("n")
+  expect tab.screen() == before and text_of(tab, ".memory h2") == "Mam and me, 1935"
+  tab.click("Walk on")
+  wait(3s)
+  expect text_of(tab, ".hand h2") == "Locking up, 1957"
+  expect text_of(tab, "#finds") == "11 of 12 found · water down 15.8 m"
+}
+
+test "a walk in the village as it was ends the reminder" {
+  set_time_limit(120s)
+  tab = start(found: first(12))
+  go_back(tab, "Haytime")
+  tab.click("Walk on")
+  expect text_of(tab, ".ending .reminder") == "The sickle is still buried."
+  for button in ["Walk it as it was", "Back to the ruins"] { tab.click(button) }
+  expect tab.is_visible("Netherfold has come back") and tab.count(css(".reminder")) == 0
+}
+
+test "nothing is left of a dig or a reminder when another tab begins a new village" {
+  set_time_limit(120s)
+  tab = start(found: first(4), pose: short_of(3, 0.0))
+  if each(false, true) {
+    go_back(tab, "Miss Ward’s class")
+    tab.click("Walk on")
+    face_the_keepsake(tab, World(1), 3)
+    walk_up_to_the_keepsake(tab, 3)
+    expect tab.count(css(".reminder")) == 1
+  }
+
+  dig(tab)
+  expect text_of(tab, ".unearthed h2") == "The inkwell"
+  save_finds(tab, [], village: 2)
+  expect tab.count(css(".unearthed")) == 0 and tab.count(css(".reminder")) == 0
+  expect text_of(tab, "#street") == "Fell Road" and text_of(tab, ".hand h2") == "Mam and me, 1935"
+  expect holes_in(tab) == "The ruins"
+  expect text_of(tab, "#tally") == "0 of 12 found · water down 0.0 m 0 of 12 keepsakes"
+
+  // With a keepsake buried here too, a reminder that had been kept would show.
+  save_finds(tab, [1], village: 2)
+  expect tab.count(css(".reminder")) == 0
+}
+
+test "the second picture can be found first, and the first is then next" {
+  set_time_limit(120s)
+  tab = start(pose: viewpoint(1))
+  for button in ["Haytime, to find", "Hold it up"] { tab.click(button) }
+  wait(4500ms)
+  tab.click("Walk on")
+  expect text_of(tab, ".hand h2") == "Mam and me, 1935"
+  expect text_of(tab, ".reminder") == "The sickle is still buried. Next is “Mam and me”."
+  wait(8s)
+  expect text_of(tab, "#finds") == "1 of 12 found · water down 1.4 m"
 }

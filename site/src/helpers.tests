@@ -1,4 +1,4 @@
-import test_tabs { BrowserTab, TestColor, css, open_blank_tab, wait }
+import test_tabs { BrowserTab, TestColor, becomes_true, css, open_blank_tab, wait }
 import vectors { vec2 }
 import ./geometry { Spot }
 import ./rules/camera { Pose }
@@ -48,6 +48,14 @@ pub fn face_the_keepsake(tab: BrowserTab, world: World, id: PictureId) {
   from = world.pictures[id].viewpoint
   pixels = 640.0 * from.turn_to(Pose.facing(from.spot, world.keepsakes[id]))
   for _ in 0..4 { drag_across(tab, 640.0, 640.0 + pixels / 4.0, 300) }
+}
+
+// Walks a player who's facing a keepsake in the ruins to within its reach.
+pub fn walk_up_to_the_keepsake(tab: BrowserTab, id: PictureId) {
+  keepsake = World(1).keepsakes[id]
+  tab.key_down("w")
+  expect becomes_true(10s, () => (spot_on_plan(tab) - keepsake).length() < 0.8)
+  tab.key_up("w")
 }
 
 pub fn drag_across(tab: BrowserTab, from_x: F64, to_x: F64, y: F64) {

@@ -119,3 +119,17 @@ test "two tabs that dig at the same time keep both keepsakes, until one begins a
     expect text_of(tab, "#keepsakes") == "0 of 12 keepsakes" and holes_in(tab) == "The ruins"
   }
 }
+
+test "a key that's pressed during a dig doesn't walk the player away from what comes up" {
+  set_time_limit(120s)
+  inkwell = short_of(3, 0.0)
+  tab = start(found: first(4), pose: inkwell)
+  tab.press("f")
+  wait(500ms)
+  tab.key_down("s")
+  wait(1s)
+  expect text_of(tab, ".unearthed h2") == "The inkwell" and spot_on_plan(tab) == inkwell.spot
+  tab.click("Put it in the tin")
+  wait(1s)
+  expect spot_on_plan(tab) == inkwell.spot
+}

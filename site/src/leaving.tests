@@ -1,5 +1,5 @@
 import test_tabs { BoundingBox, BrowserTab, css, wait }
-import ./helpers { first, start, text_of }
+import ./helpers { first, spot_on_plan, start, text_of, viewpoint }
 
 with test_tabs
 
@@ -89,4 +89,19 @@ test "a yes by keyboard counts at once, even after a tap" {
   expect tab.is_focused("Cancel")
   for key in ["tab", "enter"] { tab.press(key) }
   expect tab.stored(:local, "finds") == `{"village":2,"found":[],"dug":[]}`
+}
+
+test "the question stops a walk, which doesn't go on after a no" {
+  set_time_limit(120s)
+  tab = start(found: first(12), pose: viewpoint(11))
+  tab.key_down("a")
+  wait(1s)
+  spot = spot_on_plan(tab)
+  expect spot != viewpoint(11).spot
+  tab.click("Another village")
+  wait(1s)
+  expect spot_on_plan(tab) == spot
+  tab.click("Cancel")
+  wait(1s)
+  expect spot_on_plan(tab) == spot
 }

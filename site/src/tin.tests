@@ -3,7 +3,7 @@ import vectors { vec2 }
 import ./helpers {
   degrees_on_plan, dig, expect_on_the_viewpoint, face_the_keepsake, first, go_back, hold_key,
   holes_in, move_to, open_memory, reload, save_finds, sights, spot_on_plan, start, tap_the_ground,
-  text_of, toward_the_keepsake, viewpoint,
+  text_of, toward_the_keepsake, viewpoint, walk_up_to_the_keepsake,
 }
 import ./rules/camera { Pose }
 import ./rules/world { World }
@@ -106,9 +106,7 @@ test "Go back opens a far picture's memory, and the player can then dig up its k
   expect_on_the_viewpoint(tab, 0)
   expect text_of(tab, "#tally") == "11 of 12 found · water down 15.8 m 0 of 12 keepsakes"
   face_the_keepsake(tab, world, 0)
-  tab.key_down("w")
-  expect becomes_true(10s, () => (spot_on_plan(tab) - world.keepsakes[0]).length() < 0.8)
-  tab.key_up("w")
+  walk_up_to_the_keepsake(tab, 0)
   dig(tab, using: :button)
   expect text_of(tab, ".unearthed h2") == "The scrubbing brush"
 }
@@ -240,12 +238,9 @@ test "Go back goes from one memory to another, and a reload returns to the secon
 
 test "going somewhere drops a dig that's under way, and keeps the holes that are dug" {
   set_time_limit(120s)
-  world = World(1)
   tab = start(found: first(4), pose: toward_the_keepsake(3))
   dig(tab, using: :button)
-  tab.key_down("w")
-  expect becomes_true(10s, () => (spot_on_plan(tab) - world.keepsakes[3]).length() < 0.8)
-  tab.key_up("w")
+  walk_up_to_the_keepsake(tab, 3)
   tab.click("Dig")
   wait(500ms)
   if each(true, false) {
