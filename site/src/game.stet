@@ -62,7 +62,7 @@ pub var past_share = 0.0
 pub live picture = @world.pictures[@chosen]
 pub live standing = @progress.standing(@world, @chosen)
 pub live is_close = @picture.is_close(@pose)
-pub live is_draining = not @progress.has_uncovered(@progress.lowest_street())
+pub live is_draining = not @progress.has_uncovered(@progress.lowest_earned())
 pub live is_over = @progress.is_complete() and not @is_draining
 pub live is_in_memory = @phase == :remembering and @past_share == 1.0
 pub live can_walk = @phase != :remembering or @is_in_memory

@@ -26,13 +26,13 @@ live news = if game.dig.running {
 } else if game.is_raised {
   alignment()
 } else if game.is_draining {
-  "The water is falling. {street_names[game.progress.lowest_street()]} is coming back."
+  "The water is falling. {street_names[game.progress.lowest_earned()]} is coming back."
 } else {
   directions()
 }
 
 // She counts on the water that's still to fall, so her way doesn't change as it goes.
-live earned_level = level_below(game.progress.lowest_street())
+live earned_level = level_below(game.progress.lowest_earned())
 live to_the_spot = Route(game.picture.viewpoint.spot, game.world.ruins, @earned_level)
 
 live level = game.progress.level()

@@ -9,13 +9,15 @@ const lane = List.filled_by(35, i => "{lane_x(F64(i * 10)).to_fixed(1)},{i * 10}
 
 pub view Plan() {
   live shore = meters(game.progress.level()) / slope
-  live lowest = game.progress.lowest_street()
+
+  // The shore is where the water is now, but the names go by what has been earned.
+  live lowest_earned = game.progress.lowest_earned()
 
   <svg
     class="plan"
     viewBox="-50 -342 176 358"
     role="img"
-    aria-label="A plan of the village, dry down to {street_names[@lowest]}"
+    aria-label="A plan of the village, dry down to {street_names[@lowest_earned]}"
   >
     <g transform="scale(1 -1)">
       <polyline class="road" points={lane}/>
@@ -32,7 +34,7 @@ pub view Plan() {
       <text
         x="121"
         y={8.0 - road_y(street)}
-        class.drowned={street > @lowest}
+        class.drowned={street > @lowest_earned}
         class.wanted={street == game.picture.street}
       >
         {street_names[street]}

@@ -179,7 +179,7 @@ test "Go to its street leaves a memory, and a reload keeps the spot and shows al
   expect spot_on_plan(tab).y < 236.0
 }
 
-test "Go to its street stops short of a drowned street, and the player sees it come back" {
+test "Go to its street stops short of one that isn't uncovered, and the player sees it come back" {
   set_time_limit(120s)
   tab = open_memory(10)
   tab.click("The tin")

@@ -131,13 +131,13 @@ test "someone who does nothing but what Gran says finds all twelve pictures, and
 }
 
 // Every place that Gran has to lead from, down to this street. The roads and the lane are sampled.
-fn places_to_ask(world: World, lowest: Street, edit rng: random.Rng) -> List<Spot> {
+fn places_to_ask(world: World, earned: Street, edit rng: random.Rng) -> List<Spot> {
   var places = List<Spot>()
   for id, picture in world.pictures {
-    if picture.street <= lowest { places.extend([picture.viewpoint.spot, world.keepsakes[id]]) }
+    if picture.street <= earned { places.extend([picture.viewpoint.spot, world.keepsakes[id]]) }
   }
 
-  for street in 0..=lowest {
+  for street in 0..=earned {
     aside = mix(-2.2, 2.2, rng.float())
     y = min(extent.to, road_y(street) + mix(-13.0, 26.0, rng.float()))
     places.extend([
@@ -154,9 +154,9 @@ pub fn expect_to_be_led_from_anywhere(world: World, seed: Int, walks: Int) {
   for _ in 0..walks {
     id = rng.below(picture_count)
     picture = world.pictures[id]
-    lowest = picture.street + rng.below(13 - picture.street)
-    (level, manner) = (level_below(lowest), Manner.all[rng.below(Manner.all.size)])
-    places = places_to_ask(world, lowest, edit rng)
+    earned = picture.street + rng.below(13 - picture.street)
+    (level, manner) = (level_below(earned), Manner.all[rng.below(Manner.all.size)])
+    places = places_to_ask(world, earned, edit rng)
     from = Pose { spot: places[rng.below(places.size)], heading: tau * rng.float() }
     expect has_room(from.spot, world.ruins)
     expect picture.is_matched(obey(world, id, from, manner, level, none))

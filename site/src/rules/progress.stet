@@ -1,10 +1,13 @@
 // Which pictures have been found, how far the water has gone down for them, and which of their
 // keepsakes have been dug up.
+//
+// A street is *earned* at once, by a match. It's *uncovered* only when the water has left it, which
+// is some seconds later, or longer if the player stays in the memory.
 import ../geometry { Spot }
 import ../village/valley { Street }
 import ./camera { Pose }
 import ./walking { has_room }
-import ./water { Water, is_dry, level_below, streets_drained }
+import ./water { Water, is_dry, level_below, streets_uncovered }
 import ./world { PictureId, World, picture_count }
 
 pub type Progress { found: List<Bool>, dug: List<Bool>, water: Water }
@@ -73,13 +76,16 @@ pub proof fn reloading_loses_nothing(progress: Progress, found: [PictureId], dug
   }
 }
 
-// The top street is dry from the start, and each match uncovers one more.
-pub fn Progress.lowest_street(self) -> Street {
+// The top street is earned from the start, and each match earns one more. The water may not have
+// left it yet.
+pub fn Progress.lowest_earned(self) -> Street {
   claim result == @found.count(it => it)
 
   @found_count()
 }
 
+// This goes by what's earned, so a picture is `drowned` until its street is earned, and may then be
+// `waiting` before that street is uncovered.
 pub table Standing | label: Str {
   drowned          | "under water"
   waiting          | "to find"
@@ -88,7 +94,7 @@ pub table Standing | label: Str {
 
 pub fn Progress.standing(self, world: World, id: PictureId) -> Standing {
   if @has_found(id) { return :found }
-  if world.pictures[id].street <= @lowest_street() { :waiting } else { :drowned }
+  if world.pictures[id].street <= @lowest_earned() { :waiting } else { :drowned }
 }
 
 pub table Trip  | label: Str {
@@ -109,7 +115,7 @@ pub fn Progress.trip_to(self, world: World, id: PictureId) -> Trip? {
   }
 }
 
-// A street is earned at once, but the water takes some seconds to leave it.
+// Whether the water has left this street.
 pub fn Progress.has_uncovered(self, street: Street) -> Bool { @level() <= level_below(street) }
 
 // This street if the water has left it, and otherwise the lowest one that it has left.
@@ -117,7 +123,7 @@ pub fn Progress.nearest_uncovered(self, street: Street) -> Street {
   claim result <= street and @has_uncovered(result)
   claim result == street or not @has_uncovered(result + 1)
 
-  min(street, streets_drained(@level()))
+  min(street, streets_uncovered(@level()))
 }
 
 // Returns true if the picture is newly found.
@@ -131,7 +137,7 @@ pub fn Progress.try_match(edit self, world: World, id: PictureId, pose: Pose) ->
     @has_found(other) == ((result and other == id) or (old self).has_found(other))
   }
 
-  claim if result { @lowest_street() == old @lowest_street() + 1 }
+  claim if result { @lowest_earned() == old @lowest_earned() + 1 }
   claim if not result { identical(self, old self) }
   claim @level() == old @level() and @dug == old @dug
 
@@ -252,24 +258,24 @@ pub fn Progress.record_keepsake(edit self, id: PictureId) {
 }
 
 pub fn Progress.recede(edit self, millimeters: u16) {
-  claim @level() == max(level_below(@lowest_street()), old @level() - millimeters)
+  claim @level() == max(level_below(@lowest_earned()), old @level() - millimeters)
   claim every spot: Spot {
     if is_dry(spot, old @level()) { is_dry(spot, @level()) }
   }
 
   claim @found == old @found and @dug == old @dug
 
-  street = @lowest_street()
+  street = @lowest_earned()
   @water.fall(street, millimeters)
 }
 
-// The first picture that's still to find. Its street is always uncovered, so whatever order the
+// The first picture that's still to find. Its street is always earned, so whatever order the
 // pictures are found in, the player is never left with only drowned ones.
 pub fn Progress.next_picture(self, world: World) -> PictureId? {
   claim (result is none) == @is_complete()
   claim if result is some(id) {
     @standing(world, id) == :waiting
-      and is_dry(world.pictures[id].viewpoint.spot, level_below(@lowest_street()))
+      and is_dry(world.pictures[id].viewpoint.spot, level_below(@lowest_earned()))
   }
 
   for id in 0..picture_count {

@@ -41,14 +41,14 @@ pub fn Visit.new(
   pose = if last_pose is some(last) and is_dry(last.spot, progress.level()) {
     last
   } else {
-    arrival(progress.lowest_street())
+    arrival(progress.lowest_earned())
   }
 
   Visit { village, progress, walker: Walker { pose } }
 }
 
-// The shore belongs to the last street that came out of the water.
-pub fn Visit.street(self) -> Street { min(street_at(@walker.pose.spot), @progress.lowest_street()) }
+// The street that the player is in. The shore below the lowest earned street counts as part of it.
+pub fn Visit.street(self) -> Street { min(street_at(@walker.pose.spot), @progress.lowest_earned()) }
 
 // Takes in what another tab has saved. That tab may be in an earlier village, or a later one.
 pub fn Visit.catch_up(edit self, village: u32, found: [PictureId], dug: [PictureId] = []) {
@@ -109,8 +109,8 @@ pub fn Visit.leave_memory(edit self, picture: Picture) {
   if @progress.has_uncovered(picture.street) { @walker = Walker { pose: picture.viewpoint } }
 }
 
-// Takes the trip that the tin offers for a picture, if there is one. Its street may still be
-// draining, or waiting for a memory to end, and the trip then stops short of it.
+// Takes the trip that the tin offers for a picture, if there is one. Its street may be earned
+// but not yet uncovered, and the trip then stops short of it.
 pub fn Visit.travel(edit self, world: World, id: PictureId) -> Trip? {
   spec wanted = world.pictures[id]
   claim result == (old @progress).trip_to(world, id)
@@ -163,7 +163,7 @@ pub fn Visit.step_clear(edit self, among: Village) {
 
   if has_room(@walker.pose.spot, among) { return }
 
-  // Their own street may still be draining, but the top one is always dry.
+  // Their own street may not be uncovered yet, but the top one always is.
   street = if @progress.has_uncovered(@street()) { @street() } else { 0 }
   @walker = Walker { pose: arrival(street) }
 }

@@ -5,11 +5,11 @@ import ../village/valley { Street, ground_height, last_street }
 pub const river_level = 330
 const drop_per_street = 1440
 
-// The level at which this street is the lowest one out of the water.
+// The level at which this street is the lowest one that's uncovered.
 pub fn level_below(street: Street) -> Int { river_level + (last_street - street) * drop_per_street }
 
-// How many streets have come out of the water, once it's down to this level.
-pub fn streets_drained(level: Int) -> Int { (level_below(0) - level) / drop_per_street }
+// How many streets below the top one are uncovered, once the water is down to this level.
+pub fn streets_uncovered(level: Int) -> Int { (level_below(0) - level) / drop_per_street }
 
 pub proof fn lower_streets_need_lower_water(upper: Street, lower: Street) {
   claim if upper < lower { level_below(lower) < level_below(upper) }
@@ -27,7 +27,7 @@ pub type Water { pub readonly level: Int }
 
 pub fn Water.new(street: Street) -> Water { Water { level: level_below(street) } }
 
-// Lets the water down by at most `step`, until the street is clear of it.
+// Lets the water down by at most `step`, until the street is uncovered.
 pub fn Water.fall(edit self, street: Street, step: u16) {
   claim if old @level >= level_below(street) {
     @level == max(level_below(street), old @level - step)

@@ -37,7 +37,7 @@ pub type World {
   claim every picture in @pictures { has_room(picture.viewpoint.spot, @whole) }
   claim every street in 0..=last_street { has_room(crossing(street).spot, @ruins) }
   claim every picture in @pictures { pins_down_its_spot(picture) }
-  // Each picture is uncovered by the time that as many have been found as come before it.
+  // Each picture's street is earned by the time that as many have been found as come before it.
   claim every id in 0..@pictures.size { @pictures[id].street <= id }
   claim @keepsakes.size == picture_count
   claim every id in 0..picture_count {
