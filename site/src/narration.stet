@@ -3,7 +3,7 @@ import ./album { AskGran }
 import ./controls
 import ./game
 import ./leaving { Leavable, ask_to_leave }
-import ./rules/advice { advise, point_the_way }
+import ./rules/advice { advise, is_underfoot, point_the_way, route_to_keepsake, route_to_viewpoint }
 import ./rules/camera { frame_height }
 import ./rules/route { Route }
 import ./rules/water { level_below }
@@ -31,18 +31,11 @@ live news = if game.dig.running {
   directions()
 }
 
-// She counts on the water that's still to fall, so her way doesn't change as it goes.
-live earned_level = level_below(game.progress.lowest_earned())
-live to_the_spot = Route(game.picture.viewpoint.spot, game.world.ruins, @earned_level)
-
+// A route is slow to find, so these follow just the numbers that it needs, and not all of progress.
+live lowest_earned = game.progress.lowest_earned()
 live level = game.progress.level()
-
-live to_the_keepsake = Route(
-  game.world.keepsakes[game.chosen],
-  game.world.whole,
-  @level,
-  memory: game.picture.viewpoint.spot,
-)
+live to_the_spot = route_to_viewpoint(game.world, game.chosen, @lowest_earned)
+live to_the_keepsake = route_to_keepsake(game.world, game.chosen, @level)
 
 const no_way = "I can’t see a way from here, love. Get back to the road."
 
@@ -52,7 +45,7 @@ fn gran_says() -> Text {
     return "That’s the very spot. Hold it up, and keep still."
   }
 
-  advise(game.pose, game.picture.viewpoint, @to_the_spot, game.world.ruins)?.words() else no_way
+  advise(game.pose, game.picture.viewpoint, @to_the_spot)?.words() else no_way
 }
 
 fn about_the_glint() -> Text {
@@ -80,8 +73,8 @@ fn reminder() -> Text? {
 
 fn way_to_the_keepsake() -> Text {
   spot = game.world.keepsakes[game.chosen]
-  if (spot - game.pose.spot).length() < 0.6 { return "It’s at your feet. Remember the stones." }
-  point_the_way(game.pose, @to_the_keepsake, game.world.whole)?.words() else no_way
+  if is_underfoot(spot, game.pose) { return "It’s at your feet. Remember the stones." }
+  point_the_way(game.pose, @to_the_keepsake)?.words() else no_way
 }
 
 fn alignment() -> Text {

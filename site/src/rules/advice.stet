@@ -1,25 +1,44 @@
 // What Gran would tell someone who's looking for a viewpoint or a keepsake.
-import ../geometry { Axes }
-import ../village/village { Village }
+import ../geometry { Axes, Spot }
+import ../village/valley { Street }
 import ./camera { Pose }
 import ./route { Route, first_stretch, near_enough }
 import ./walker { Move }
 import ./walking { has_room }
+import ./water { level_below }
+import ./world { PictureId, World }
 
 const pace_length = 0.75
 const least_leeway = 0.1
+
+// Gran stops leading this near a keepsake, which is well within the meter that a dig reaches.
+const underfoot = 0.6
+
+// She counts on the water that's still to fall, so her way doesn't change as it goes.
+pub fn route_to_viewpoint(world: World, id: PictureId, lowest_earned: Street) -> Route {
+  Route(world.pictures[id].viewpoint.spot, world.ruins, level_below(lowest_earned))
+}
+
+// In a memory the village is whole, and the water waits at today's `level`.
+pub fn route_to_keepsake(world: World, id: PictureId, level: Int) -> Route {
+  Route(world.keepsakes[id], world.whole, level, memory: world.pictures[id].viewpoint.spot)
+}
+
+pub fn is_underfoot(keepsake: Spot, pose: Pose) -> Bool {
+  (keepsake - pose.spot).length() < underfoot
+}
 
 // `size` is in paces for a step, and in degrees for a turn.
 pub data Advice { move: Move, size: Int }
 
 // From a distance she points the way. Nearby, she has the player face the view and shuffle.
 // Returns none if she has no way from here.
-pub fn advise(pose: Pose, viewpoint: Pose, route: Route, among: Village) -> Advice? {
+pub fn advise(pose: Pose, viewpoint: Pose, route: Route) -> Advice? {
   offset = viewpoint.spot - pose.spot
 
   // Stepping ahead and aside keeps within the circle that has the player and the spot at its ends.
   if offset.length() > 7.0 or not route.is_open(pose.spot + offset / 2.0, offset.length() / 2.0) {
-    return point_the_way(pose, route, among, leeway: 0.35)
+    return point_the_way(pose, route, leeway: 0.35)
   }
 
   angle = pose.turn_to(viewpoint)
@@ -29,13 +48,8 @@ pub fn advise(pose: Pose, viewpoint: Pose, route: Route, among: Village) -> Advi
 }
 
 // `leeway` is how far off she lets the player face, if there's nothing in the way that they face.
-pub fn point_the_way(
-  pose: Pose,
-  route: Route,
-  among: Village,
-  leeway: F64 = least_leeway,
-) -> Advice? {
-  if route.is_by_a_structure(pose.spot, 0.0) { return step_out(pose, route, among) }
+pub fn point_the_way(pose: Pose, route: Route, leeway: F64 = least_leeway) -> Advice? {
+  if route.is_by_a_structure(pose.spot, 0.0) { return step_out(pose, route) }
   stop = try route.next_stop(pose.spot)
   (bearing, distance) = (pose.turn_to(Pose.facing(pose.spot, stop)), (stop - pose.spot).length())
   run = route.clear_run(Axes(pose.spot, pose.heading), distance)
@@ -48,7 +62,7 @@ pub fn point_the_way(
 }
 
 // A route doesn't go into a ruin or through a gate, so someone who's in one has to step out.
-fn step_out(pose: Pose, route: Route, among: Village) -> Advice? {
+fn step_out(pose: Pose, route: Route) -> Advice? {
   var open = Move.all.filter(move => move.turn == 0.0)
   for look in 1..=110 {
     // She looks up to 13 m away, and most closely nearby, where a jamb's edge could stop a nudge.
@@ -56,7 +70,7 @@ fn step_out(pose: Pose, route: Route, among: Village) -> Advice? {
     for move in copy open {
       spot = pose.spot + (pose.forward() * move.ahead + pose.right() * move.aside) * distance
       if route.is_open(spot, 0.0) { return step(distance, move, move) }
-      if not has_room(spot, among) { open.retain(other => other != move) }
+      if not has_room(spot, route.village) { open.retain(other => other != move) }
     }
   }
 

@@ -4,7 +4,7 @@ import vectors { vec2 }
 import ../geometry { Spot, mix }
 import ../village/structure { Structure }
 import ../village/valley { Street, breadth, extent, road_y }
-import ../village/village { lane_x }
+import ../village/village { Village, lane_x }
 import ./progress { Progress }
 import ./walker { Walker, arrival }
 import ./walking { has_room }
@@ -15,7 +15,7 @@ import ./world { PictureId, World, picture_count }
 fn words_at(x: F64, y: F64, heading: F64) -> Text {
   viewpoint = Pose { spot: vec2(0.0, 100.0), heading: 0.0 }
   pose = Pose { spot: viewpoint.spot + vec2(x, y), heading }
-  advise(pose, viewpoint, Route(viewpoint.spot, Village {}, 0), Village {})?.words() else "no way"
+  advise(pose, viewpoint, Route(viewpoint.spot, Village {}, 0))?.words() else "no way"
 }
 
 expect words_at(-15.0, 0.0, 0.0) == "Forward, about 20 paces."
@@ -32,7 +32,7 @@ fn words_by_a_ruin(x: F64, y: F64, degrees: F64) -> Text {
   (ruins, viewpoint) =
     (Village { structures: [cottage] }, Pose { spot: vec2(2.0, 104.0), heading: 0.0 })
   pose = Pose { spot: vec2(x, y), heading: degrees.to_radians() }
-  advise(pose, viewpoint, Route(viewpoint.spot, ruins, 0), ruins)?.words() else "no way"
+  advise(pose, viewpoint, Route(viewpoint.spot, ruins, 0))?.words() else "no way"
 }
 
 test words_by_a_ruin {
@@ -53,37 +53,18 @@ pub table Manner | frame: F64 {
   counts_paces   | 0.03
 }
 
-// Returns where someone who does as Gran says has come to, once it's the spot or they've given up.
-// The water has `to_fall` millimeters to go before it's down to `level`.
-fn obey(
-  world: World,
-  id: PictureId,
-  from: Pose,
-  manner: Manner,
-  level: Int,
-  memory: Spot?,
-  to_fall: Int = 0,
-) -> Pose {
-  (picture, keepsake) = (world.pictures[id], world.keepsakes[id])
-  village = if memory is none { world.ruins } else { world.whole }
-  route = Route(
-    if memory is none { picture.viewpoint.spot } else { keepsake },
-    village,
-    level,
-    memory: memory,
-  )
+// What someone walks through. The water has `to_fall` millimeters to go before it's down to
+// `level`.
+data Ground { village: read Village, level: Int, to_fall: Int = 0, memory: Spot? = none }
+
+// Returns where someone who does as Gran says has come to, once she has no more to say or they've
+// given up.
+fn obey(from: Pose, manner: Manner, ground: Ground, gran: fn(Pose) -> Advice?) -> Pose {
+  Ground { village, level, to_fall, memory } = ground
   var walker = Walker { pose: from }, held: Move? = none
   for frame in 0..20_000 {
     start = walker.pose
-    if memory is none and picture.is_matched(start) { break }
-    if memory is not none and (start.spot - keepsake).length() < 0.6 { break }
-    advice = if memory is none {
-      advise(start, picture.viewpoint, route, village)
-    } else {
-      point_the_way(start, route, village)
-    }
-
-    Advice { move, size } = advice else break
+    Advice { move, size } = gran(start) else break
     if manner == :taps or held != move { walker = Walker { pose: start } }
     held = move
     fallen = (260.0 * manner.frame * F64(frame)).to_int_clamped(0, to_fall)
@@ -101,17 +82,42 @@ fn obey(
   walker.pose
 }
 
+fn follow_to_the_viewpoint(
+  world: World,
+  id: PictureId,
+  from: Pose,
+  manner: Manner,
+  earned: Street,
+  to_fall: Int = 0,
+) -> Pose {
+  (picture, route) = (world.pictures[id], route_to_viewpoint(world, id, earned))
+  ground = Ground { village: world.ruins, level: level_below(earned), to_fall }
+  obey(from, manner, ground, pose => {
+    if picture.is_matched(pose) { none } else { advise(pose, picture.viewpoint, route) }
+  })
+}
+
+// This walk is in the picture's memory, and begins on its viewpoint.
+fn follow_to_the_keepsake(world: World, id: PictureId, manner: Manner, level: Int) -> Pose {
+  (viewpoint, route) = (world.pictures[id].viewpoint, route_to_keepsake(world, id, level))
+  ground = Ground { village: world.whole, level, memory: viewpoint.spot }
+  obey(viewpoint, manner, ground, pose => {
+    if is_underfoot(world.keepsakes[id], pose) { none } else { point_the_way(pose, route) }
+  })
+}
+
 // Finds the pictures in order. `digs` has the player set out from each keepsake. Only someone who
 // counts paces waits for the water to fall first.
 pub fn play_to_the_end(world: World, manner: Manner, digs: Bool) {
   var progress = Progress([]), pose = arrival(0)
   while progress.next_picture(world) is some(id) {
     to_fall = if id == 0 or manner == :counts_paces { 0 } else { 1440 }
-    pose = obey(world, id, pose, manner, progress.level(), none, to_fall: to_fall)
+    pose =
+      follow_to_the_viewpoint(world, id, pose, manner, progress.lowest_earned(), to_fall: to_fall)
     expect progress.try_match(world, id, pose)
     pose = world.pictures[id].viewpoint
     if digs {
-      pose = obey(world, id, pose, manner, progress.level(), pose.spot)
+      pose = follow_to_the_keepsake(world, id, manner, progress.level())
       expect (pose.spot - world.keepsakes[id]).length() < 0.6
       expect progress.dig(world, pose.spot) == :keepsake(id)
     }
@@ -159,9 +165,9 @@ pub fn expect_to_be_led_from_anywhere(world: World, seed: Int, walks: Int) {
     places = places_to_ask(world, earned, edit rng)
     from = Pose { spot: places[rng.below(places.size)], heading: tau * rng.float() }
     expect has_room(from.spot, world.ruins)
-    expect picture.is_matched(obey(world, id, from, manner, level, none))
+    expect picture.is_matched(follow_to_the_viewpoint(world, id, from, manner, earned))
 
-    end = obey(world, id, picture.viewpoint, manner, level, picture.viewpoint.spot)
+    end = follow_to_the_keepsake(world, id, manner, level)
     expect (end.spot - world.keepsakes[id]).length() < 0.6
   }
 }

@@ -67,11 +67,23 @@ fn crossed(span: Span, start: F64, rate: F64) -> Span? {
 // A place where the way may turn, and how far the goal is from there.
 data Stop { spot: Spot, to_go: F64 }
 
-pub type Route { obstacles: List<Obstacle>, level: Int, memory: Spot?, stops: List<Stop> = [] }
+pub type Route {
+  pub readonly village: read Village,
+  obstacles: List<Obstacle>,
+  level: Int,
+  memory: Spot?,
+  stops: List<Stop> = [],
+}
 
 // Works outward from the goal, to the nearest corner that's left each time.
 pub fn Route.new(goal: Spot, village: Village, level: Int, memory: Spot? = none) -> Route {
-  var route = Route { obstacles: village.structures.map(it => Obstacle(it)), level, memory }
+  var route = Route {
+    village,
+    obstacles: village.structures.map(it => Obstacle(it)),
+    level,
+    memory,
+  }
+
   var left = route.obstacles
     .flat_map(obstacle => obstacle.corners())
     .filter(spot => route.is_open(spot, spare_room))
