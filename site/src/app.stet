@@ -3,11 +3,13 @@ import ./album { Album, Hand }
 import ./bells { SoundSwitch }
 import ./controls { Pad }
 import ./door { AtHome }
+import ./ending { Ending }
 import ./game
 import ./held { HeldPrint }
 import ./help { Help, run_shortcut }
 import ./keepsakes { Glint, Unearthed }
-import ./narration { Guide, Memory }
+import ./memory { Memory }
+import ./narration { News }
 import ./plan { Plan }
 import ./rules/water { level_below, meters }
 import ./rules/world { picture_count }
@@ -46,7 +48,7 @@ view Page() {
         <Hand/>
         <Album/>
         <Plan/>
-        <Guide/>
+        if game.is_over and not narration.is_busy { <Ending/> } else { <News/> }
       }
       :remembering => if game.is_in_memory { <Memory/> }
       :at_home => <AtHome/>

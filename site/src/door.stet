@@ -1,6 +1,7 @@
 // Walking the village as it was, up to Gran's own door.
 import ./game
-import ./narration { News, Words }
+import ./memory { Words }
+import ./narration { News }
 import ./village/story { last_word }
 
 pub view AtHome() {

@@ -183,3 +183,27 @@ test "in any village and window, the whole fire is in view from wherever her key
     expect (visit.walker.pose.spot - door).length() > 5.0
   }
 }
+
+test "going home from inside a ruin doesn't shut the player in" {
+  set_time_limit(120s)
+  indoors = World(1).whole.subject_of(occasions[0]).axes.origin
+  tab = start(found: first(12), pose: Pose { spot: indoors, heading: 0.0 })
+  tab.click("Walk it as it was")
+  wait(1s)
+  before = tab.stored(:local, "footprints")
+  hold_key(tab, "w", 300ms)
+  wait(1s)
+  expect tab.stored(:local, "footprints") != before
+}
+
+test "at home the doors are shut" {
+  set_time_limit(120s)
+  cottage = World(1).whole.subject_of(occasions[0]).axes
+  tab = start(found: first(12), pose: Pose.facing(cottage.spot(0.0, 3.0), cottage.origin))
+  tab.click("Walk it as it was")
+  hold_key(tab, "w", 1s)
+  tab.click("Back to the ruins")
+
+  // The cottage's front is 2.5 m from its middle.
+  expect spot_on_plan(tab).y > cottage.origin.y + 2.5
+}

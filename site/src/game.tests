@@ -1,8 +1,8 @@
-import test_tabs { BrowserTab, becomes_true, css, wait }
+import test_tabs { becomes_true, css, wait }
 import ./helpers {
   dig, drag_across, expect_on_the_viewpoint, face_the_keepsake, first, go_back, hold_key, holes_in,
-  open_memory, save_finds, short_of, sights, spot_on_plan, start, tap_the_ground, text_of,
-  viewpoint, walk_up_to_the_keepsake,
+  open_memory, save_finds, short_of, spot_on_plan, start, text_of, viewpoint,
+  walk_up_to_the_keepsake,
 }
 import ./rules/camera { Pose }
 import ./village/story { occasions }
@@ -84,44 +84,6 @@ test "the dots show how far out the view is, and a drag lines them up" {
   expect text_of(tab, "#finds") == "1 of 12 found · water down 0.0 m"
 }
 
-test "a memory holds the player on the spot until it has faded in" {
-  set_time_limit(120s)
-  tab = start(pose: viewpoint(0))
-  tab.click("Hold it up")
-  wait(2s)
-  before = sights(tab, "#present")
-  hold_key(tab, "w", 500ms)
-  tap_the_ground(tab, 100, 650)
-  wait(900ms)
-  expect sights(tab, "#present") == before and tab.count(css(".pad")) == 0
-}
-
-test "the player walks in a memory while the water waits, and walks on from the viewpoint" {
-  set_time_limit(120s)
-  tab = open_memory(0)
-  before = sights(tab, "#past")
-  match each("keys", "pad", "ground") {
-    "keys" => hold_key(tab, "d", 2s)
-    "pad" => {
-      tab.finger_down("Step right", 20, 20)
-      wait(2s)
-      tab.finger_up()
-    }
-    else => {
-      tap_the_ground(tab, 100, 600)
-      wait(2s)
-    }
-  }
-
-  expect sights(tab, "#past") != before
-  hold_key(tab, "q", 1s)
-  expect text_of(tab, "#finds") == "1 of 12 found · water down 0.0 m"
-  tab.click("Walk on")
-  wait(8s)
-  expect_on_the_viewpoint(tab, 0)
-  expect text_of(tab, "#finds") == "1 of 12 found · water down 1.4 m"
-}
-
 test "the water waits from the very frame of a match, at ten frames a second" {
   set_time_limit(120s)
   tab = open_memory(11)
@@ -146,26 +108,6 @@ test "a reload in a memory returns to the viewpoint, even if another tab has sav
   expect_on_the_viewpoint(tab, 3)
   expect tab.count(css("#past")) == 0
   expect text_of(tab, "#finds") == "4 of 12 found · water down 5.8 m"
-}
-
-test "Gran's words can be put aside, and brought back" {
-  set_time_limit(120s)
-  tab = open_memory(0)
-  words = "“{occasions[0].memory}”"
-  tab.click("Put aside")
-  expect not tab.is_visible(words) and tab.is_visible("Walk on")
-  tab.click("Gran’s words")
-  expect tab.is_visible(words)
-}
-
-test "the guide says which way a picture's street is" {
-  set_time_limit(120s)
-  tab = start(found: [0])
-  expect text_of(tab, ".guide") == "Follow the lane back up to Fell Road."
-  tab.click("Fetching water, to find")
-  expect text_of(tab, ".guide").starts_with("It was taken in this street.")
-  tab.click("Locking up, under water")
-  expect text_of(tab, ".guide") == "Waterside is still under water. Find another picture first."
 }
 
 test "Gran gives directions when she's asked, and leaves off once the picture is found" {
@@ -315,4 +257,14 @@ test "the second picture can be found first, and the first is then next" {
   expect text_of(tab, ".reminder") == "The sickle is still buried. Next is “Mam and me”."
   wait(8s)
   expect text_of(tab, "#finds") == "1 of 12 found · water down 1.4 m"
+}
+
+test "a tab follows another to a new village, even in the middle of a memory" {
+  set_time_limit(120s)
+  tab = start(pose: viewpoint(0))
+  tab.click("Hold it up")
+  wait(2s)
+  save_finds(tab, [], village: 2)
+  wait(1s)
+  expect tab.count(css("#past")) == 0 and tab.is_visible("Mam and me, to find")
 }

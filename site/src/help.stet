@@ -4,7 +4,7 @@ import widgets/dialog
 import widgets/shortcuts { Command }
 import ./controls
 import ./game
-import ./narration { AnotherVillage }
+import ./leaving { AnotherVillage }
 import ./prints { Print }
 import ./rules/world { picture_count }
 import ./tin

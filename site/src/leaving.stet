@@ -2,11 +2,14 @@
 import browser
 import vectors { Vec2, vec2 }
 import widgets/dialog
+import ./controls
+import ./game
 
 // The number of a village that has another after it.
 pub type Leavable = u32 where it < u32.max_value()
 
 // A yes, and the village that it was about. Another tab may have moved on since it was asked.
+// No other file can make one, and here only `ask_to_leave` should.
 pub check Consent { pub village: Leavable }
 
 data Tap { spot: Vec2<F64>, time: MonotonicTime }
@@ -35,7 +38,7 @@ fn is_double_tap(earlier: Tap?, later: Tap?) -> Bool {
   second.time - first.time <= double_tap_time and (second.spot - first.spot).length() <= fingertip
 }
 
-pub fn ask_to_leave(village: Leavable) -> Consent? {
+fn ask_to_leave(village: Leavable) -> Consent? {
   claim if result is some(consent) { consent.village == village and dialog.confirm returned true }
 
   detail = "It has the same story, with new ruins and viewpoints. You can’t come back to this one."
@@ -47,4 +50,24 @@ pub fn ask_to_leave(village: Leavable) -> Consent? {
   }
 
   none
+}
+
+pub view AnotherVillage() {
+  var asked_about: Leavable? = none
+  live village = Leavable.of(game.village_number)
+
+  // If another tab moves on, this stops, and its question goes.
+  task ask {
+    run while @asked_about == @village
+
+    number = @asked_about else return
+    controls.release_all()
+    answer = await ask_to_leave(number)
+    @asked_about = none
+    if answer is some(consent) { game.begin_another_village(consent) }
+  }
+
+  if @village is not none {
+    <button on.click={@asked_about = @village}>"Another village"</button>
+  }
 }

@@ -1,5 +1,5 @@
 import test_tabs { BoundingBox, BrowserTab, css, wait }
-import ./helpers { first, spot_on_plan, start, text_of, viewpoint }
+import ./helpers { first, save_finds, spot_on_plan, start, text_of, viewpoint }
 
 with test_tabs
 
@@ -104,4 +104,44 @@ test "the question stops a walk, which doesn't go on after a no" {
   tab.click("Cancel")
   wait(1s)
   expect spot_on_plan(tab) == spot
+}
+
+test "another village is begun only if the player agrees, and it has its own pictures" {
+  set_time_limit(120s)
+  tab = start(found: first(12))
+  wait(2s)
+  before = [30.0, 110.0, 190.0].map(x => tab.color_at(css(".hand .print"), x, 90))
+  tab.click("Another village")
+  tab.click("Cancel")
+  expect tab.count(css(".thumbnail.found")) == 12
+  tab.click("Another village")
+  tab.click("Start again")
+  wait(2s)
+  after = [30.0, 110.0, 190.0].map(x => tab.color_at(css(".hand .print"), x, 90))
+  expect after != before and after.all(color => color.a == 255)
+  tab.reload()
+  expect text_of(tab, "#finds") == "0 of 12 found · water down 0.0 m"
+}
+
+test "a question about leaving one village goes when another tab has moved on to the next" {
+  set_time_limit(120s)
+  tab = start(found: [0])
+  tab.click("How to play")
+  tab.click("Another village")
+  expect tab.is_visible("Start again")
+  save_finds(tab, [0, 1, 2], village: 2)
+  expect not tab.is_visible("Start again")
+  expect tab.stored(:local, "finds") == `{"village":2,"found":[0,1,2]}`
+}
+
+test "another village is offered as long as there's a number left for it" {
+  set_time_limit(120s)
+  tab = start()
+  save_finds(tab, [0], village: 4_294_967_294)
+  tab.click("How to play")
+  tab.click("Another village")
+  tab.click("Start again")
+  save_finds(tab, [0], village: 4_294_967_295)
+  expect tab.count(css(".thumbnail.found")) == 1 and tab.is_visible("Walk down")
+  expect not tab.is_visible("Another village")
 }

@@ -1,17 +1,13 @@
 // What the page says about what's happening.
-import ./album { AskGran }
-import ./controls
 import ./game
-import ./leaving { Leavable, ask_to_leave }
 import ./rules/advice { advise, is_underfoot, point_the_way, route_to_keepsake, route_to_viewpoint }
 import ./rules/camera { frame_height }
-import ./rules/route { Route }
-import ./rules/water { level_below }
 import ./stage
 import ./village/story { occasions }
 import ./village/valley { street_names }
 
-live is_busy = game.dig.running or game.remark is not none or game.wants_advice or game.is_raised
+pub live is_busy =
+  game.dig.running or game.remark is not none or game.wants_advice or game.is_raised
 
 live news = if game.dig.running {
   "Digging…"
@@ -63,7 +59,7 @@ fn about_her_door() -> Text {
 }
 
 // After walking on from a memory, the player can dig or look for another picture.
-fn reminder() -> Text? {
+pub fn reminder() -> Text? {
   if game.phase != :searching or @is_busy { return none }
   id = try game.progress.next_keepsake(try game.recalled)
   buried = "The {occasions[id].keepsake.label} is still buried."
@@ -100,10 +96,6 @@ fn directions() -> Text {
   }
 }
 
-pub view Guide() {
-  if game.is_over and not @is_busy { <Ending/> } else { <News/> }
-}
-
 pub view News() {
   below_frame = stage.layout.top + F64(frame_height) * stage.layout.scale
 
@@ -111,81 +103,4 @@ pub view News() {
     if reminder() is some(words) { <span class="reminder">"{words} "</span> }
     {@news}
   </p>
-}
-
-// What Gran says in the past, which can be put aside to see what's behind it.
-pub view Words(title: Str, words: Str, ...div) {
-  var is_put_aside = false
-
-  <div class="words" class.aside={@is_put_aside}>
-    <div hidden={@is_put_aside} ...>
-      <h2>{title}</h2>
-      <p>"“{words}”"</p>
-    </div>
-    <button on.click={@is_put_aside = not @is_put_aside}>
-      if @is_put_aside { "Gran’s words" } else { "Put aside" }
-    </button>
-  </div>
-}
-
-pub view Memory() {
-  occasion = occasions[game.chosen]
-
-  <section class="memory" aria-label="Memory">
-    <Words id="memory-words" title="{occasion.title}, {occasion.year}" words={occasion.memory}/>
-    <div class="actions">
-      <button class="primary" autofocus aria-describedby="memory-words" on.click={game.walk_on()}>
-        "Walk on"
-      </button>
-      <AskGran/>
-    </div>
-  </section>
-  <News/>
-}
-
-// On a phone the ending fills the view, and there may still be keepsakes to look for.
-var ending_put_aside_in: u32? = none
-
-view Ending() {
-  is_put_aside = @ending_put_aside_in == game.village_number
-
-  <section class="ending" class.aside={is_put_aside} aria-label="The end">
-    if not is_put_aside {
-      <h2>"Netherfold has come back"</h2>
-      <p>
-        "That was the last picture, and the river runs under the bridge again. With all twelve "
-        "keepsakes, her key opens her door on Waterside, in the village as it was."
-      </p>
-    }
-    if reminder() is some(words) { <p class="reminder">{words}</p> }
-    <div class="actions">
-      if is_put_aside {
-        <button on.click={@ending_put_aside_in = none}>"The ending"</button>
-      } else {
-        <button class="primary" on.click={game.go_home()}>"Walk it as it was"</button>
-        <AnotherVillage/>
-        <button on.click={@ending_put_aside_in = game.village_number}>"Put aside"</button>
-      }
-    </div>
-  </section>
-}
-
-pub view AnotherVillage() {
-  var asked_about: Leavable? = none
-  live village = Leavable.of(game.village_number)
-
-  // If another tab moves on, this stops, and its question goes.
-  task ask {
-    run while @asked_about == @village
-
-    number = @asked_about else return
-    controls.release_all()
-    answer = await ask_to_leave(number)
-    @asked_about = none
-    if answer is some(consent) { game.begin_another_village(consent) }
-  }
-
-  if @village is not none {
-    <button on.click={@asked_about = @village}>"Another village"</button>
-  }
 }

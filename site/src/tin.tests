@@ -1,4 +1,4 @@
-import test_tabs { BrowserTab, becomes_true, css, wait }
+import test_tabs { BrowserTab, css, wait }
 import vectors { vec2 }
 import ./helpers {
   degrees_on_plan, dig, expect_on_the_viewpoint, face_the_keepsake, first, go_back, hold_key,
