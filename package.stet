@@ -6,7 +6,7 @@ limits site
   // Other files can change the game only through the functions that keep the water's rules.
   nobody may use site/src/current.stet except site/src/current.change, site/src/current.drain, site/src/current.playing
   // The water may be higher in a later village, so few files can begin one, or take finds on trust.
-  only site/src/game may use site/src/rules/visit.Visit.catch_up
+  only site/src/catching_up may use site/src/rules/visit.Visit.catch_up
   only site/src/current, site/src/saves may use site/src/rules/visit.Visit.new
 
 ui site/

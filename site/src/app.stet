@@ -17,6 +17,10 @@ import ./stage { Stage }
 import ./tin { Tin }
 import ./village/valley { street_names }
 
+// These have no views. They're imported for their tasks, which start with the page.
+import ./autosave
+import ./frames
+
 view Page() {
   live drop = meters(level_below(0) - game.progress.level())
 

@@ -2,6 +2,7 @@
 import browser
 import vectors { Vec2, vec2 }
 import widgets/dialog
+import ./catching_up
 import ./controls
 import ./game
 
@@ -64,7 +65,7 @@ pub view AnotherVillage() {
     controls.release_all()
     answer = await ask_to_leave(number)
     @asked_about = none
-    if answer is some(consent) { game.begin_another_village(consent) }
+    if answer is some(consent) { catching_up.begin_another_village(consent) }
   }
 
   if @village is not none {

@@ -1,6 +1,9 @@
 import test_tabs { css, open_blank_tab, wait }
 import vectors { vec2 }
-import ./helpers { save_finds, spot_on_plan, start, text_of, viewpoint }
+import ./helpers {
+  expect_on_the_viewpoint, hold_key, open_memory, save_finds, spot_on_plan, start, text_of,
+  viewpoint,
+}
 import ./rules/walker { arrival }
 import ./rules/world { World }
 import ./village/story { occasions }
@@ -149,4 +152,19 @@ test "a keepsake that another tab saves over is put back, and a later village ha
   expect text_of(tab, "#tally") == "2 of 12 found · water down 2.9 m 2 of 12 keepsakes"
   save_finds(tab, [0], village: 2)
   expect text_of(tab, "#keepsakes") == "0 of 12 keepsakes"
+}
+
+test "a reload in a memory returns to the viewpoint, even if another tab has saved its own spot" {
+  set_time_limit(120s)
+  tab = open_memory(3)
+  hold_key(tab, "a", 2s)
+  wait(1s)
+  if each(false, true) {
+    tab.store(:local, "footprints", `{"village":1,"x":0,"y":311,"heading":0}`)
+  }
+
+  tab.reload()
+  expect_on_the_viewpoint(tab, 3)
+  expect tab.count(css("#past")) == 0
+  expect text_of(tab, "#finds") == "4 of 12 found · water down 5.8 m"
 }
