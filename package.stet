@@ -8,5 +8,7 @@ limits site
   // The water may be higher in a later village, so few files can begin one, or take finds on trust.
   only site/src/catching_up may use site/src/rules/visit.Visit.catch_up
   only site/src/current, site/src/saves may use site/src/rules/visit.Visit.new
+  // The phase decides whether the water may fall, and one table says what ends when it changes.
+  only site/src/transitions may use site/src/game.set_phase, site/src/game.set_mist
 
 ui site/

@@ -1,9 +1,11 @@
 import widgets/dialog
 import ./album { Album, Hand }
+import ./autosave  // This import starts its tasks.
 import ./bells { SoundSwitch }
 import ./controls { Pad }
 import ./door { AtHome }
 import ./ending { Ending }
+import ./frames  // This import starts its tasks.
 import ./game
 import ./held { HeldPrint }
 import ./help { Help, run_shortcut }
@@ -16,10 +18,6 @@ import ./rules/world { picture_count }
 import ./stage { Stage }
 import ./tin { Tin }
 import ./village/valley { street_names }
-
-// These have no views. They're imported for their tasks, which start with the page.
-import ./autosave
-import ./frames
 
 view Page() {
   live drop = meters(level_below(0) - game.progress.level())

@@ -4,6 +4,7 @@ import ./current
 import ./game
 import ./leaving { Consent }
 import ./saves { Finds }
+import ./transitions
 
 task follow_other_tabs {
   restart on saves.finds
@@ -19,5 +20,5 @@ fn catch_up(finds: Finds) {
 
   // Another tab may have saved over this one's finds, and a reload would then raise the water.
   saves.keep_finds(current.playing)
-  if is_elsewhere { game.arrive_in_a_new_village() }
+  if is_elsewhere { transitions.arrive_in_a_new_village() }
 }

@@ -2,6 +2,7 @@
 import ./game
 import ./memory { Words }
 import ./narration { News }
+import ./transitions
 import ./village/story { last_word }
 
 pub view AtHome() {
@@ -13,7 +14,7 @@ pub view AtHome() {
       if game.is_key_offered {
         <button class="primary" autofocus on.click={game.use_key()}>"Use her key"</button>
       }
-      <button class.primary={not game.is_key_offered} on.click={game.return_to_the_ruins()}>
+      <button class.primary={not game.is_key_offered} on.click={transitions.return_to_the_ruins()}>
         "Back to the ruins"
       </button>
     </div>

@@ -2,6 +2,7 @@
 import ./game
 import ./leaving { AnotherVillage }
 import ./narration { reminder }
+import ./transitions
 
 // On a phone the ending fills the view, and there may still be keepsakes to look for.
 var put_aside_in: u32? = none
@@ -22,7 +23,7 @@ pub view Ending() {
       if is_put_aside {
         <button on.click={@put_aside_in = none}>"The ending"</button>
       } else {
-        <button class="primary" on.click={game.go_home()}>"Walk it as it was"</button>
+        <button class="primary" on.click={transitions.go_home()}>"Walk it as it was"</button>
         <AnotherVillage/>
         <button on.click={@put_aside_in = game.village_number}>"Put aside"</button>
       }

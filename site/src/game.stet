@@ -4,7 +4,7 @@ import ./current
 import ./geometry { Spot }
 import ./paint/scene { Scene }
 import ./rules/door { doorstep }
-import ./rules/progress { Dig, Trip }
+import ./rules/progress { Dig }
 import ./rules/world { PictureId, World }
 import ./saves
 
@@ -36,8 +36,9 @@ pub var wants_advice = false
 pub var phase = Phase.searching
 pub var is_door_open = false
 
-// The memory that the player is in, or has last walked on from.
-pub var recalled: PictureId? = none
+// The viewpoint that the past's mist stands round. It stays while a memory fades out, and the
+// village as it was has none.
+pub var mist_center: Spot? = none
 
 // The oldest hole is first.
 pub var holes: List<Spot> = []
@@ -61,20 +62,20 @@ pub live is_key_offered = @phase == :at_home and @at_her_door == :ready and not 
 pub live past_scene = Scene(@world.whole, :past)
 pub live present_scene = Scene(@world.ruins, :present)
 
+// Only transitions.stet may call these two, since it also ends whatever the last scene had.
+pub fn set_phase(phase: Phase, is_a_cut: Bool) {
+  @phase = phase
+  if is_a_cut { @past_share = 0.0 }
+}
+
+pub fn set_mist(center: Spot?) { @mist_center = center }
+
 pub fn fade(seconds: F64) {
   @past_share = if @phase == :searching {
     max(0.0, @past_share - seconds / fade_out_seconds)
   } else {
     min(1.0, @past_share + seconds / fade_in_seconds)
   }
-}
-
-pub fn remember() {
-  enter(:remembering)
-  @recalled = @chosen
-  @past_share = 0.0
-  current.change((edit visit) => visit.stand_still())
-  controls.release_all()
 }
 
 pub action dig() {
@@ -109,65 +110,11 @@ action say(words: Remark) {
 
 pub fn put_in_the_tin() { @unearthed = none }
 
-// Goes where the tin offers to, with that picture in the hand.
-pub fn travel(id: PictureId) {
-  var taken: Trip? = none
-  current.change((edit visit) => taken = visit.travel(@world, id))
-  trip = taken else return
-
-  // A reload may come before the player has rested here.
-  saves.keep_pose(@village_number, @pose)
-  @chosen = id
-  @is_raised = false
-  match trip {
-    :back => remember()
-    :to_its_street => {
-      enter(:searching)
-      @past_share = 0.0
-    }
-  }
-}
-
-pub fn walk_on() {
-  current.change((edit visit) => visit.leave_memory(@picture))
-  return_to_the_ruins()
-}
-
-// Whatever the player was doing or being told is left behind.
-fn enter(next: Phase) {
-  dig.stop()
-  @phase = next
-  @is_door_open = false
-  @remark = none
-  @wants_advice = false
-}
-
-pub fn return_to_the_ruins() {
-  enter(:searching)
-  @is_raised = false
-  @chosen = @progress.next_picture(@world) else @chosen
-}
-
-pub fn go_home() {
-  // Someone who's standing in a ruin would be shut in when its doors came back.
-  current.change((edit visit) => visit.step_clear(@world.whole))
-  enter(:at_home)
-  @recalled = none
-}
-
 pub fn use_key() {
   if not @is_key_offered { return }
   current.change((edit visit) => visit.look_in(@world.whole))
   controls.release_all()
   @is_door_open = true
-}
-
-pub fn arrive_in_a_new_village() {
-  @past_share = 0.0
-  @recalled = none
-  @unearthed = none
-  @holes = []
-  return_to_the_ruins()
 }
 
 pub fn choose(id: PictureId) {
@@ -189,6 +136,16 @@ pub fn lower() { @is_raised = false }
 pub fn ask_gran() {
   @wants_advice = not @wants_advice and @standing != :drowned
   @remark = none
+}
+
+pub fn take_the_next() { @chosen = @progress.next_picture(@world) else @chosen }
+pub fn end_remark() { @remark = none }
+pub fn stop_leading() { @wants_advice = false }
+pub fn shut() { @is_door_open = false }
+
+pub fn clear_away() {
+  @holes = []
+  @unearthed = none
 }
 
 pub fn turn(radians: F64) { current.change((edit visit) => visit.turn(radians)) }

@@ -2,6 +2,7 @@
 import ./current
 import ./game
 import ./saves
+import ./transitions
 
 // A picture has to stay lined up for this long, so that sweeping past the spot doesn't count.
 const steady_seconds = 0.35
@@ -19,5 +20,5 @@ pub fn watch_for_match(seconds: F64) {
   var is_new = false
   current.change((edit visit) => is_new = visit.try_match(game.world, game.chosen))
   if is_new { saves.keep_finds(current.playing) }
-  game.remember()
+  transitions.remember()
 }

@@ -2,6 +2,7 @@
 import ./album { AskGran }
 import ./game
 import ./narration { News }
+import ./transitions
 import ./village/story { occasions }
 
 pub view Memory() {
@@ -10,7 +11,12 @@ pub view Memory() {
   <section class="memory" aria-label="Memory">
     <Words id="memory-words" title="{occasion.title}, {occasion.year}" words={occasion.memory}/>
     <div class="actions">
-      <button class="primary" autofocus aria-describedby="memory-words" on.click={game.walk_on()}>
+      <button
+        class="primary"
+        autofocus
+        aria-describedby="memory-words"
+        on.click={transitions.walk_on()}
+      >
         "Walk on"
       </button>
       <AskGran/>

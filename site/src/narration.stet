@@ -3,6 +3,7 @@ import ./game
 import ./rules/advice { advise, is_underfoot, point_the_way, route_to_keepsake, route_to_viewpoint }
 import ./rules/camera { frame_height }
 import ./stage
+import ./transitions
 import ./village/story { occasions }
 import ./village/valley { street_names }
 
@@ -61,7 +62,7 @@ fn about_her_door() -> Text {
 // After walking on from a memory, the player can dig or look for another picture.
 pub fn reminder() -> Text? {
   if game.phase != :searching or @is_busy { return none }
-  id = try game.progress.next_keepsake(try game.recalled)
+  id = try game.progress.next_keepsake(try transitions.last_memory)
   buried = "The {occasions[id].keepsake.label} is still buried."
   if game.standing != :waiting { return buried }
   "{buried} Next is “{occasions[game.chosen].title}”."

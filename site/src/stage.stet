@@ -45,7 +45,7 @@ data Shot {
 fn touches_in(era: Era) -> Touches {
   if era == :present { return Touches { holes: game.holes } }
   level = game.progress.level()
-  mist = game.recalled.map(id => Mist { viewpoint: game.world.pictures[id].viewpoint.spot, level })
+  mist = game.mist_center.map(viewpoint => Mist { viewpoint, level })
   Touches { mist, is_door_open: game.is_door_open }
 }
 

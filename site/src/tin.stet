@@ -10,6 +10,7 @@ import ./paint/lens { Lens, frame_only }
 import ./prints { Print }
 import ./rules/water { meters }
 import ./rules/world { PictureId, picture_count }
+import ./transitions
 import ./village/story { occasions }
 
 const view_width = 600
@@ -23,7 +24,7 @@ pub fn open() {
 
 fn travel(id: PictureId) {
   @is_open = false
-  game.travel(id)
+  transitions.travel(id)
 }
 
 pub view Tin() {
