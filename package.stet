@@ -10,5 +10,6 @@ limits site
   only site/src/current, site/src/saves may use site/src/rules/visit.Visit.new
   // The phase decides whether the water may fall, and one table says what ends when it changes.
   only site/src/transitions may use site/src/game.set_phase, site/src/game.set_mist
+  only site/src/frames may use site/src/game.fade
 
 ui site/

@@ -1,6 +1,7 @@
-// The strip of pictures, and the one that's in the player's hand.
+// The strip of pictures.
 import icons { Icon }
 import ./game
+import ./hand
 import ./prints { Print }
 import ./rules/progress { Standing }
 import ./rules/world { PictureId, picture_count }
@@ -8,9 +9,9 @@ import ./village/story { occasions }
 
 pub view Album() {
   task show_chosen {
-    restart on game.chosen
+    restart on hand.chosen
 
-    Window.scroll_into_view("picture-{game.chosen}")
+    Window.scroll_into_view("picture-{hand.chosen}")
   }
 
   <div class="album" role="group" aria-label="Pictures">
@@ -25,8 +26,8 @@ view Thumbnail(id: PictureId, standing: Standing) {
     id="picture-{id}"
     class="thumbnail {standing.name}"
     aria-label="{occasions[id].title}, {standing.label}"
-    aria-pressed={game.chosen == id}
-    on.click={game.choose(id)}
+    aria-pressed={hand.chosen == id}
+    on.click={hand.choose(id)}
   >
     <Print id={id} width={180}/>
     match standing {
@@ -34,35 +35,5 @@ view Thumbnail(id: PictureId, standing: Standing) {
       :drowned => <Icon name={icons.droplet}/>
       :waiting => {}
     }
-  </button>
-}
-
-pub view Hand() {
-  occasion = occasions[game.chosen]
-
-  <section class="hand" aria-label="The picture in your hand">
-    <figure>
-      <Print id={game.chosen} width={540}/>
-      <figcaption>
-        <h2>"{occasion.title}, {occasion.year}"</h2>
-        <p>{occasion.note}</p>
-      </figcaption>
-    </figure>
-    <div class="actions">
-      <button class="primary" disabled={game.standing == :drowned} on.click={game.raise_or_lower()}>
-        if game.is_raised { "Lower it" } else { "Hold it up" }
-      </button>
-      <AskGran/>
-    </div>
-  </section>
-}
-
-pub view AskGran() {
-  <button
-    aria-pressed={game.wants_advice}
-    disabled={game.standing == :drowned}
-    on.click={game.ask_gran()}
-  >
-    "Ask Gran"
   </button>
 }

@@ -1,12 +1,14 @@
 import widgets/dialog
-import ./album { Album, Hand }
+import ./album { Album }
 import ./autosave  // This import starts its tasks.
 import ./bells { SoundSwitch }
 import ./controls { Pad }
+import ./digging
 import ./door { AtHome }
 import ./ending { Ending }
 import ./frames  // This import starts its tasks.
 import ./game
+import ./hand { Hand }
 import ./held { HeldPrint }
 import ./help { Help, run_shortcut }
 import ./keepsakes { Glint, Unearthed }
@@ -31,8 +33,8 @@ view Page() {
     on.keyup={controls.release_key(event)}
   >
     <Stage/>
-    if game.is_in_memory { <Glint id={game.chosen}/> }
-    if game.is_raised { <HeldPrint/> }
+    if game.is_in_memory { <Glint id={hand.chosen}/> }
+    if hand.is_raised { <HeldPrint/> }
     <header class="heading">
       <h1>"The Village Comes Back"</h1>
       <p id="street">{street_names[game.street]}</p>
@@ -56,7 +58,7 @@ view Page() {
       :at_home => <AtHome/>
     }
     if game.can_walk { <Kit/><Pad/> }
-    if game.unearthed is some(id) { <Unearthed id={id}/> }
+    if digging.unearthed is some(id) { <Unearthed id={id}/> }
     <div class="tools"><SoundSwitch/><Help/></div>
     <Tin/>
     <dialog.ConfirmDialog/>
@@ -66,7 +68,11 @@ view Page() {
 view Kit() {
   <div class="kit">
     if game.phase != :at_home {
-      <button class.digging={game.dig.running} class.idle={game.is_in_memory} on.click={game.dig()}>
+      <button
+        class.digging={digging.dig.running}
+        class.idle={game.is_in_memory}
+        on.click={digging.dig()}
+      >
         "Dig"
       </button>
     }

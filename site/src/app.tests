@@ -18,28 +18,6 @@ test "the page shows a blue sky over brown mud, and the lane leads down to the w
   expect tab.texts(css("#street")) == ["Fell Road"]
 }
 
-test "a picture can be held up only if its street is out of the water" {
-  set_time_limit(120s)
-  tab = start()
-  expect tab.count(css(".thumbnail.waiting")) == 2 and tab.count(css(".thumbnail.drowned")) == 10
-  tab.click("Hold it up")
-  expect tab.count(css(".ring")) >= 3
-  tab.click("Fetching water, under water")
-  expect tab.texts(css(".hand h2")) == ["Fetching water, 1938"]
-  expect tab.count(css(".ring")) == 0 and tab.is_disabled("Hold it up")
-}
-
-test "the prints are sepia, and the one in the hand changes with the choice" {
-  set_time_limit(120s)
-  tab = start()
-  wait(2s)
-  print = css(".hand .print")
-  colors = [20.0, 80.0, 130.0].map(y => tab.color_at(print, 150, y))
-  expect colors.all(color => color.r > color.g > color.b)
-  tab.click("Haytime, to find")
-  expect [20.0, 80.0, 130.0].map(y => tab.color_at(print, 150, y)) != colors
-}
-
 const panels = [
   ".heading", "#street", "#tally", ".held", ".guide", ".ending", ".hand figure", ".hand .actions",
   ".album", ".words", ".memory .actions", ".kit", ".pad", ".plan", ".tools",

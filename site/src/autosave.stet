@@ -2,6 +2,7 @@
 // saved at once, where it happens.
 import ./current
 import ./game
+import ./hand
 import ./saves
 
 // A save may be older than a change to how villages are built, and have the player in a wall.
@@ -22,7 +23,7 @@ task keep_viewpoint {
   run while game.phase == :remembering
 
   loop {
-    saves.keep_pose(game.village_number, game.picture.viewpoint)
+    saves.keep_pose(game.village_number, hand.picture.viewpoint)
     await Window.wait_for(["pagehide"])
   }
 }

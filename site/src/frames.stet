@@ -1,7 +1,9 @@
 // What happens in each frame: the past fades, the player walks and the water falls.
 import ./controls
 import ./current
+import ./digging
 import ./game
+import ./hand
 import ./matching { watch_for_match }
 
 // In millimeters a second.
@@ -27,7 +29,7 @@ fn advance(seconds: F64) {
   game.fade(seconds)
   match game.phase {
     :searching => {
-      if not game.dig.running {
+      if not digging.dig.running {
         current.change((edit visit) => visit.walk(moves, seconds, game.world.ruins))
         watch_for_match(seconds)
       }
@@ -36,13 +38,13 @@ fn advance(seconds: F64) {
     }
     :remembering => {
       if game.past_share < 0.4 {
-        current.change((edit visit) => visit.ease_toward(game.picture.viewpoint, seconds * 6.0))
+        current.change((edit visit) => visit.ease_toward(hand.picture.viewpoint, seconds * 6.0))
       }
 
       if game.is_in_memory {
-        game.lower()
+        hand.lower()
         current.change(
-          (edit visit) => visit.walk_in_memory(moves, seconds, game.world, game.chosen)
+          (edit visit) => visit.walk_in_memory(moves, seconds, game.world, hand.chosen)
         )
       }
     }

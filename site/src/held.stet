@@ -1,6 +1,7 @@
 // The print that's held up against the view, with a ring on each of its features. Close to the
 // right spot, a dot shows where that feature is in the ruins.
 import ./game
+import ./hand
 import ./paint/labels { label_font_size, place_labels }
 import ./prints { Print }
 import ./rules/camera { frame_height, frame_width }
@@ -12,16 +13,16 @@ pub view HeldPrint() {
 
   <div
     class="held"
-    class.close={game.is_close}
+    class.close={hand.is_close}
     class.matched={game.phase == :remembering}
     style.left="{layout.left}px"
     style.top="{layout.top}px"
     style.width="{F64(frame_width) * layout.scale}px"
   >
-    <Print id={game.chosen} width={frame_width}/>
+    <Print id={hand.chosen} width={frame_width}/>
     <svg viewBox="0 0 {frame_width} {frame_height}" role="img" aria-label="Corners to line up">
-      <Labels marks={game.picture.marks} font_size={label_font_size(layout.scale)}/>
-      for i, mark in game.picture.marks key i { <Corner mark={mark}/> }
+      <Labels marks={hand.picture.marks} font_size={label_font_size(layout.scale)}/>
+      for i, mark in hand.picture.marks key i { <Corner mark={mark}/> }
     </svg>
   </div>
 }
@@ -46,9 +47,9 @@ view Labels(marks: List<Mark>, font_size: F64) {
 view Corner(mark: Mark) {
   place = mark.place
 
-  <g class="corner" class.lined-up={game.is_close and mark.lines_up(game.pose)}>
+  <g class="corner" class.lined-up={hand.is_close and mark.lines_up(game.pose)}>
     <circle class="ring" cx={place.x} cy={place.y} r={tolerance}/>
-    if game.is_close and game.pose.place_of(mark.feature.at) is some(seen) {
+    if hand.is_close and game.pose.place_of(mark.feature.at) is some(seen) {
       <line x1={place.x} y1={place.y} x2={seen.x} y2={seen.y}/>
       <circle class="dot" cx={seen.x} cy={seen.y} r="7"/>
     }

@@ -3,7 +3,10 @@ import icons { Icon }
 import widgets/dialog
 import widgets/shortcuts { Command }
 import ./controls
+import ./digging
 import ./game
+import ./gran
+import ./hand
 import ./leaving { AnotherVillage }
 import ./prints { Print }
 import ./rules/world { picture_count }
@@ -37,10 +40,10 @@ pub fn run_shortcut(event: KeyEvent) {
   shortcut = @listener.press(event, commands.filter(it => works_now(it.id))) else return
   if event.repeat { return }
   match shortcut {
-    :raise => game.raise_or_lower()
-    :next_picture => game.choose((game.chosen + 1) % picture_count)
-    :ask_gran => game.ask_gran()
-    :dig => game.dig()
+    :raise => hand.raise_or_lower()
+    :next_picture => hand.choose((hand.chosen + 1) % picture_count)
+    :ask_gran => gran.ask()
+    :dig => digging.dig()
     :open_tin => tin.open()
   }
 }

@@ -1,6 +1,7 @@
 // How a keepsake is shown: glinting in its memory, and large when it comes up.
 import vectors { vec3 }
 import widgets/dialog
+import ./digging
 import ./game
 import ./geometry { Point }
 import ./paint/lens { Lens }
@@ -28,7 +29,11 @@ pub view Drawing(id: PictureId) {
 pub view Unearthed(id: PictureId) {
   keepsake = occasions[id].keepsake
 
-  <dialog.Dialog class="unearthed light" aria-label="A keepsake" on.close={game.put_in_the_tin()}>
+  <dialog.Dialog
+    class="unearthed light"
+    aria-label="A keepsake"
+    on.close={digging.put_in_the_tin()}
+  >
     <Drawing id={id}/>
     <div>
       <h2>"The {keepsake.label}"</h2>
@@ -37,7 +42,7 @@ pub view Unearthed(id: PictureId) {
         class="primary"
         autofocus
         aria-describedby="keepsake-line"
-        on.click={game.put_in_the_tin()}
+        on.click={digging.put_in_the_tin()}
       >
         "Put it in the tin"
       </button>

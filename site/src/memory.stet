@@ -1,12 +1,12 @@
 // The panel that a memory has, once it has faded in.
-import ./album { AskGran }
-import ./game
+import ./gran { AskGran }
+import ./hand
 import ./narration { News }
 import ./transitions
 import ./village/story { occasions }
 
 pub view Memory() {
-  occasion = occasions[game.chosen]
+  occasion = occasions[hand.chosen]
 
   <section class="memory" aria-label="Memory">
     <Words id="memory-words" title="{occasion.title}, {occasion.year}" words={occasion.memory}/>

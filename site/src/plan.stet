@@ -1,6 +1,7 @@
 // A plan of the village with the river at the bottom, so that it's also a gauge of the water. It's
 // drawn in meters, and turned over so that y runs up the screen.
 import ./game
+import ./hand
 import ./rules/water { meters }
 import ./village/valley { last_street, road_y, slope, street_names }
 import ./village/village { lane_x }
@@ -35,7 +36,7 @@ pub view Plan() {
         x="121"
         y={8.0 - road_y(street)}
         class.drowned={street > @lowest_earned}
-        class.wanted={street == game.picture.street}
+        class.wanted={street == hand.picture.street}
       >
         {street_names[street]}
       </text>

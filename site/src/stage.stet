@@ -2,6 +2,8 @@
 import browser
 import vectors { vec2 }
 import extra/gestures
+import ./digging
+import ./door
 import ./game
 import ./graphics
 import ./paint/color { Era }
@@ -43,10 +45,10 @@ data Shot {
 }
 
 fn touches_in(era: Era) -> Touches {
-  if era == :present { return Touches { holes: game.holes } }
+  if era == :present { return Touches { holes: digging.holes } }
   level = game.progress.level()
   mist = game.mist_center.map(viewpoint => Mist { viewpoint, level })
-  Touches { mist, is_door_open: game.is_door_open }
+  Touches { mist, is_door_open: door.is_open }
 }
 
 fn keep_painted(canvas: HTMLCanvasElement, era: Era) {
@@ -118,10 +120,10 @@ pub view Stage() {
       id="present"
       role="img"
       aria-label={
-        if game.holes.is_empty() {
+        if digging.holes.is_empty() {
           "The ruins"
         } else {
-          "The ruins, with {game.holes.size.with_noun("hole", "holes")}"
+          "The ruins, with {digging.holes.size.with_noun("hole", "holes")}"
         }
       }
       on.mount={await keep_painted(element, :present)}

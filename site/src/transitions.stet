@@ -1,7 +1,11 @@
 // Every way that the player goes from one scene to another, and all that ends when they do.
 import ./controls
 import ./current
+import ./digging
+import ./door
 import ./game { Phase }
+import ./gran
+import ./hand
 import ./rules/progress { Trip }
 import ./rules/world { PictureId }
 import ./saves
@@ -24,18 +28,18 @@ pub var last_memory: PictureId? = none
 
 fn make(transition: Transition) {
   // Whatever the player was doing or being told is always left behind.
-  game.dig.stop()
-  game.shut()
-  game.end_remark()
-  game.stop_leading()
+  digging.dig.stop()
+  door.shut()
+  gran.end_remark()
+  gran.stop_leading()
 
   game.set_phase(transition.phase, transition.is_a_cut)
-  if transition.picture != :untouched { game.lower() }
-  if transition.picture == :swapped_for_the_next { game.take_the_next() }
+  if transition.picture != :untouched { hand.lower() }
+  if transition.picture == :swapped_for_the_next { hand.take_the_next() }
   match transition {
     :lined_up | :gone_back => {
-      game.set_mist(game.picture.viewpoint.spot)
-      @last_memory = game.chosen
+      game.set_mist(hand.picture.viewpoint.spot)
+      @last_memory = hand.chosen
       current.change((edit visit) => visit.stand_still())
       controls.release_all()
     }
@@ -44,7 +48,7 @@ fn make(transition: Transition) {
       @last_memory = none
     }
     :new_village => {
-      game.clear_away()
+      digging.clear_away()
       @last_memory = none
     }
     :gone_to_a_street | :returned => {}
@@ -61,7 +65,7 @@ pub fn travel(id: PictureId) {
 
   // A reload may come before the player has rested here.
   saves.keep_pose(game.village_number, game.pose)
-  game.choose(id)
+  hand.choose(id)
   match trip {
     :back => make(:gone_back)
     :to_its_street => make(:gone_to_a_street)
@@ -69,7 +73,7 @@ pub fn travel(id: PictureId) {
 }
 
 pub fn walk_on() {
-  current.change((edit visit) => visit.leave_memory(game.picture))
+  current.change((edit visit) => visit.leave_memory(hand.picture))
   make(:returned)
 }
 
