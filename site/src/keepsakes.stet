@@ -5,25 +5,26 @@ import ./digging
 import ./game
 import ./geometry { Point }
 import ./paint/lens { Lens }
-import ./paint/trinkets { pieces_of }
+import ./paint/trinkets { shapes_of }
 import ./rules/world { PictureId }
 import ./stage
 import ./village/feature { is_walled_off }
 import ./village/story { occasions }
 import ./village/valley { on_ground }
 
-view Pieces(id: PictureId) {
-  for i, piece in pieces_of(occasions[id].keepsake) key i {
-    if piece.line_width is some(width) {
-      <path class="stroked" d={piece.path} stroke={piece.stuff.color} stroke-width={width}/>
-    } else {
-      <path d={piece.path} fill={piece.stuff.color}/>
+view Shapes(id: PictureId) {
+  for i, shape in shapes_of(occasions[id].keepsake) key i {
+    match shape {
+      :patch(stuff, path) => <path d={path} fill={stuff.color}/>
+      :line(stuff, width, path) => {
+        <path class="stroked" d={path} stroke={stuff.color} stroke-width={width}/>
+      }
     }
   }
 }
 
 pub view Drawing(id: PictureId) {
-  <svg class="keepsake" viewBox="0 0 100 100" aria-hidden="true"><Pieces id={id}/></svg>
+  <svg class="keepsake" viewBox="0 0 100 100" aria-hidden="true"><Shapes id={id}/></svg>
 }
 
 pub view Unearthed(id: PictureId) {
@@ -67,7 +68,7 @@ pub view Glint(id: PictureId) {
   <svg class="glint" role="img" aria-label="Something glints">
     <g transform="translate({place.x} {place.y})">
       if is_in_view(foot, 15.0) {
-        <g transform="scale({centimeter * 0.45}) translate(-50 -90)"><Pieces id={id}/></g>
+        <g transform="scale({centimeter * 0.45}) translate(-50 -90)"><Shapes id={id}/></g>
       }
       for i, height in sparks key i {
         // A far spark is still large enough to see.

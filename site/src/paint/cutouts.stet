@@ -2,6 +2,7 @@
 // feet, with y running down.
 import ../village/figure { Look }
 import ./color { Color, one_of, rgb }
+import ./shape { Shape }
 
 pub type Ink = clothes | skin | hair | dark | white | hide | hay | rose
 
@@ -18,13 +19,15 @@ pub fn Ink.color(self, variety: Size) -> Color {
   }
 }
 
-pub type Shape = patch(ink: Ink, path: Text) | line(ink: Ink, width: Int, path: Text)
+fn ball(ink: Ink, x: Int, y: Int, radius: Int) -> Shape<Ink> {
+  :line(ink, radius * 2, "M{x} {y}v0.1")
+}
 
-fn ball(ink: Ink, x: Int, y: Int, radius: Int) -> Shape { :line(ink, radius * 2, "M{x} {y}v0.1") }
+fn wheel(x: Int, radius: Int) -> Shape<Ink> {
+  :line(:dark, 3, "M{x} 0a{radius} {radius} 0 1 1 0.1 0")
+}
 
-fn wheel(x: Int, radius: Int) -> Shape { :line(:dark, 3, "M{x} 0a{radius} {radius} 0 1 1 0.1 0") }
-
-fn head(y: Int) -> List<Shape> {
+fn head(y: Int) -> List<Shape<Ink>> {
   [
     ball(:hair, 0, y - 3, 11),
     :line(:skin, 7, "M0 {y}v14"),
@@ -34,7 +37,7 @@ fn head(y: Int) -> List<Shape> {
   ]
 }
 
-pub fn shapes_of(look: Look) -> List<Shape> {
+pub fn shapes_of(look: Look) -> List<Shape<Ink>> {
   match look {
     :girl => head(-105) + [
       :line(:skin, 7, "M-6 -40V-6M6 -40V-6M-13 -85L-22 -56M13 -85L22 -56"),

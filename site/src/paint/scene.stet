@@ -26,29 +26,27 @@ fn Body.paint(self, pen: Pen, lens: Lens, air: Air) {
 }
 
 // Something that stands on the ground. `row` and `frontage` are the y and x that it takes up.
-data Prop {
-  body: Body,
-  foot: Point,
-  top: F64,
-  radius: F64,
-  row: Span,
-  frontage: Span,
-  open_door: List<Face> = [],
-}
+data Prop { body: Body, foot: Point, top: F64, radius: F64, row: Span, frontage: Span }
+
+fn Prop.is_in(self, mist: Mist) -> Bool { mist.swallows(@foot.xy(), @frontage.length() / 2.0) }
+
+// What's laid over her house when its door is open. `house` is the position of that prop.
+data OpenDoor { house: Int, faces: List<Face> }
 
 // What the player has brought to a view. A print has none of it.
 pub data Touches { mist: Mist? = none, holes: List<Spot> = [], is_door_open: Bool = false }
 
-pub type Scene { era: Era, land: Land, props: List<Prop> }
+// The structures come first among the props, in the village's own order. A ruin has no door.
+pub type Scene { era: Era, land: Land, props: List<Prop>, her_door: OpenDoor? }
 
 pub fn Scene.new(village: Village, era: Era) -> Scene {
-  var props = village.structures.map(structure_prop) + village.figures.map(figure_prop)
-  home = village.home()
-  for edit prop in props {
-    if prop.foot.xy() == home.axes.origin { prop.open_door = open_door_faces(home) }
+  props = village.structures.map(structure_prop) + village.figures.map(figure_prop)
+  her_door: OpenDoor? = match era {
+    :past => OpenDoor { house: village.home_index(), faces: open_door_faces(village.home()) }
+    :present => none
   }
 
-  Scene { era, land: Land(), props }
+  Scene { era, land: Land(), props, her_door }
 }
 
 fn structure_prop(structure: Structure) -> Prop {
@@ -112,11 +110,11 @@ pub fn Scene.paint(self, pen: Pen, lens: Lens, water: F64, touches: Touches = To
     }
   })
 
-  bank = touches.mist else return @paint_props(pen, lens, water, shown, touches)
-  beyond = shown.filter(i => bank.swallows(@props[i].foot.xy(), @props[i].frontage.length() / 2.0))
-  @paint_props(pen, lens, water, beyond, touches)
-  bank.paint(pen, lens)
-  @paint_props(pen, lens, water, shown.filter(i => not beyond.has(i)), touches)
+  // Any mist goes over the props that it has swallowed, and under the rest.
+  swallowed = shown.filter(i => touches.mist is some(mist) and @props[i].is_in(mist))
+  @paint_props(pen, lens, water, swallowed, touches)
+  if touches.mist is some(mist) { mist.paint(pen, lens) }
+  @paint_props(pen, lens, water, shown.filter(i => not swallowed.has(i)), touches)
 }
 
 fn Scene.paint_props(self, pen: Pen, lens: Lens, water: F64, shown: [Int], touches: Touches) {
@@ -125,8 +123,8 @@ fn Scene.paint_props(self, pen: Pen, lens: Lens, water: F64, shown: [Int], touch
     distance = (@props[i].foot - lens.eye).length()
     air = Air { distance, haze, haziness: distance / (distance + 380.0), water }
     @props[i].body.paint(pen, lens, air)
-    if touches.is_door_open {
-      for face in @props[i].open_door { face.paint(pen, lens, air) }
+    if touches.is_door_open and @her_door is some(door) and door.house == i {
+      for face in door.faces { face.paint(pen, lens, air) }
     }
   }
 }

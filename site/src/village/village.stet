@@ -36,14 +36,19 @@ pub fn Village.new(edit rng: Rng) -> Village {
 }
 
 // The structure that a picture is of. No street has a second one of that kind.
-pub fn Village.subject_of(self, occasion: Occasion) -> read Structure {
-  @structures.first_where(
+fn Village.subject_index(self, occasion: Occasion) -> Int {
+  @structures.find_where(
     it => it.kind == occasion.subject and street_at(it.axes.origin) == occasion.street
   ) else panic("every occasion's subject is built")
 }
 
+pub fn Village.subject_of(self, occasion: Occasion) -> read Structure {
+  @structures[@subject_index(occasion)]
+}
+
 // Gran's own house is in the last picture.
-pub fn Village.home(self) -> read Structure { @subject_of(occasions[occasions.size - 1]) }
+pub fn Village.home_index(self) -> Int { @subject_index(occasions[occasions.size - 1]) }
+pub fn Village.home(self) -> read Structure { @structures[@home_index()] }
 
 // A house's door is in the middle of its front.
 pub fn Village.front_door(self) -> Spot { @home().front().on_face(0.0, 0.0).xy() }
