@@ -27,8 +27,7 @@ pub fn photograph(occasion: Occasion, whole: Village, ruins: Village, edit rng: 
       and pins_down_its_spot(picture)
       and every mark in picture.marks {
         mark.feature.survives(whole, ruins)
-          and mark.feature.is_seen_from(picture.viewpoint.eye(), whole)
-          and mark.feature.is_seen_from(picture.viewpoint.eye(), ruins)
+          and mark.feature.is_seen_then_and_now(picture.viewpoint.eye(), whole, ruins)
       }
   }
 
@@ -88,9 +87,7 @@ fn choose_features(
   whole: Village,
   ruins: Village,
 ) -> List<Feature> {
-  claim every feature in result {
-    feature.is_seen_from(viewpoint.eye(), whole) and feature.is_seen_from(viewpoint.eye(), ruins)
-  }
+  claim every feature in result { feature.is_seen_then_and_now(viewpoint.eye(), whole, ruins) }
 
   subject = whole.subject_of(occasion)
   eye = viewpoint.eye()

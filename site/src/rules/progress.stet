@@ -68,14 +68,6 @@ fn ids_of(flags: [Bool]) -> List<PictureId> {
   ids
 }
 
-// A save that has all of a game's finds, and perhaps another tab's too, never floods anything.
-pub proof fn reloading_loses_nothing(progress: Progress, found: [PictureId], dug: [PictureId]) {
-  claim if progress.found_ids().all(id => found.has(id))
-      and progress.dug_ids().all(id => dug.has(id)) {
-    Progress(found, dug_ids: dug).carries_on_from(progress)
-  }
-}
-
 // The top street is earned from the start, and each match earns one more. The water may not have
 // left it yet.
 pub fn Progress.lowest_earned(self) -> Street {

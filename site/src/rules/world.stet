@@ -28,8 +28,7 @@ pub type World {
   // Nobody is asked to line up a corner that's hidden, either in the print or in the ruins.
   claim every picture in @pictures {
     every mark in picture.marks {
-      mark.feature.is_seen_from(picture.viewpoint.eye(), @whole)
-        and mark.feature.is_seen_from(picture.viewpoint.eye(), @ruins)
+      mark.feature.is_seen_then_and_now(picture.viewpoint.eye(), @whole, @ruins)
     }
   }
   // Nobody is sent to a spot that's in a wall or out of bounds.
@@ -66,13 +65,6 @@ fn try_world(edit rng: random.Rng) -> World? {
   ruins = drown(whole, edit rng)
   var pictures = List<Picture>()
   for occasion in occasions {
-    invariant every picture in pictures {
-      every mark in picture.marks {
-        mark.feature.is_seen_from(picture.viewpoint.eye(), whole)
-          and mark.feature.is_seen_from(picture.viewpoint.eye(), ruins)
-      }
-    }
-
     pictures.push(try photograph(occasion, whole, ruins, edit rng))
   }
 

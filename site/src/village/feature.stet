@@ -84,6 +84,11 @@ pub fn Feature.is_seen_from(self, eye: Point, village: Village) -> Bool {
   is_in_sight(@at, eye, village, clearance: 0.12)
 }
 
+// Only claims use this, so that a slip in the code that they check can't change it too.
+pub spec fn Feature.is_seen_then_and_now(self, eye: Point, whole: Village, ruins: Village) -> Bool {
+  @is_seen_from(eye, whole) and @is_seen_from(eye, ruins)
+}
+
 // Anything within `clearance` of the target is taken to be part of it.
 pub fn is_in_sight(target: Point, eye: Point, village: Village, clearance: F64) -> Bool {
   line = SightLine(target, eye, clearance)
