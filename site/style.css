@@ -124,7 +124,8 @@ main {
 
 .reminder { display: block; color: var(--gold) }
 
-/* In the past, the buttons take the place of the hand's, and Gran's words take the strip's. */
+/* In a memory or the village as it was, main is .in-the-past, and has no hand, strip or plan. The
+   buttons take the place of the hand's, and Gran's words take the strip's. */
 .memory .actions { position: absolute; left: 16px; bottom: 16px; flex-wrap: wrap; width: var(--hand-width) }
 .words {
   position: absolute;
@@ -236,7 +237,7 @@ main:has(.welcome) > :is(.hand, .album, .pad, .kit, .plan, .guide, .heading, .he
 
 @media (orientation: landscape) and (min-height: 561px) {
   /* The ending goes between the heading and the plan, and so does the guide in the past. */
-  .ending, main:not(:has(.album)) .guide { top: 16px; inset-inline: 280px clamp(120px, 100vw - 680px, 280px); margin-top: 0 }
+  .ending, main.in-the-past .guide { top: 16px; inset-inline: 280px clamp(120px, 100vw - 680px, 280px); margin-top: 0 }
 
   /* A longer guide grows upward from the strip. */
   .guide:has(.reminder) { top: auto; bottom: 96px; max-width: max(50vw - 16px, 100vw - 560px) }
@@ -299,12 +300,12 @@ main:has(.welcome) > :is(.hand, .album, .pad, .kit, .plan, .guide, .heading, .he
   :is(.hand, .memory) .actions button, .kit button { min-width: 0; padding-inline: 2px; font-size: min(1rem, 4.4vw); line-height: 1.1; white-space: normal }
   .thumbnail { max-width: 62px }
   .memory .actions { left: 10px; bottom: 10px }
-  main:not(:has(.album)) :is(.pad, .kit) { bottom: 10px }
+  main.in-the-past :is(.pad, .kit) { bottom: 10px }
   .words { inset: auto 10px 110px; padding: 10px 12px }
   .words h2, .words p { font-size: 1rem; line-height: 1.3 }
 
   /* These go under the heading, where there's room for more lines. */
-  .ending, .guide:has(.reminder), main:not(:has(.album)) .guide { top: 84px; margin-top: 0 }
+  .ending, .guide:has(.reminder), main.in-the-past .guide { top: 84px; margin-top: 0 }
 }
 
 /* A short one has room below the frame for the guide or the hand, but not for both. */

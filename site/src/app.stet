@@ -26,6 +26,7 @@ view Page() {
 
   <main
     class="dark"
+    class.in-the-past={game.phase != :searching}
     on.keydown={
       controls.press_key(event)
       run_shortcut(event)

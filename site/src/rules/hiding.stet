@@ -38,7 +38,9 @@ pub fn hide_keepsakes(
     spots = spots_by_walls(from, ruins, edit rng)
       .filter(spot => places.all(other => are_apart(other, spot)))
 
-    // It's best if Gran can point straight at it, but a few viewpoints are hemmed in.
+    // A straight way is preferred, though a few viewpoints are hemmed in. Gran doesn't need one,
+    // since she leads round corners, but saved games do. A save holds only the village's number, so
+    // any change to this choice can move the keepsakes that people are looking for.
     best = spots.first_where(
       spot => is_hiding_place(spot, picture, whole, ruins)
         and has_clear_way(from, spot, whole, level)

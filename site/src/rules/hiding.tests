@@ -35,7 +35,8 @@ fn walks_there(picture: Picture, spot: Spot, village: Village, seconds: F64) -> 
   })
 }
 
-// This goes by the ticket's words, and shares none of the checks that chose the places.
+// This goes by README.md's rule for where a keepsake lies, and shares none of the checks that chose
+// the places.
 pub fn expect_well_hidden(world: World) {
   for id, spot in world.keepsakes {
     picture = world.pictures[id]
