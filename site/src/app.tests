@@ -1,8 +1,12 @@
 import test_tabs { BoundingBox, BrowserTab, css, wait }
 import vectors { vec2 }
-import ./helpers { first, open_memory, start, wait_for_the_dig }
+import ./helpers {
+  dig, do_as_gran_says, face_the_keepsake, first, open_memory, start, text_of, wait_for_the_dig,
+  walk_up_to_the_keepsake,
+}
 import ./rules/camera { Pose }
 import ./rules/world { World }
+import ./village/story { occasions }
 
 with test_tabs
 
@@ -174,4 +178,41 @@ test "leaving the tab lets go of the keys" {
   tab.show()
   wait(2s)
   expect tab.texts(css("#street")) == ["School Lane"]
+}
+
+test "README.md's example goes from a new game to the first picture and its keepsake" {
+  set_time_limit(10m)
+  tab = start()
+
+  // A small window is quicker to paint.
+  tab.resize(320, 240)
+  expect text_of(tab, "#street") == "Fell Road" and text_of(tab, ".hand h2") == "Mam and me, 1935"
+  tab.press("g")
+  expect text_of(tab, ".guide") == "Gran: “Turn to your right, love.”"
+  do_as_gran_says(tab)
+  expect text_of(tab, ".guide") == "Gran: “That’s the very spot. Hold it up, and keep still.”"
+  tab.press("space")
+  wait(4500ms)
+  expect text_of(tab, "#finds").starts_with("1 of 12 found")
+  tab.press("g")
+  do_as_gran_says(tab)
+  expect text_of(tab, ".guide") == "Gran: “It’s at your feet. Remember the stones.”"
+  tab.click("Walk on")
+  expect tab.has_text(css(".guide"), "The water is falling. Well Lane is coming back.")
+
+  // The barn's end wall is 5 m from its middle, and a pace is 0.75 m.
+  barn = World(1).ruins.subject_of(occasions[1]).axes
+  for paces_downhill in [1.0, 2.0] {
+    described = barn.spot(-5.0 - 2.0 * 0.75, -paces_downhill * 0.75)
+    expect (described - World(1).keepsakes[0]).length() < 0.6
+  }
+
+  tab.resize(1280, 800)
+  face_the_keepsake(tab, World(1), 0)
+  tab.resize(320, 240)
+  walk_up_to_the_keepsake(tab, 0)
+  dig(tab)
+  expect text_of(tab, ".unearthed h2") == "The scrubbing brush"
+  tab.click("Put it in the tin")
+  expect text_of(tab, "#keepsakes") == "1 of 12 keepsakes"
 }
