@@ -1,7 +1,56 @@
 import test_tabs { BoundingBox, BrowserTab, css, wait }
-import ./helpers { first, save_finds, spot_on_plan, start, text_of, viewpoint }
+import ./helpers { first, reload, save_finds, spot_on_plan, start, text_of, viewpoint }
 
 with test_tabs
+
+const question = "Start again in another village?"
+const finished = "12 of 12 found · water down 17.3 m|12 of 12 keepsakes"
+
+fn tally(tab: BrowserTab) -> Text { text_of(tab, "#finds, #keepsakes") }
+
+// Finishes the game, and then chooses "Another village".
+fn open_the_question(is_in_help: Bool = false) -> BrowserTab {
+  tab = start(found: first(12), dug: first(12))
+  if is_in_help { tab.click("How to play") }
+  tab.click(
+    css(if is_in_help { ".welcome button" } else { ".ending button" }, text: "Another village")
+  )
+  expect tab.is_visible(question)
+  tab
+}
+
+test "Cancel keeps a finished game, and its save" {
+  set_time_limit(120s)
+  tab = open_the_question()
+  tab.click("Cancel")
+  reload(tab)
+  expect tally(tab) == finished
+}
+
+test "Escape closes the question in the help, and keeps a finished game" {
+  set_time_limit(120s)
+  tab = open_the_question(is_in_help: true)
+  tab.press("escape")
+  expect not tab.is_visible(question)
+  expect tally(tab) == finished
+}
+
+test "a reload drops the question, and keeps a finished game" {
+  set_time_limit(120s)
+  tab = open_the_question()
+  reload(tab)
+  expect not tab.is_visible(question)
+  expect tally(tab) == finished
+}
+
+test "a yes leaves a finished game for the next village, with nothing found or dug up" {
+  set_time_limit(120s)
+  tab = open_the_question()
+  wait(3s)
+  tab.click("Start again")
+  expect tally(tab) == "0 of 12 found · water down 0.0 m|0 of 12 keepsakes"
+  expect tab.stored(:local, "finds") == `{"village":2,"found":[],"dug":[]}`
+}
 
 // Taps a spot in the window, whatever is on top there.
 fn tap_at(tab: BrowserTab, x: F64, y: F64) {
