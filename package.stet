@@ -8,6 +8,16 @@ limits site
   // The water may be higher in a later village, so few files can begin one, or take finds on trust.
   only site/src/catching_up may use site/src/rules/visit.Visit.catch_up
   only site/src/current, site/src/saves may use site/src/rules/visit.Visit.new
+  // Leaving a village needs a yes. The file that can make a Consent offers nothing but the question,
+  // and the file that can leave offers nothing that doesn't take one.
+  nobody may use site/src/leaving.stet
+  nobody may use site/src/catching_up.stet except site/src/catching_up.begin_another_village
+  only site/src/leaving may use site/src/catching_up.begin_another_village
+  // Nor can the button pass for another tab, by saving a later village, or press the yes itself.
+  // help and stage press nothing, but the list of shortcuts and `window` count as able to.
+  only site/src/bells, site/src/saves may use Storage
+  only site/src/help, site/src/stage may use Window.click_match
+  nobody may use Storage.implement, Navigation, AnyScript
   // The phase decides whether the water may fall, and one table says what ends when it changes.
   only site/src/transitions may use site/src/game.set_phase, site/src/game.set_mist
   only site/src/frames may use site/src/game.fade
