@@ -10,7 +10,7 @@ limits site
   only site/src/current, site/src/saves may use site/src/rules/visit.Visit.new
   // Leaving a village needs a yes. The file that can make a Consent offers nothing but the question,
   // and the file that can leave offers nothing that doesn't take one.
-  nobody may use site/src/leaving.stet
+  nobody may use site/src/consent.stet except site/src/consent.ask_to_leave
   nobody may use site/src/catching_up.stet except site/src/catching_up.begin_another_village
   only site/src/leaving may use site/src/catching_up.begin_another_village
   // Nor can the button pass for another tab, by saving a later village, or press the yes itself.

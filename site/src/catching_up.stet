@@ -1,8 +1,8 @@
 // Takes in what another tab has saved, or moves on to the next village. The water may be higher
 // there, so package.stet lets no other file do either.
+import ./consent { Consent }
 import ./current
 import ./game
-import ./leaving { Consent }
 import ./saves { Finds }
 import ./transitions
 

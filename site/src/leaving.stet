@@ -1,57 +1,8 @@
-// Leaving a village loses its finds, so the player has to agree to it.
-import browser
-import vectors { Vec2, vec2 }
-import widgets/dialog
+// The "Another village" button. It can leave only with a Consent, which it has no way to make.
 import ./catching_up
+import ./consent { Leavable, ask_to_leave }
 import ./controls
 import ./game
-
-// The number of a village that has another after it.
-pub type Leavable = u32 where it < u32.max_value()
-
-// A yes, and the village that it was about. Another tab may have moved on since it was asked.
-// No other file can make one, and here only `ask_to_leave` should.
-pub check Consent { pub village: Leavable }
-
-data Tap { spot: Vec2<F64>, time: MonotonicTime }
-
-// Two taps this many pixels apart are on the same spot.
-const fingertip = 44.0
-
-// This is a little over two seconds, since a busy page hears of a tap late.
-const double_tap_time = 2200ms
-
-var last_tap: Tap? = none
-
-// This captures, since a tap in a dialog doesn't bubble out of it.
-task note_taps {
-  document.on_pointerdown(
-    event => @last_tap = Tap {
-      spot: vec2(event.client_x, event.client_y),
-      time: Clock.monotonic(),
-    },
-    capture: true,
-  )
-}
-
-fn is_double_tap(earlier: Tap?, later: Tap?) -> Bool {
-  (some(first), some(second)) = (earlier, later) else return false
-  second.time - first.time <= double_tap_time and (second.spot - first.spot).length() <= fingertip
-}
-
-fn ask_to_leave(village: Leavable) -> Consent? {
-  claim if result is some(consent) { consent.village == village and dialog.confirm returned true }
-
-  detail = "It has the same story, with new ruins and viewpoints. You can’t come back to this one."
-  question = "Start again in another village?"
-  opening_tap = @last_tap.take()
-  while await dialog.confirm(question, detail: detail, accept: "Start again") {
-    // The yes may open under the player's finger. A second tap there has the question asked again.
-    if not is_double_tap(opening_tap, @last_tap.take()) { return Consent { village } }
-  }
-
-  none
-}
 
 pub view AnotherVillage() {
   var asked_about: Leavable? = none
