@@ -3,6 +3,7 @@
 import browser
 import vectors { Vec2, vec2 }
 import widgets/dialog
+import ./game
 
 // The number of a village that has another after it.
 pub type Leavable = u32 where it < u32.max_value()
@@ -36,9 +37,13 @@ fn is_double_tap(earlier: Tap?, later: Tap?) -> Bool {
   second.time - first.time <= double_tap_time and (second.spot - first.spot).length() <= fingertip
 }
 
-pub fn ask_to_leave(village: Leavable) -> Consent? {
-  claim if result is some(consent) { consent.village == village and dialog.confirm returned true }
+// Asks about the village that the player is in, so that a caller can't get a yes to another.
+pub fn ask_to_leave() -> Consent? {
+  claim if result is some(consent) {
+    consent.village == old game.village_number and dialog.confirm returned true
+  }
 
+  village = try Leavable.of(game.village_number)
   detail = "It has the same story, with new ruins and viewpoints. You can’t come back to this one."
   question = "Start again in another village?"
   opening_tap = @last_tap.take()

@@ -10,11 +10,10 @@ pub view AnotherVillage() {
 
   // If another tab moves on, this stops, and its question goes.
   task ask {
-    run while @asked_about == @village
+    run while @asked_about == game.village_number
 
-    number = @asked_about else return
     controls.release_all()
-    answer = await ask_to_leave(number)
+    answer = await ask_to_leave()
     @asked_about = none
     if answer is some(consent) { catching_up.begin_another_village(consent) }
   }
