@@ -61,6 +61,9 @@ The first two hold while the page is open and stays in the same village. It can 
 **Only tested**
 - The water does then fall, at one speed however fast the frames come, and is drawn at its level.
 
+**Limits**
+- The plan's spoken label says "dry down to" the lowest earned street, even while the water is still leaving it.
+
 ### Pictures and matches
 
 A held picture has a ring on each of its three or four features. Near the right spot, a dot shows where each of them is in the ruins. Keeping every dot in its ring for a moment is a match, and the player is then eased onto the true spot. The camera is always level and at eye height, so a viewpoint is just a spot and a heading.
@@ -168,12 +171,16 @@ After the last picture comes the ending, which can be put aside. It offers a wal
 
 A village is built from its number. "Another village" begins the next one, with nothing found or dug up. Village 4,294,967,295 is the last, and doesn't offer another.
 
+Leaving throws away every find and keepsake for good, so "Another village" needs a yes. It never takes the player out of a village unless they've said yes to leaving that one.
+
 **Proved**
-- The question about leaving gives permission only after a yes, and only to leave the village that was asked about.
+- The button can't leave without permission, whatever the state of the game, and only the question can give that. A button that makes its own, writes the save or presses the yes itself doesn't compile.
+- The question gives permission only after a yes, and only for the village that the player was in when it was asked.
 
 **Only tested**
-- The page then goes just one village on, and nothing else moves it but following another tab.
-- A second tap is never a yes, in the help or the ending, at 18 sizes. If one lands on "Start again" within 44 pixels and 2.2 seconds of the first, the question is asked again. A yes from anywhere else, or by keyboard, counts at once.
+- "Start again" is the yes, and "Cancel", Escape and a reload keep the game. The question goes if another tab moves on.
+- With permission, the page goes just one village on from the one that was asked about. Nothing else moves it but following another tab, which doesn't ask again.
+- A second tap is never a yes, in the help or the ending, at 18 sizes. If one lands on "Start again" within 44 pixels and 2.2 seconds of the first, the question is asked again, though the proof would count it as a yes. A yes from anywhere else, or by keyboard, counts at once.
 - Many villages can be built. About two attempts in five give a dozen usable pictures, and the page gives up after 1,000. It has as many tries at placing the keepsakes. In one run over villages 1 to 10,000, every keepsake had at least nine places to choose from.
 - In four villages, drowning takes every roof, topples some walls and adds silt.
 
@@ -214,7 +221,7 @@ In a short upright window, the picture's note is hidden while it's held up.
 
     stet prove             # proves the claims
     stet test              # runs the tests, some of them in Chromium
-    stet test --scripts    # also runs the script in test/, which needs Python 3
+    stet test --scripts    # also runs the scripts in test/, which need Python 3
     stet release           # writes the site to site/dist
 
 To try more villages, run `stet test site/src/rules/world.tests --for 10m`.
@@ -231,11 +238,13 @@ The code is in site/src. Its three folders have no vars or views. A file's tests
 | transitions.stet | Every change of scene, and what ends with each |
 | frames.stet, matching.stet | What happens in each frame |
 | saves.stet, autosave.stet, catching_up.stet | What's stored, when it's stored, and following other tabs |
+| leaving.stet, consent.stet | The "Another village" button, and the question that gives it permission |
 | app.stet, and the rest | The page, and a file for each part of it, with that part's own state |
 
-Know these two things before you change it:
+Know these three things before you change it:
 
 - **A change to how villages are generated changes the saved ones too,** since a save holds only a village's number. Tests notice if six villages' ruins, photographs or viewpoints move, or the first one's keepsakes. `first_seed` in rules/world.stet would also need choosing again.
 - **The water's proofs cover every handler, action and task, including any that you add,** because the two functions in current.stet make each caller prove them. A change to that file itself wouldn't be covered, and the proof rests on Stet's experimental model of a page. `stet prove` calls the rules there "empty", but it does refuse code that floods the village or drops the water.
+- **"Another village" has to ask because only consent.stet can make a `Consent`,** and `begin_another_village` takes one. So keep the button out of that file. The limits in package.stet close the ways round, but they trust catching_up.stet, saves.stet and bells.stet with the save or the village's number, and help.stet and stage.stet not to press the yes. test/refused_edits.py edits the button to skip its question in several ways, and expects each to be refused.
 
 The page uses Stet's look, icons, dialog, shortcuts and extra/gestures. It leaves out extra/zoomable, since a held print has to stay at the scale of the view, toasts, since the one line of guidance should last as long as it's true, and extra/data_table, since the tin is twelve cards of pictures with nothing to sort. The walking keys don't go through shortcuts, which doesn't report a key being let go.
